@@ -1,0 +1,143 @@
+// The ties, in their order along the roll. Only this file can change them, so its claims cover all
+// that can happen to one: it's added, pulled, slips or comes off.
+import ./outline { Outline, mm, roll_length }
+
+// The least distance between the middles of two ties, which is when they touch.
+pub const tie_width = 5 * mm
+
+// Tension is in millinewtons.
+pub const newton = 1000
+pub const breaking_tension = 100 * newton
+
+// The tension that a tie gains for each micrometer that its loop is stretched.
+pub const stiffness = 25
+
+// `loop_radius` is the size of the loop when nothing stretches it.
+pub data Tie { key id: Int, at: Int, loop_radius: Int }
+
+// A loose tie keeps its place on a slope up to `grip`, in thousandths.
+pub table Surface | grip: Int {
+  dry             | 220
+  wet             | 150
+  rolling         | 90
+}
+
+pub fn Tie.tension(self, outline: Outline) -> Int {
+  max(0, outline.radius_at(@at) - @loop_radius) * stiffness
+}
+
+// The steepest slope that the tie can hold on to. A tight one bites into the leaf, and holds more.
+pub fn Tie.grip(self, outline: Outline, surface: Surface) -> Int {
+  claim result >= surface.grip > 0
+
+  surface.grip + @tension(outline) * 3 / newton
+}
+
+pub spec fn slope_beats_grip(tie: Tie, outline: Outline, surface: Surface) -> Bool {
+  outline.slope_at(tie.at).abs() > tie.grip(outline, surface)
+}
+
+// A tie is lost when it snaps, or slides off an end.
+pub fn Tie.is_lost(self, outline: Outline) -> Bool {
+  @tension(outline) > breaking_tension or not (0 <= @at <= roll_length)
+}
+
+pub type Ties { pub readonly all: List<Tie>, next_id: Int }
+  // The list goes from left to right, and no two ties overlap or share an id.
+  claim every right in 0..@all.size {
+    every left in 0..right {
+      @all[left].at + tie_width <= @all[right].at and @all[left].id != @all[right].id
+    }
+  }
+  claim every tie in @all { tie.id < @next_id }
+
+pub fn Ties.new() -> Ties { Ties { all: [], next_id: 1 } }
+
+pub fn Ties.get(self, id: Int) -> Tie? { @all.first_where(tie => tie.id == id) }
+
+pub fn Ties.has_room_at(self, at: Int) -> Bool {
+  0 <= at <= roll_length and @all.all(tie => (tie.at - at).abs() >= tie_width)
+}
+
+// Returns the new tie's id, or none if there's no room for it.
+pub fn Ties.add(edit self, at: Int, loop_radius: Int) -> Int? {
+  claim (result is not none) == old @has_room_at(at)
+  claim match result {
+    some(id) => any place in 0..=old @all.size {
+      @all == (old @all)[..place] + [Tie { id, at, loop_radius }] + (old @all)[place..]
+    }
+    none => identical(self, old self)
+  }
+
+  if not @has_room_at(at) { return none }
+  id = @next_id
+  place = @all.find_where(tie => tie.at > at) else @all.size
+  @all.insert(place, Tie { id, at, loop_radius })
+  @next_id += 1
+  id
+}
+
+// Pulling on a tie changes its own loop, and moves no tie.
+pub fn Ties.set_loop(edit self, id: Int, loop_radius: Int) {
+  claim @all.size == old @all.size
+  claim every i, tie in old @all {
+    @all[i] == if tie.id == id { Tie { ..tie, loop_radius } } else { tie }
+  }
+
+  index = @all.find_where(tie => tie.id == id) else return
+  @all[index].loop_radius = loop_radius
+}
+
+pub fn Ties.remove(edit self, id: Int) {
+  claim @all == (old @all).filter(tie => tie.id != id)
+
+  @all.retain(tie => tie.id != id)
+}
+
+// Takes off the ties that are lost, and returns them.
+pub fn Ties.shed(edit self, outline: Outline) -> List<Tie> {
+  claim @all == (old @all).filter(tie => not tie.is_lost(outline))
+  claim result == (old @all).filter(tie => tie.is_lost(outline))
+
+  lost = @all.filter(tie => tie.is_lost(outline))
+  @all.retain(tie => not tie.is_lost(outline))
+  lost
+}
+
+// Lets each tie slip for one tick. It stops when it meets a neighbor, and never pushes that along.
+pub fn Ties.slip(edit self, outline: Outline, surface: Surface) {
+  // Each tie keeps its place in the list, which is in order, so no two can trade places.
+  claim @all.size == old @all.size
+  claim every i, tie in old @all { @all[i] == Tie { ..tie, at: @all[i].at } }
+
+  // A tie moves only if the slope beats its grip, and never uphill.
+  claim every i, tie in old @all {
+    @all[i].at == tie.at or slope_beats_grip(tie, outline, surface)
+  }
+
+  claim every i, tie in old @all {
+    if outline.slope_at(tie.at) > 0 { @all[i].at <= tie.at } else { @all[i].at >= tie.at }
+  }
+
+  // Then it does move, unless it has ended up against a neighbor or started out against one.
+  claim every i, tie in old @all {
+    if slope_beats_grip(tie, outline, surface) and @all[i].at == tie.at {
+      (i > 0 and @all[i - 1].at + tie_width == tie.at)
+        or (i + 1 < @all.size and (old @all)[i + 1].at - tie_width == tie.at)
+    }
+  }
+
+  for i in 0..@all.size {
+    var at = @all[i].at + slide(@all[i], outline, surface)
+    if i > 0 { at = max(at, @all[i - 1].at + tie_width) }
+    if i + 1 < @all.size { at = min(at, @all[i + 1].at - tie_width) }
+    @all[i].at = at
+  }
+}
+
+// How far a tie would go in one tick if nothing were in its way. A steeper slope takes it faster.
+fn slide(tie: Tie, outline: Outline, surface: Surface) -> Int {
+  slope = outline.slope_at(tie.at)
+  excess = slope.abs() - tie.grip(outline, surface)
+  if excess <= 0 { 0 } else if slope > 0 { -excess } else { excess }
+}

@@ -1,0 +1,67 @@
+import ./filling { section_count }
+import ./outline { middle_of }
+
+fn outline_by(radius: fn(Int) -> Int) -> Outline {
+  Outline { radii: List.filled_by(section_count, section => radius(middle_of(section))) }
+}
+
+// It's 100 mm in radius at its middle.
+fn cone(slope: Int) -> Outline { outline_by(at => 100 * mm + (at - 150 * mm) * slope / 1000) }
+
+fn loose_ties(places: [Int]) -> Ties {
+  var ties = Ties()
+  for at in places { _ = ties.add(at * mm, 500 * mm) }
+  ties
+}
+
+fn place_after_a_tick(loop_radius: Int, slope: Int, surface: Surface) -> Int {
+  var ties = Ties()
+  _ = ties.add(150 * mm, loop_radius)
+  ties.slip(cone(slope), surface)
+  ties.all[0].at
+}
+
+test "ties are kept from left to right, and need room" {
+  ties = loose_ties([200, 50, 120, 124, 125, -1, 301])
+  expect ties.all.map(tie => (tie.id, tie.at / mm)) == [(2, 50), (3, 120), (4, 125), (1, 200)]
+}
+
+test "a loop that's stretched 2 mm has 50 newtons in it, and a loose one has none" {
+  expect Tie { id: 1, at: 150 * mm, loop_radius: 98 * mm }.tension(cone(0)) == 50 * newton
+  expect Tie { id: 1, at: 150 * mm, loop_radius: 103 * mm }.tension(cone(0)) == 0
+}
+
+test "a tie holds on a slope that equals its grip, and slips down one that beats it" {
+  expect place_after_a_tick(500 * mm, 220, :dry) == 150 * mm
+  expect place_after_a_tick(500 * mm, 230, :dry) == 150 * mm - 10
+  expect place_after_a_tick(500 * mm, -230, :dry) == 150 * mm + 10
+}
+
+test "tension adds to a tie's grip, and water and rolling take from it" {
+  expect place_after_a_tick(98 * mm, 370, :dry) == 150 * mm
+  expect place_after_a_tick(98 * mm, 370, :wet) == 150 * mm - 70
+  expect place_after_a_tick(98 * mm, 370, :rolling) == 150 * mm - 130
+}
+
+test "ties that slide into a valley from both sides stack up in their order" {
+  valley = outline_by(at => 20 * mm + (at - 150 * mm).abs() / 2)
+  var ties = loose_ties([100, 120, 190, 200])
+  for _ in 0..1000 { ties.slip(valley, :dry) }
+  expect ties.all.map(tie => tie.id) == [1, 2, 3, 4]
+  expect ties.all[3].at - ties.all[0].at == 3 * tie_width
+}
+
+test "a loose tie doesn't push a tight one downhill" {
+  var ties = loose_ties([140, 150])
+  ties.set_loop(2, 97 * mm)
+  for _ in 0..1000 { ties.slip(cone(-300), :dry) }
+  expect ties.all.map(tie => tie.at) == [145 * mm, 150 * mm]
+}
+
+test "a tie snaps above 100 newtons, and not at it" {
+  var ties = loose_ties([100, 200])
+  ties.set_loop(1, 96 * mm)
+  ties.set_loop(2, 96 * mm - 1)
+  expect ties.shed(cone(0)).map(tie => tie.id) == [2]
+  expect ties.all.map(tie => tie.id) == [1]
+}
