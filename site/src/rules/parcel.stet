@@ -1,0 +1,119 @@
+// The whole parcel, and what happens to it in one tick of time.
+import ./filling { Filling, bean_portions, rice_portions }
+import ./flow
+import ./outline { Outline, middle_of, to_mm }
+import ./packing { Packing }
+import ./ties { Surface, Tie, Ties, slope_beats_grip }
+
+pub const ticks_per_second = 240
+pub const simmer_hours = 8
+pub const simmer_ticks = 12 * ticks_per_second
+
+// A cooked portion takes this many thousandths more room than a raw one.
+const full_swell = 210
+
+// The width in millimeters and the pressure of a squeeze, and the share of it that each tick
+// leaves.
+const finger_width = 13.0
+const finger_pressure = 11.0
+const denting = 0.0004
+
+// Each millimeter of rolling takes away this share of the lumps.
+const smoothing = 0.006
+
+// What's being done to the parcel. `rolled` has the millimeters that it's rolled in this tick.
+pub type Handling = resting | squeezed(at: Int) | rolled(distance: F64) | simmered
+
+pub data Parcel { filling: Filling, packing: Packing, ties: Ties, ticks_simmered: Int = 0 }
+
+pub fn Parcel.new(packing: Packing) -> Parcel {
+  var parcel = Parcel { filling: Filling(), packing, ties: Ties() }
+  parcel.settle()
+  parcel
+}
+
+// The rice swells quickly at first, and hardly at all by the end.
+pub fn Parcel.swell(self) -> Int {
+  ticks_left = simmer_ticks - @ticks_simmered
+  1000 + full_swell - full_swell * ticks_left * ticks_left / (simmer_ticks * simmer_ticks)
+}
+
+pub fn Parcel.outline(self) -> Outline { Outline.of(@filling, @swell()) }
+
+pub fn Parcel.is_cooked(self) -> Bool { @ticks_simmered >= simmer_ticks }
+
+// Leaves the parcel alone for long enough that it all but stops moving.
+pub fn Parcel.settle(edit self) {
+  for _ in 0..3 * ticks_per_second { _ = @tick(:resting) }
+}
+
+table surface_for(handling: Handling) -> Surface {
+  :simmered  => :wet
+  :rolled(_) => :rolling
+  else       => :dry
+}
+
+// Returns the ties that snapped or slid off.
+pub fn Parcel.tick(edit self, handling: Handling) -> List<Tie> {
+  claim @filling.rice.sum() == rice_portions and @filling.bean.sum() == bean_portions
+
+  // Each tie was there before, and has stayed put unless the slope beneath it beat its grip.
+  claim every tie in @ties.all {
+    any before in old @ties.all {
+      tie == Tie { ..before, at: tie.at }
+        and (tie.at == before.at or slope_beats_grip(before, @outline(), surface_for(handling)))
+    }
+  }
+
+  // Of any two ties, the one that was on the left is still on the left.
+  claim every left in old @ties.all {
+    every right in old @ties.all {
+      if left.at < right.at { is_left_of(@ties.all, left.id, right.id) }
+    }
+  }
+
+  @work(handling)
+  @shift_filling(handling)
+  outline = @outline()
+  @ties.slip(outline, surface_for(handling))
+  @ties.shed(outline)
+}
+
+spec fn is_left_of(ties: [Tie], left_id: Int, right_id: Int) -> Bool {
+  every left in ties {
+    every right in ties {
+      if left.id == left_id and right.id == right_id { left.at < right.at }
+    }
+  }
+}
+
+// The lasting effects of a handling.
+fn Parcel.work(edit self, handling: Handling) {
+  claim identical(@ties, old @ties)
+
+  match handling {
+    :resting => {}
+    :squeezed(at) => for section in 0..@filling.rice.size {
+      @packing.dent(section, squeeze_on(section, at) * denting)
+    }
+    :rolled(distance) => @packing.smooth(min(distance.abs() * smoothing, 1.0))
+    :simmered => @ticks_simmered = min(@ticks_simmered + 1, simmer_ticks)
+  }
+}
+
+fn Parcel.shift_filling(edit self, handling: Handling) {
+  claim identical(@ties, old @ties)
+
+  outline = @outline()
+  var pressures = flow.pressures(outline, @packing, @ties.all)
+  if handling is :squeezed(at) {
+    for section, edit pressure in pressures { pressure += squeeze_on(section, at) }
+  }
+
+  @filling.shift(flow.flows(@filling, outline, pressures))
+}
+
+fn squeeze_on(section: Int, at: Int) -> F64 {
+  away = to_mm(middle_of(section) - at) / finger_width
+  finger_pressure * (-away * away / 2.0).exp()
+}

@@ -1,0 +1,108 @@
+import ./outline { mm }
+import ./ties { newton }
+
+fn Parcel.run(edit self, handling: Handling, seconds: Int) {
+  for _ in 0..seconds * ticks_per_second { _ = @tick(handling) }
+}
+
+// Ties a loop that's smaller than the roll by `bite`, slowly enough that the rice can give way.
+fn Parcel.tie(edit self, at: Int, bite: Int) {
+  radius = @outline().radius_at(at * mm)
+  id = @ties.add(at * mm, radius) else panic("there's no room for a tie")
+  for step in 1..=100 {
+    @ties.set_loop(id, radius - bite * mm * step / 100)
+    _ = @tick(:resting)
+  }
+
+  @settle()
+}
+
+fn Parcel.tensions(self) -> List<Int> { @ties.all.map(tie => tie.tension(@outline()) / newton) }
+
+fn Parcel.radius(self, at: Int) -> Int { @outline().radius_at(at * mm) }
+
+// The difference between the thickest and the thinnest place, away from the ends.
+fn Parcel.lumpiness(self) -> Int {
+  radii = @outline().radii[15..85]
+  (radii.max() else 0) - (radii.min() else 0)
+}
+
+test "rice leaves a tight place for both sides, and the bean leaves faster" {
+  before = Parcel(Packing.even())
+  var parcel = copy before
+  parcel.tie(150, 8)
+  expect parcel.radius(150) < before.radius(150) - 5 * mm
+  expect parcel.radius(75) > before.radius(75) and parcel.radius(225) > before.radius(225)
+
+  rice_kept = parcel.filling.rice[50] * 100 / before.filling.rice[50]
+  bean_kept = parcel.filling.bean[50] * 100 / before.filling.bean[50]
+  expect bean_kept < rice_kept - 20 and rice_kept < 90
+}
+
+test "every tightened loop loads all the others, even from the far end" {
+  var parcel = Parcel(Packing.by_hand(1))
+  for at in [38, 262, 150, 75, 225, 112, 188] {
+    before = copy parcel
+    parcel.tie(at, 6)
+    expect parcel.ties.all.size == before.ties.all.size + 1
+    for tie in before.ties.all {
+      loaded = parcel.ties.get(tie.id) else panic("a tie was lost")
+      expect loaded.tension(parcel.outline()) > tie.tension(before.outline()) + newton
+    }
+  }
+}
+
+test "a squeeze loads the ties while it lasts, and leaves a dent" {
+  var parcel = Parcel(Packing.even())
+  parcel.tie(60, 6)
+  before = copy parcel
+  parcel.run(:squeezed(200 * mm), 1)
+  expect parcel.tensions()[0] >= before.tensions()[0] + 5
+  parcel.settle()
+  expect parcel.tensions()[0] <= before.tensions()[0] + 1
+  expect before.radius(200) - 2 * mm < parcel.radius(200) < before.radius(200) - mm / 2
+}
+
+test "lumps stay until they're rolled out" {
+  var parcel = Parcel(Packing.by_hand(1))
+  parcel.settle()
+  expect parcel.lumpiness() > 3 * mm
+  parcel.run(:rolled(-0.5), 3)
+  parcel.settle()
+  expect parcel.lumpiness() < mm
+}
+
+test "a loose tie slides into the groove of a tight one, and stops against it" {
+  var parcel = Parcel(Packing.even())
+  parcel.tie(150, 0)
+  parcel.tie(140, 10)
+  expect parcel.ties.all.map(tie => (tie.id, tie.at)) == [(2, 140 * mm), (1, 145 * mm)]
+}
+
+test "a tie on a rounded end slides off it" {
+  var parcel = Parcel(Packing.even())
+  parcel.tie(each(12, 288), 0)
+  expect parcel.ties.all.is_empty()
+}
+
+test "simmering swells the roll against its ties, and snaps one that was too tight" {
+  var parcel = Parcel(Packing.even())
+  parcel.tie(100, 6)
+  parcel.tie(200, 12)
+  expect parcel.tensions()[0] < 50 and 70 < parcel.tensions()[1] < 100
+  before = copy parcel
+  parcel.run(:simmered, 12)
+  expect parcel.is_cooked() and parcel.swell() == 1210
+  expect parcel.radius(50) > before.radius(50) + 3 * mm
+  expect parcel.ties.all.map(tie => tie.id) == [1]
+  expect parcel.tensions()[0] > before.tensions()[0] + 20
+}
+
+test "a roll that's crowded with tight ties comes to a complete rest" {
+  var parcel = Parcel(Packing.by_hand(2))
+  for at in 40..270 by 12 { parcel.tie(at, 4) }
+  parcel.run(:resting, 5)
+  before = copy parcel
+  _ = parcel.tick(:resting)
+  expect parcel.ties.all.size >= 15 and parcel == before
+}
