@@ -1,0 +1,126 @@
+// Turns what the player's hand does into what happens to the parcel. It knows nothing of the page.
+import ./rules/outline { from_mm, mm, roll_length, to_mm }
+import ./rules/packing { Packing }
+import ./rules/parcel { Handling, Parcel, ticks_per_second }
+import ./rules/ties { Tie }
+import ./scene
+import ./scene { Point }
+
+// A press this near a tie takes hold of it, and one this near the roll is on it.
+const tie_reach = 7 * mm
+const roll_reach = 14.0
+
+// A new loop is this much larger than the roll. One that's eased to `undone_slack` comes off.
+const first_slack = mm
+const undone_slack = 4 * mm
+
+// Each millimeter of pull takes this many off the loop's radius. A jerk is spread over several
+// ticks, so that the rice has time to give way.
+const purchase = 0.15
+const fastest_pull = 120
+
+// How long a lost tie stays in the picture.
+pub const loss_ticks = ticks_per_second * 3 / 4
+
+// `from_y` and `loop_radius` are from when the tie was taken hold of.
+pub data Pull { id: Int, from_y: F64, loop_radius: Int }
+pub type Gesture = pulling(Pull)
+
+pub data Loss { tie: Tie, has_snapped: Bool, age: Int = 0 }
+
+pub type Kitchen {
+  pub readonly parcel: Parcel,
+  pub readonly hand: Point = Point {},
+  pub readonly gesture: Gesture? = none,
+  pub readonly losses: List<Loss> = [],
+}
+
+pub fn Kitchen.new(take parcel: Parcel) -> Kitchen { Kitchen { parcel } }
+
+// The first roll comes with two ties, so that the player's first pull has something to load.
+pub fn first_parcel() -> Parcel {
+  var kitchen = Kitchen(Parcel(Packing.by_hand(1)))
+  for at in [75.0, 225.0] {
+    x = scene.leaned(at, 40.0)
+    _ = kitchen.press(Point { x })
+    kitchen.move_hand(Point { x, y: 44.0 })
+    for _ in 0..2 * ticks_per_second { _ = kitchen.tick() }
+  }
+
+  kitchen.parcel
+}
+
+// The place along the roll that's under a point, or none if the point is off the roll.
+pub fn Kitchen.place_under(self, point: Point) -> Int? {
+  radius = to_mm(@parcel.outline().radius_at(from_mm(point.x)))
+  raised = max(0.0, radius * radius - point.y * point.y).sqrt()
+  at = from_mm(scene.unleaned(point.x, raised))
+  if 0 <= at <= roll_length and point.y.abs() <= radius + roll_reach { at } else { none }
+}
+
+pub fn Kitchen.tie_near(self, at: Int) -> Tie? {
+  nearest = try @parcel.ties.all.min_by(tie => (tie.at - at).abs())
+  if (nearest.at - at).abs() <= tie_reach { nearest } else { none }
+}
+
+pub fn Kitchen.held_tie(self) -> Tie? {
+  if @gesture is some(:pulling(pull)) { @parcel.ties.get(pull.id) } else { none }
+}
+
+// Whether the tie is so loose that it would come off if it were let go now.
+pub fn Kitchen.is_undone(self, tie: Tie) -> Bool {
+  @gesture is some(:pulling(pull))
+    and pull.id == tie.id
+    and @hand.y < pull.from_y
+    and tie.loop_radius >= @parcel.outline().radius_at(tie.at) + undone_slack
+}
+
+// Returns whether the press took hold of anything.
+pub fn Kitchen.press(edit self, point: Point) -> Bool {
+  @release()
+  @hand = point
+  at = @place_under(point) else return false
+  tie = (@tie_near(at) else @loop_tie(at)) else return false
+  @gesture = :pulling(Pull { id: tie.id, from_y: point.y, loop_radius: tie.loop_radius })
+  true
+}
+
+fn Kitchen.loop_tie(edit self, at: Int) -> Tie? {
+  id = try @parcel.ties.add(at, @parcel.outline().radius_at(at) + first_slack)
+  @parcel.ties.get(id)
+}
+
+pub fn Kitchen.move_hand(edit self, point: Point) { @hand = point }
+
+pub fn Kitchen.release(edit self) {
+  if @held_tie() is some(tie) and @is_undone(tie) { @parcel.ties.remove(tie.id) }
+  @gesture = none
+}
+
+// Returns the ties that were lost in this tick.
+pub fn Kitchen.tick(edit self) -> List<Loss> {
+  handling = @follow_hand()
+  lost = @parcel.tick(handling).map(tie => Loss { tie, has_snapped: 0 <= tie.at <= roll_length })
+  for edit loss in @losses { loss.age += 1 }
+  @losses.retain(loss => loss.age < loss_ticks)
+  @losses.extend(lost)
+  if @gesture is some(:pulling(_)) and @held_tie() is none { @gesture = none }
+  lost
+}
+
+fn Kitchen.follow_hand(edit self) -> Handling {
+  match copy @gesture {
+    some(:pulling(pull)) => @draw_in(pull)
+    none => {}
+  }
+
+  :resting
+}
+
+fn Kitchen.draw_in(edit self, pull: Pull) {
+  tie = @parcel.ties.get(pull.id) else return
+  loosest = @parcel.outline().radius_at(tie.at) + undone_slack + mm
+  wanted = min(pull.loop_radius - from_mm((@hand.y - pull.from_y) * purchase), loosest)
+  change = (wanted - tie.loop_radius).clamp(-fastest_pull, fastest_pull)
+  @parcel.ties.set_loop(tie.id, tie.loop_radius + change)
+}

@@ -1,0 +1,76 @@
+import ./rules/ties { newton }
+
+fn bare_kitchen() -> Kitchen { Kitchen(Parcel(Packing.even())) }
+
+fn Kitchen.run(edit self, seconds: Int) {
+  for _ in 0..seconds * ticks_per_second { _ = @tick() }
+}
+
+// Presses on the roll's axis, and drags down.
+fn Kitchen.pull(edit self, x: F64, distance: F64) {
+  expect @press(Point { x })
+  @move_hand(Point { x, y: distance })
+  @run(1)
+}
+
+fn Kitchen.tensions(self) -> List<Int> {
+  @parcel.ties.all.map(tie => tie.tension(@parcel.outline()) / newton)
+}
+
+test "a press loops a loose tie, and a pull of 50 mm takes 7.5 mm off its radius" {
+  var kitchen = bare_kitchen()
+  radius = kitchen.parcel.outline().radius_at(150 * mm)
+  kitchen.pull(150.0, 0.0)
+  expect kitchen.parcel.ties.all == [Tie { id: 1, at: 150 * mm, loop_radius: radius + mm }]
+  kitchen.move_hand(Point { x: 170.0, y: 50.0 })
+  kitchen.run(1)
+  kitchen.release()
+  kitchen.move_hand(Point { x: 170.0, y: 90.0 })
+  kitchen.run(1)
+  expect kitchen.parcel.ties.all == [Tie { id: 1, at: 150 * mm, loop_radius: radius - 6500 }]
+}
+
+test "a press beside a tie takes hold of that one, and goes on from its tension" {
+  var kitchen = bare_kitchen()
+  kitchen.pull(150.0, 30.0)
+  [first] = kitchen.tensions() else panic("there should be one tie")
+  kitchen.pull(155.0, 0.0)
+  expect kitchen.tensions() == [first]
+  kitchen.pull(146.0, 20.0)
+  expect kitchen.tensions()[0] > first + 15 and kitchen.tensions().size == 1
+}
+
+test "a press off the roll does nothing" {
+  var kitchen = bare_kitchen()
+  (x, y) = each((150.0, 70.0), (150.0, -70.0), (-15.0, 0.0), (320.0, 0.0))
+  expect not kitchen.press(Point { x, y })
+  expect kitchen.parcel.ties.all.is_empty() and kitchen.gesture is none
+}
+
+test "a tie that's eased right off comes undone when it's let go, unless it's pulled again" {
+  var kitchen = bare_kitchen()
+  kitchen.pull(150.0, -40.0)
+  kitchen.move_hand(Point { x: 150.0, y: 20.0 })
+  kitchen.run(1)
+  kitchen.release()
+  expect kitchen.parcel.ties.all.size == 1
+  kitchen.pull(150.0, -60.0)
+  expect kitchen.parcel.ties.all.size == 1
+  kitchen.release()
+  expect kitchen.parcel.ties.all.is_empty()
+}
+
+test "a jerk to a snug length doesn't snap a tie, but too long a pull does" {
+  var kitchen = bare_kitchen()
+  kitchen.pull(100.0, 70.0)
+  expect kitchen.parcel.ties.all.size == 1
+  kitchen.pull(200.0, 140.0)
+  expect kitchen.losses.map(loss => (loss.tie.id, loss.has_snapped)) == [(2, true)]
+  expect kitchen.gesture is none
+  kitchen.run(1)
+  expect kitchen.losses.is_empty()
+}
+
+test "the first roll has two ties that are fairly tight" {
+  expect Kitchen(first_parcel()).tensions().map(tension => 30 < tension < 45) == [true, true]
+}
