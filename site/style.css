@@ -2,13 +2,43 @@
 
 @palette { color: #f2b632; gray: warm }
 
-body { background: #1d100b }
+:root {
+  --font-heading: "Iowan Old Style", "Palatino Linotype", Georgia, "Liberation Serif", serif;
+  --gold: #f6c94c;
+}
 
-.stage {
+body { background: radial-gradient(120% 90% at 50% 0, #4d1612, #1f0b08 75%) #1f0b08 }
+
+/* The table is as wide as it can be while the whole page still fits the window. */
+main {
+  --table-width: max(34rem, (100dvh - 14.5rem) * 5 / 3);
+  display: grid;
+  grid-template-columns: minmax(0, var(--table-width)) 20rem;
+  gap: 1rem 1.5rem;
+  place-content: center;
+  min-height: 100dvh;
+  padding: 1rem 1.5rem;
+  background: none;
+}
+
+main > header { grid-column: 1 / -1 }
+
+h1 { color: var(--gold); font-size: 2rem; letter-spacing: 0 }
+
+.worktop {
   position: relative;
   aspect-ratio: 5 / 3;
   overflow: hidden;
   border-radius: 14px;
+  box-shadow: 0 0 0 1px rgb(246 201 76 / 0.2), 0 18px 50px rgb(0 0 0 / 0.45);
+  user-select: none;
 }
 
-.stage canvas { position: absolute; inset: 0; width: 100%; height: 100% }
+.worktop canvas { position: absolute; inset: 0; width: 100%; height: 100% }
+
+#roll { touch-action: none; cursor: grab }
+
+@media (max-width: 56rem) {
+  main { grid-template-columns: minmax(0, 1fr); align-content: start; padding: 0.75rem }
+  h1 { font-size: 1.6rem }
+}

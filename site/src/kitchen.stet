@@ -17,7 +17,7 @@ const undone_slack = 4 * mm
 // Each millimeter of pull takes this many off the loop's radius. A jerk is spread over several
 // ticks, so that the rice has time to give way.
 const purchase = 0.15
-const fastest_pull = 120
+const fastest_pull = 70
 
 // How long a lost tie stays in the picture.
 pub const loss_ticks = ticks_per_second * 3 / 4

@@ -10,7 +10,7 @@ fn Kitchen.run(edit self, seconds: Int) {
 fn Kitchen.pull(edit self, x: F64, distance: F64) {
   expect @press(Point { x })
   @move_hand(Point { x, y: distance })
-  @run(1)
+  @run(3)
 }
 
 fn Kitchen.tensions(self) -> List<Int> {
@@ -64,7 +64,9 @@ test "a jerk to a snug length doesn't snap a tie, but too long a pull does" {
   var kitchen = bare_kitchen()
   kitchen.pull(100.0, 70.0)
   expect kitchen.parcel.ties.all.size == 1
-  kitchen.pull(200.0, 140.0)
+  expect kitchen.press(Point { x: 200.0 })
+  kitchen.move_hand(Point { x: 200.0, y: 104.0 })
+  kitchen.run(1)
   expect kitchen.losses.map(loss => (loss.tie.id, loss.has_snapped)) == [(2, true)]
   expect kitchen.gesture is none
   kitchen.run(1)

@@ -18,6 +18,7 @@ pub fn paint(pen: Pen) {
     paint_plank(pen, scene.top + F64(plank) * plank_height, edit rng)
   }
 
+  paint_lamplight(pen)
   for (x, y, size) in blossoms { paint_blossom(pen, Point { x, y }, size, rng.float() * tau) }
 }
 

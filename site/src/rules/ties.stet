@@ -9,6 +9,10 @@ pub const tie_width = 5 * mm
 pub const newton = 1000
 pub const breaking_tension = 100 * newton
 
+// A snug tie holds the leaf shut, and has enough to spare for when the rice swells.
+pub const snug_tension = 25 * newton
+pub const snug_limit = 60 * newton
+
 // The tension that a tie gains for each micrometer that its loop is stretched.
 pub const stiffness = 25
 

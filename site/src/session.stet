@@ -1,0 +1,54 @@
+// The page's state, and the things that its controls can do to it.
+import widgets/toasts
+import ./kitchen { Kitchen, Loss, first_parcel }
+import ./rules/parcel { ticks_per_second }
+import ./scene { Point }
+
+// A hidden tab gets no frames, so a longer gap than this counts as this long.
+const longest_frame_ms = 100.0
+const tick_ms = 1000.0 / F64(ticks_per_second)
+
+pub var current = Kitchen(first_parcel())
+
+pub fn press(point: Point) { _ = @current.press(point) }
+
+pub fn move_hand(point: Point) { @current.move_hand(point) }
+
+pub fn release() { @current.release() }
+
+task pass_time {
+  var last_frame = await Window.next_frame(), owed_ms = 0.0
+  loop {
+    now = await Window.next_frame()
+    owed_ms += min(now - last_frame, longest_frame_ms)
+    last_frame = now
+    ticks = (owed_ms / tick_ms).to_int_clamped(0, ticks_per_second)
+    owed_ms -= F64(ticks) * tick_ms
+    advance(ticks)
+  }
+}
+
+fn advance(ticks: Int) {
+  var next = @current
+  for _ in 0..ticks {
+    for loss in next.tick() { report(loss) }
+  }
+
+  if next != @current { @current = next }
+}
+
+fn report(loss: Loss) {
+  toasts.show(
+    if loss.has_snapped { "A tie snapped." } else { "A tie slid off the end." },
+    kind: :warning,
+    duration: 3s,
+  )
+}
+
+// A button that's let go while another window has the focus is never reported.
+task release_on_leaving {
+  loop {
+    await Window.wait_for(["blur"])
+    release()
+  }
+}

@@ -1,0 +1,77 @@
+// The canvas, and the pointer on it.
+import browser
+import ./kitchen { Kitchen }
+import ./paint/picture
+import ./paint/tabletop
+import ./scene
+import ./scene { Point }
+import ./session
+
+const most_pixels_across = 2000
+
+pub view Worktop() {
+  // Only the first finger down is followed.
+  var pointer_id: Int? = none
+
+  fn press(event: PointerEvent) {
+    if event.button != 0 or (@pointer_id is not none and session.current.gesture is not none) {
+      return
+    }
+
+    @pointer_id = event.id
+    session.press(point_of(event))
+  }
+
+  fn lift(event: PointerEvent) {
+    if @pointer_id != event.id { return }
+    @pointer_id = none
+    session.release()
+  }
+
+  <div class="worktop">
+    <canvas width="1800" height="1080" aria-hidden="true" on.mount={paint_table(element)}></canvas>
+    <canvas
+      id="roll"
+      role="img"
+      aria-label="The roll"
+      on.mount={await keep_painted(element)}
+      on.pointerdown={press(event)}
+      on.pointermove={if @pointer_id == event.id { session.move_hand(point_of(event)) }}
+      on.pointerup={lift(event)}
+      on.pointercancel={lift(event)}
+    ></canvas>
+  </div>
+}
+
+fn point_of(event: PointerEvent) -> Point {
+  Point { x: scene.left, y: scene.top }
+    + Point { x: event.x, y: event.y } * (scene.width / event.width)
+}
+
+fn paint_table(canvas: HTMLCanvasElement) {
+  if canvas.get_context("2d") is some(pen) { tabletop.paint(pen) }
+}
+
+// Paints only in frames where something has changed, so that a roll at rest costs little.
+fn keep_painted(canvas: HTMLCanvasElement) {
+  pen = canvas.get_context("2d") else return
+  var painted: Kitchen? = none
+  loop {
+    if fit_to_screen(canvas) or painted != session.current {
+      picture.paint(pen, session.current)
+      painted = session.current
+    }
+
+    _ = await Window.next_frame()
+  }
+}
+
+// Gives the canvas a pixel for each of the screen's. Returns true if that wiped it.
+fn fit_to_screen(canvas: HTMLCanvasElement) -> Bool {
+  width =
+    (F64(canvas.client_width) * window.device_pixel_ratio).to_int_clamped(1, most_pixels_across)
+  if width == canvas.width { return false }
+  canvas.width = width
+  canvas.height = (F64(width) * scene.height / scene.width).round()
+  true
+}

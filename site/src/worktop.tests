@@ -1,0 +1,62 @@
+import test_tabs { wait }
+import ./helpers {
+  color, drawn_radius, hold, is_leaf, is_straw, open_kitchen, point, pull, roll, to_pixels,
+}
+
+with test_tabs
+
+test "a green roll about 80 mm thick lies across the table" {
+  tab = open_kitchen()
+  expect is_leaf(color(tab, 150.0, 0.0))
+  expect 38.0 < drawn_radius(tab, 150.0) < 43.0
+}
+
+test "a pull draws a tie in a groove, and the roll bulges elsewhere" {
+  tab = open_kitchen()
+  (middle, far_off) = (drawn_radius(tab, 150.0), drawn_radius(tab, 40.0))
+  pull(tab, 150.0, 72.0)
+  wait(1s)
+  expect is_straw(color(tab, 150.6, -20.0))
+  expect drawn_radius(tab, 150.0) < middle - 5.0
+  expect drawn_radius(tab, 40.0) > far_off + 0.2
+}
+
+test "dragging a tie up takes it off, and its groove fills in" {
+  tab = open_kitchen()
+  before = drawn_radius(tab, 150.0)
+  pull(tab, 150.0, 50.0)
+  pull(tab, 150.0, -100.0)
+  wait(1s)
+  expect is_leaf(color(tab, 150.6, -20.0))
+  expect drawn_radius(tab, 150.0).is_near(before, 0.5)
+}
+
+test "a tie that's pulled too far snaps, and moving on doesn't pull another" {
+  tab = open_kitchen()
+  hold(tab, 150.0, 103.0)
+  expect tab.is_visible("A tie snapped.")
+  point(tab, 150.0, 40.0)
+  wait(1s)
+  expect is_leaf(color(tab, 150.6, -20.0))
+}
+
+test "a tie on the end slides off" {
+  tab = open_kitchen()
+  pull(tab, 3.0, 10.0)
+  expect tab.is_visible("A tie slid off the end.")
+}
+
+test "a second finger doesn't disturb a pull, and an interrupted touch ends it" {
+  tab = open_kitchen()
+  (x, y) = to_pixels(tab, 150.0, 0.0)
+  (other_x, far_down) = to_pixels(tab, 110.0, 50.0)
+  tab.finger_down(roll, x, y)
+  tab.finger_down(roll, other_x, y, finger: 2)
+  tab.finger_up(finger: 2)
+  tab.finger_move(roll, x, far_down)
+  wait(1s)
+  expect is_leaf(color(tab, 110.6, -20.0)) and is_straw(color(tab, 150.0, 50.0))
+  tab.cancel_touch()
+  wait(200ms)
+  expect is_straw(color(tab, 150.6, -20.0)) and not is_straw(color(tab, 150.0, 50.0))
+}
