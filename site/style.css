@@ -25,18 +25,7 @@ main > header { grid-column: 1 / -1 }
 
 h1 { color: var(--gold); font-size: 2rem; letter-spacing: 0 }
 
-.worktop {
-  position: relative;
-  aspect-ratio: 5 / 3;
-  overflow: hidden;
-  border-radius: 14px;
-  box-shadow: 0 0 0 1px rgb(246 201 76 / 0.2), 0 18px 50px rgb(0 0 0 / 0.45);
-  user-select: none;
-}
-
-.worktop canvas { position: absolute; inset: 0; width: 100%; height: 100% }
-
-#roll { touch-action: none; cursor: grab }
+.bench { position: relative; container-type: inline-size }
 
 @media (max-width: 56rem) {
   main { grid-template-columns: minmax(0, 1fr); align-content: start; padding: 0.75rem }

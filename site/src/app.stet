@@ -1,4 +1,6 @@
 import widgets/toasts
+import ./gauges { Gauges }
+import ./panel { Panel }
 import ./worktop { Worktop }
 
 view Page() {
@@ -9,7 +11,11 @@ view Page() {
         <p><span lang="vi">"Bánh tét"</span>", sticky rice and mung bean in a banana leaf"</p>
       </hgroup>
     </header>
-    <section class="bench" aria-label="The table"><Worktop/></section>
+    <section class="bench" aria-label="The table">
+      <Gauges/>
+      <Worktop/>
+    </section>
+    <Panel/>
     <toasts.ToastList/>
   </main>
 }

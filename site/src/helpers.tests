@@ -59,3 +59,8 @@ pub fn is_leaf(seen: TestColor) -> Bool {
 pub fn is_straw(seen: TestColor) -> Bool {
   seen.a == 255 and seen.r > 170 and seen.r > seen.g > seen.b
 }
+
+// The number on each pin, from left to right.
+pub fn tensions(tab: BrowserTab) -> List<Int> {
+  tab.texts(css(".gauges b")).map(shown => shown.to_int() else panic("a pin has a number"))
+}

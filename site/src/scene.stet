@@ -26,3 +26,6 @@ pub fn unleaned(x: F64, raised: F64) -> F64 { middle + (x - middle) / (1.0 + rai
 pub fn on_ring(x: F64, radius: F64, angle: F64) -> Point {
   Point { x: leaned(x, radius * angle.cos()), y: radius * angle.sin() }
 }
+
+// How far across the picture a place is, as a percentage.
+pub fn percent_across(x: F64) -> F64 { (x - left) / width * 100.0 }

@@ -10,7 +10,14 @@ const tick_ms = 1000.0 / F64(ticks_per_second)
 
 pub var current = Kitchen(first_parcel())
 
-pub fn press(point: Point) { _ = @current.press(point) }
+pub live outline = @current.parcel.outline()
+
+// The hint that shows how to pull stays until the player has taken hold of something.
+pub var has_begun = false
+
+pub fn press(point: Point) {
+  if @current.press(point) { @has_begun = true }
+}
 
 pub fn move_hand(point: Point) { @current.move_hand(point) }
 

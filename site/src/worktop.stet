@@ -40,6 +40,9 @@ pub view Worktop() {
       on.pointerup={lift(event)}
       on.pointercancel={lift(event)}
     ></canvas>
+    if not session.has_begun {
+      <p class="hint"><span class="fingertip"></span>"Press on the roll and pull down"</p>
+    }
   </div>
 }
 

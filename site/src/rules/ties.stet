@@ -30,6 +30,14 @@ pub fn Tie.tension(self, outline: Outline) -> Int {
   max(0, outline.radius_at(@at) - @loop_radius) * stiffness
 }
 
+pub type Fit = loose | snug | tight
+
+// This goes by whole newtons, so that it agrees with the number that the player is shown.
+pub fn Tie.fit(self, outline: Outline) -> Fit {
+  shown = @tension(outline) / newton * newton
+  if shown < snug_tension { :loose } else if shown <= snug_limit { :snug } else { :tight }
+}
+
 // The steepest slope that the tie can hold on to. A tight one bites into the leaf, and holds more.
 pub fn Tie.grip(self, outline: Outline, surface: Surface) -> Int {
   claim result >= surface.grip > 0

@@ -31,6 +31,14 @@ test "a loop that's stretched 2 mm has 50 newtons in it, and a loose one has non
   expect Tie { id: 1, at: 150 * mm, loop_radius: 103 * mm }.tension(cone(0)) == 0
 }
 
+test "a tie is snug from 25 newtons to 60" {
+  fits = [999, 1000, 2439, 2440].map(stretch => {
+    Tie { id: 1, at: 150 * mm, loop_radius: 100 * mm - stretch }.fit(cone(0)).name
+  })
+
+  expect fits == ["loose", "snug", "snug", "tight"]
+}
+
 test "a tie holds on a slope that equals its grip, and slips down one that beats it" {
   expect place_after_a_tick(500 * mm, 220, :dry) == 150 * mm
   expect place_after_a_tick(500 * mm, 230, :dry) == 150 * mm - 10

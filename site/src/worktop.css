@@ -1,0 +1,51 @@
+.worktop {
+  position: relative;
+  aspect-ratio: 5 / 3;
+  overflow: hidden;
+  border-radius: 14px;
+  box-shadow: 0 0 0 1px rgb(246 201 76 / 0.2), 0 18px 50px rgb(0 0 0 / 0.45);
+  user-select: none;
+}
+
+.worktop canvas { position: absolute; inset: 0; width: 100%; height: 100% }
+
+#roll { touch-action: none; cursor: grab }
+
+.hint {
+  position: absolute;
+  top: 76%;
+  left: 50%;
+  margin: 0;
+  padding: 0.35em 0.9em;
+  border-radius: 2em;
+  background: rgb(24 10 4 / 0.72);
+  color: #fff3d6;
+  font-size: clamp(0.75rem, 1.9cqw, 1.1rem);
+  white-space: nowrap;
+  translate: -50% 6cqw;
+  pointer-events: none;
+}
+
+.fingertip {
+  position: absolute;
+  bottom: 100%;
+  left: calc(50% - 2cqw);
+  width: 4cqw;
+  height: 4cqw;
+  border: 2px solid #fff;
+  border-radius: 50%;
+  background: rgb(255 255 255 / 0.4);
+  translate: 0 -18.5cqw;
+  animation: pull 2.2s ease-in-out infinite;
+}
+
+@keyframes pull {
+  0% { scale: 1.5 }
+  20% { scale: 1; translate: 0 -18.5cqw }
+  75% { opacity: 1; translate: 0 -2cqw }
+  100% { opacity: 0; translate: 0 -2cqw }
+}
+
+@media (prefers-reduced-motion: reduce) {
+  .fingertip { animation: none }
+}
