@@ -8,7 +8,7 @@ import ./contour
 import ./contour { Contour }
 import ./shading
 
-const vein_count = 132
+const vein_count = 110
 
 // The angles of the leaf's loose edges, and of the folds that close each end.
 const hems = [0.62, 3.4]
@@ -24,7 +24,6 @@ pub fn paint(pen: Pen, shape: Contour, spin: F64, cooked: F64) {
   trace_contour(pen, shape)
   pen.clip()
   paint_light(pen, shading.pixels(shape, color(cooked), spin))
-  paint_veins(pen, shape, spin)
   for angle in hems { paint_hem(pen, shape, angle + spin) }
   for angle in folds {
     paint_fold(pen, shape, contour.start, 30.0, angle + spin)
@@ -32,17 +31,23 @@ pub fn paint(pen: Pen, shape: Contour, spin: F64, cooked: F64) {
   }
 
   pen.restore()
+
+  // So many lines are much quicker to draw once the clip is gone.
+  paint_veins(pen, shape, spin)
 }
 
-// Several faint copies make a soft edge, and cost far less than a blur.
+// It's painted on a very coarse sheet, since enlarging that blurs it at little cost.
 pub fn paint_shadow(pen: Pen, shape: Contour) {
-  for layer in 1..=10 {
-    pen.save()
-    pen.translate(0.4 * F64(layer), 0.9 * F64(layer))
-    trace_contour(pen, shape)
-    fill(pen, "rgb(14 5 0 / 0.085)")
-    pen.restore()
-  }
+  (left, top, coarseness) = (-15.0, -65.0, 5.0)
+  sheet = OffscreenCanvas(66, 26)
+  sheet_pen = sheet.get_context("2d") else panic("a new canvas has a 2D context")
+  sheet_pen.fill_style = "rgb(14 5 0 / 0.56)"
+  sheet_pen.scale(1.0 / coarseness, 1.0 / coarseness)
+  sheet_pen.translate(-left, -top)
+  for i, radius in shape.radii { sheet_pen.line_to(contour.start + F64(i), -radius) }
+  for i, radius in reverse shape.radii { sheet_pen.line_to(contour.start + F64(i), radius) }
+  sheet_pen.fill()
+  pen.draw_image(sheet, left + 2.5, top + 5.5, 66.0 * coarseness, 26.0 * coarseness)
 }
 
 fn paint_light(pen: Pen, pixels: [u8]) {
@@ -53,14 +58,10 @@ fn paint_light(pen: Pen, pixels: [u8]) {
 }
 
 fn paint_veins(pen: Pen, shape: Contour, spin: F64) {
-  for (first, tone) in [(0, "rgb(8 44 6 / 0.2)"), (1, "rgb(226 255 170 / 0.13)")] {
-    pen.begin_path()
-    for vein in first..vein_count by 2 {
-      angle = spin + (F64(vein) + 0.4 * F64(vein * vein).sin()) * tau / F64(vein_count)
-      if angle.cos() > 0.2 { add_line(pen, lengthwise(shape, angle)) }
-    }
-
-    stroke(pen, tone, 0.28)
+  for vein in 0..vein_count {
+    angle = spin + (F64(vein) + 0.4 * F64(vein * vein).sin()) * tau / F64(vein_count)
+    tone = if vein % 2 == 0 { "rgb(8 44 6 / 0.2)" } else { "rgb(226 255 170 / 0.13)" }
+    if angle.cos() > 0.2 { stroke_line(pen, lengthwise(shape, angle), tone, 0.28) }
   }
 }
 
