@@ -1,6 +1,7 @@
 import widgets/toasts
 import ./gauges { Gauges }
 import ./panel { Panel }
+import ./toolbar { Toolbar }
 import ./worktop { Worktop }
 
 view Page() {
@@ -14,6 +15,7 @@ view Page() {
     <section class="bench" aria-label="The table">
       <Gauges/>
       <Worktop/>
+      <Toolbar/>
     </section>
     <Panel/>
     <toasts.ToastList/>

@@ -64,3 +64,5 @@ pub fn is_straw(seen: TestColor) -> Bool {
 pub fn tensions(tab: BrowserTab) -> List<Int> {
   tab.texts(css(".gauges b")).map(shown => shown.to_int() else panic("a pin has a number"))
 }
+
+pub fn is_skin(seen: TestColor) -> Bool { seen.a > 200 and seen.r > seen.g + 30 > seen.b + 40 }

@@ -19,12 +19,16 @@ const undone_slack = 4 * mm
 const purchase = 0.15
 const fastest_pull = 70
 
+// The roll goes no farther than this from the middle of the table.
+const farthest_roll = 17.0
+
 // How long a lost tie stays in the picture.
 pub const loss_ticks = ticks_per_second * 3 / 4
 
 // `from_y` and `loop_radius` are from when the tie was taken hold of.
 pub data Pull { id: Int, from_y: F64, loop_radius: Int }
-pub type Gesture = pulling(Pull)
+pub type Gesture = pulling(Pull) | squeezing | rolling(from_y: F64)
+pub type Tool = tie | squeeze | roll
 
 pub data Loss { tie: Tie, has_snapped: Bool, age: Int = 0 }
 
@@ -32,6 +36,7 @@ pub type Kitchen {
   pub readonly parcel: Parcel,
   pub readonly hand: Point = Point {},
   pub readonly gesture: Gesture? = none,
+  pub readonly rolled_by: F64 = 0.0,
   pub readonly losses: List<Loss> = [],
 }
 
@@ -42,7 +47,7 @@ pub fn first_parcel() -> Parcel {
   var kitchen = Kitchen(Parcel(Packing.by_hand(1)))
   for at in [75.0, 225.0] {
     x = scene.leaned(at, 40.0)
-    _ = kitchen.press(Point { x })
+    _ = kitchen.press(Point { x }, :tie)
     kitchen.move_hand(Point { x, y: 44.0 })
     for _ in 0..2 * ticks_per_second { _ = kitchen.tick() }
   }
@@ -53,9 +58,10 @@ pub fn first_parcel() -> Parcel {
 // The place along the roll that's under a point, or none if the point is off the roll.
 pub fn Kitchen.place_under(self, point: Point) -> Int? {
   radius = to_mm(@parcel.outline().radius_at(from_mm(point.x)))
-  raised = max(0.0, radius * radius - point.y * point.y).sqrt()
+  off_axis = (point.y - @rolled_by).abs()
+  raised = max(0.0, radius * radius - off_axis * off_axis).sqrt()
   at = from_mm(scene.unleaned(point.x, raised))
-  if 0 <= at <= roll_length and point.y.abs() <= radius + roll_reach { at } else { none }
+  if 0 <= at <= roll_length and off_axis <= radius + roll_reach { at } else { none }
 }
 
 pub fn Kitchen.tie_near(self, at: Int) -> Tie? {
@@ -76,13 +82,22 @@ pub fn Kitchen.is_undone(self, tie: Tie) -> Bool {
 }
 
 // Returns whether the press took hold of anything.
-pub fn Kitchen.press(edit self, point: Point) -> Bool {
+pub fn Kitchen.press(edit self, point: Point, tool: Tool) -> Bool {
   @release()
   @hand = point
   at = @place_under(point) else return false
-  tie = (@tie_near(at) else @loop_tie(at)) else return false
-  @gesture = :pulling(Pull { id: tie.id, from_y: point.y, loop_radius: tie.loop_radius })
-  true
+  @gesture = match tool {
+    :tie => @take_tie(at)
+    :squeeze => some(:squeezing)
+    :roll => some(:rolling(point.y))
+  }
+
+  @gesture is not none
+}
+
+fn Kitchen.take_tie(edit self, at: Int) -> Gesture? {
+  tie = try (@tie_near(at) else @loop_tie(at))
+  :pulling(Pull { id: tie.id, from_y: @hand.y, loop_radius: tie.loop_radius })
 }
 
 fn Kitchen.loop_tie(edit self, at: Int) -> Tie? {
@@ -110,11 +125,25 @@ pub fn Kitchen.tick(edit self) -> List<Loss> {
 
 fn Kitchen.follow_hand(edit self) -> Handling {
   match copy @gesture {
-    some(:pulling(pull)) => @draw_in(pull)
-    none => {}
+    some(:pulling(pull)) => {
+      @draw_in(pull)
+      @roll_toward(0.0)
+    }
+    some(:squeezing) => :squeezed(@place_of_hand())
+    // A roll under a palm goes half as far as the palm does.
+    some(:rolling(from_y)) => @roll_toward((@hand.y - from_y) / 2.0)
+    none => @roll_toward(0.0)
   }
+}
 
-  :resting
+pub fn Kitchen.place_of_hand(self) -> Int { from_mm(@hand.x).clamp(0, roll_length) }
+
+fn Kitchen.roll_toward(edit self, y: F64) -> Handling {
+  gap = y.clamp(-farthest_roll, farthest_roll) - @rolled_by
+  if gap.abs() < 0.05 { return :resting }
+  distance = gap * 0.07
+  @rolled_by += distance
+  :rolled(distance)
 }
 
 fn Kitchen.draw_in(edit self, pull: Pull) {

@@ -8,7 +8,7 @@ fn Kitchen.run(edit self, seconds: Int) {
 
 // Presses on the roll's axis, and drags down.
 fn Kitchen.pull(edit self, x: F64, distance: F64) {
-  expect @press(Point { x })
+  expect @press(Point { x }, :tie)
   @move_hand(Point { x, y: distance })
   @run(3)
 }
@@ -43,7 +43,7 @@ test "a press beside a tie takes hold of that one, and goes on from its tension"
 test "a press off the roll does nothing" {
   var kitchen = bare_kitchen()
   (x, y) = each((150.0, 70.0), (150.0, -70.0), (-15.0, 0.0), (320.0, 0.0))
-  expect not kitchen.press(Point { x, y })
+  expect not kitchen.press(Point { x, y }, each(Tool.tie, Tool.squeeze, Tool.roll))
   expect kitchen.parcel.ties.all.is_empty() and kitchen.gesture is none
 }
 
@@ -64,7 +64,7 @@ test "a jerk to a snug length doesn't snap a tie, but too long a pull does" {
   var kitchen = bare_kitchen()
   kitchen.pull(100.0, 70.0)
   expect kitchen.parcel.ties.all.size == 1
-  expect kitchen.press(Point { x: 200.0 })
+  expect kitchen.press(Point { x: 200.0 }, :tie)
   kitchen.move_hand(Point { x: 200.0, y: 104.0 })
   kitchen.run(1)
   expect kitchen.losses.map(loss => (loss.tie.id, loss.has_snapped)) == [(2, true)]
@@ -75,4 +75,29 @@ test "a jerk to a snug length doesn't snap a tie, but too long a pull does" {
 
 test "the first roll has two ties that are fairly tight" {
   expect Kitchen(first_parcel()).tensions().map(tension => 30 < tension < 45) == [true, true]
+}
+
+test "a squeeze follows the hand, and stays on the roll" {
+  var kitchen = bare_kitchen()
+  expect kitchen.press(Point { x: 100.0 }, :squeeze)
+  kitchen.move_hand(Point { x: 200.0 })
+  kitchen.run(1)
+  outline = kitchen.parcel.outline()
+  expect outline.radius_at(200 * mm) < outline.radius_at(100 * mm) - 5 * mm
+  kitchen.move_hand(Point { x: 900.0 })
+  expect kitchen.place_of_hand() == 300 * mm
+}
+
+test "the roll goes half as far as the hand, up to a limit, and comes back when it's let go" {
+  var kitchen = bare_kitchen()
+  expect kitchen.press(Point { x: 100.0, y: 5.0 }, :roll)
+  for (hand_y, expected) in [(25.0, 10.0), (-200.0, -17.0)] {
+    kitchen.move_hand(Point { x: 100.0, y: hand_y })
+    kitchen.run(1)
+    expect kitchen.rolled_by.is_near(expected, 0.1)
+  }
+
+  kitchen.release()
+  kitchen.run(1)
+  expect kitchen.rolled_by.is_near(0.0, 0.1)
 }

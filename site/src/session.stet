@@ -1,6 +1,6 @@
 // The page's state, and the things that its controls can do to it.
 import widgets/toasts
-import ./kitchen { Kitchen, Loss, first_parcel }
+import ./kitchen { Kitchen, Loss, Tool, first_parcel }
 import ./rules/parcel { ticks_per_second }
 import ./scene { Point }
 
@@ -10,13 +10,19 @@ const tick_ms = 1000.0 / F64(ticks_per_second)
 
 pub var current = Kitchen(first_parcel())
 
+pub var tool = Tool.tie
 pub live outline = @current.parcel.outline()
 
 // The hint that shows how to pull stays until the player has taken hold of something.
 pub var has_begun = false
 
+pub fn choose(chosen: Tool) {
+  release()
+  @tool = chosen
+}
+
 pub fn press(point: Point) {
-  if @current.press(point) { @has_begun = true }
+  if @current.press(point, @tool) { @has_begun = true }
 }
 
 pub fn move_hand(point: Point) { @current.move_hand(point) }

@@ -40,7 +40,7 @@ pub view Worktop() {
       on.pointerup={lift(event)}
       on.pointercancel={lift(event)}
     ></canvas>
-    if not session.has_begun {
+    if not session.has_begun and session.tool == :tie {
       <p class="hint"><span class="fingertip"></span>"Press on the roll and pull down"</p>
     }
   </div>

@@ -1,6 +1,7 @@
-import test_tabs { wait }
+import test_tabs { css, wait }
 import ./helpers {
-  color, drawn_radius, hold, is_leaf, is_straw, open_kitchen, point, pull, roll, to_pixels,
+  color, drawn_radius, hold, is_leaf, is_skin, is_straw, open_kitchen, point, pull, roll, tensions,
+  to_pixels,
 }
 
 with test_tabs
@@ -59,4 +60,34 @@ test "a second finger doesn't disturb a pull, and an interrupted touch ends it" 
   tab.cancel_touch()
   wait(200ms)
   expect is_straw(color(tab, 150.6, -20.0)) and not is_straw(color(tab, 150.0, 50.0))
+}
+
+test "a squeeze thins the roll under the fingers and loads the ties, until it's let go" {
+  tab = open_kitchen()
+  before = tensions(tab)
+  tab.click("Squeeze")
+  hold(tab, 150.0, 0.0)
+  squeezed = tensions(tab)
+  expect squeezed.size == 2 and squeezed[0] > before[0] + 4 and squeezed[1] > before[1] + 4
+  expect is_skin(color(tab, 153.0, 45.0))
+  expect tab.texts(css(".tally dd"))[1..] == ["900,000", "300,000"]
+  tab.pointer_up()
+  wait(1s)
+  expect tensions(tab)[0] < squeezed[0] - 3 and not is_skin(color(tab, 153.0, 45.0))
+}
+
+test "rolling moves the roll, and evens it out" {
+  tab = open_kitchen()
+  before = drawn_radius(tab, 268.0) - drawn_radius(tab, 32.0)
+  tab.click("Roll")
+  hold(tab, 150.0, 40.0)
+  expect is_leaf(color(tab, 110.0, 50.0)) and color(tab, 110.0, -30.0).a < 200
+  for y in [-40.0, 40.0, -40.0, 40.0] {
+    point(tab, 150.0, y)
+    wait(200ms)
+  }
+
+  tab.pointer_up()
+  wait(1s)
+  expect before > 3.0 and drawn_radius(tab, 268.0) - drawn_radius(tab, 32.0) < before / 2.0
 }

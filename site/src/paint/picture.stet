@@ -1,27 +1,45 @@
 // Paints all that moves, from the bottom up.
 import browser
 import ../kitchen { Kitchen }
+import ../rules/outline { to_mm }
+import ../scene { Point }
 import ./brush { Pen }
 import ./contour { Contour }
+import ./fingers
 import ./leaf
 import ./strips
+
+const rolling_radius = 40.0
 
 pub fn paint(pen: Pen, kitchen: Kitchen) {
   brush.begin_scene(pen)
   shape = Contour.of(kitchen.parcel.outline())
+  spin = kitchen.rolled_by / rolling_radius
+  pen.translate(0, kitchen.rolled_by)
   leaf.paint_shadow(pen, shape)
-  leaf.paint(pen, shape, 0.0, 0.0)
-  paint_ties(pen, kitchen)
+  leaf.paint(pen, shape, spin, 0.0)
+  paint_ties(pen, kitchen, spin)
+  paint_fingers(pen, kitchen, shape)
 }
 
-fn paint_ties(pen: Pen, kitchen: Kitchen) {
+fn paint_ties(pen: Pen, kitchen: Kitchen, spin: F64) {
   outline = kitchen.parcel.outline()
+  held = kitchen.hand - Point { y: kitchen.rolled_by }
   for tie in kitchen.parcel.ties.all {
-    hand = if kitchen.held_tie()?.id == tie.id { some(kitchen.hand) } else { none }
+    hand = if kitchen.held_tie()?.id == tie.id { some(held) } else { none }
     pen.global_alpha = if kitchen.is_undone(tie) { 0.45 } else { 1.0 }
-    strips.paint(pen, tie, outline, 0.0, hand)
+    strips.paint(pen, tie, outline, spin, hand)
   }
 
   pen.global_alpha = 1
   for loss in kitchen.losses { strips.paint_loss(pen, loss) }
+}
+
+fn paint_fingers(pen: Pen, kitchen: Kitchen, shape: Contour) {
+  x = to_mm(kitchen.place_of_hand())
+  match kitchen.gesture {
+    some(:squeezing) => fingers.paint_pinch(pen, x, shape.radius(x))
+    some(:rolling(_)) => fingers.paint_flat(pen, Point { x, y: kitchen.rolled_by })
+    else => {}
+  }
 }

@@ -19,7 +19,7 @@ const finger_pressure = 11.0
 const denting = 0.0004
 
 // Each millimeter of rolling takes away this share of the lumps.
-const smoothing = 0.006
+const smoothing = 0.01
 
 // What's being done to the parcel. `rolled` has the millimeters that it's rolled in this tick.
 pub type Handling = resting | squeezed(at: Int) | rolled(distance: F64) | simmered

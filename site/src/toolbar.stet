@@ -1,0 +1,25 @@
+// The controls under the table.
+import icons { Icon }
+import ./kitchen { Tool }
+import ./session
+
+table advice(tool: Tool) -> Str {
+  :tie     => "Drag down to loop a tie and pull it tight. Drag one up to ease it, or to take it off."
+  :squeeze => "Press and hold to squeeze. The rice moves aside, and a dent stays behind."
+  :roll    => "Drag up and down to roll out the lumps. A loose tie may wander."
+}
+
+pub view Toolbar() {
+  <div class="toolbar">
+    <div class="segmented" role="group" aria-label="What your hand does">
+      <ToolButton tool={:tie}><Icon name={icons.lasso}/>"Tie"</ToolButton>
+      <ToolButton tool={:squeeze}><Icon name={icons.fold_vertical}/>"Squeeze"</ToolButton>
+      <ToolButton tool={:roll}><Icon name={icons.move_vertical}/>"Roll"</ToolButton>
+    </div>
+  </div>
+  <p class="advice">{advice(session.tool)}</p>
+}
+
+view ToolButton(tool: Tool, children: view()) {
+  <button aria-pressed={session.tool == tool} on.click={session.choose(tool)}>children()</button>
+}
