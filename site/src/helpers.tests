@@ -66,3 +66,9 @@ pub fn tensions(tab: BrowserTab) -> List<Int> {
 }
 
 pub fn is_skin(seen: TestColor) -> Bool { seen.a > 200 and seen.r > seen.g + 30 > seen.b + 40 }
+
+pub fn is_bean(seen: TestColor) -> Bool {
+  seen.a == 255 and seen.r > seen.g and seen.g > seen.b + 70
+}
+
+pub fn is_rice(seen: TestColor) -> Bool { seen.a == 255 and seen.g > 170 and seen.b > 130 }

@@ -11,6 +11,7 @@ const tick_ms = 1000.0 / F64(ticks_per_second)
 pub var current = Kitchen(first_parcel())
 
 pub var tool = Tool.tie
+pub var shows_inside = false
 pub live outline = @current.parcel.outline()
 
 // The hint that shows how to pull stays until the player has taken hold of something.
@@ -20,6 +21,8 @@ pub fn choose(chosen: Tool) {
   release()
   @tool = chosen
 }
+
+pub fn toggle_inside() { @shows_inside = not @shows_inside }
 
 pub fn press(point: Point) {
   if @current.press(point, @tool) { @has_begun = true }

@@ -1,7 +1,6 @@
 // The canvas, and the pointer on it.
 import browser
-import ./kitchen { Kitchen }
-import ./paint/picture
+import ./paint/picture { Picture }
 import ./paint/tabletop
 import ./scene
 import ./scene { Point }
@@ -58,11 +57,12 @@ fn paint_table(canvas: HTMLCanvasElement) {
 // Paints only in frames where something has changed, so that a roll at rest costs little.
 fn keep_painted(canvas: HTMLCanvasElement) {
   pen = canvas.get_context("2d") else return
-  var painted: Kitchen? = none
+  var painted: Picture? = none
   loop {
-    if fit_to_screen(canvas) or painted != session.current {
-      picture.paint(pen, session.current)
-      painted = session.current
+    latest = Picture { kitchen: session.current, shows_inside: session.shows_inside }
+    if fit_to_screen(canvas) or painted != latest {
+      latest.paint(pen)
+      painted = latest
     }
 
     _ = await Window.next_frame()

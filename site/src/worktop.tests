@@ -1,7 +1,7 @@
 import test_tabs { css, wait }
 import ./helpers {
-  color, drawn_radius, hold, is_leaf, is_skin, is_straw, open_kitchen, point, pull, roll, tensions,
-  to_pixels,
+  color, drawn_radius, hold, is_bean, is_leaf, is_rice, is_skin, is_straw, open_kitchen, point,
+  pull, roll, tensions, to_pixels,
 }
 
 with test_tabs
@@ -90,4 +90,18 @@ test "rolling moves the roll, and evens it out" {
   tab.pointer_up()
   wait(1s)
   expect before > 3.0 and drawn_radius(tab, 268.0) - drawn_radius(tab, 32.0) < before / 2.0
+}
+
+test "a peek shows the bean center, which is pinched beside a tight tie" {
+  tab = open_kitchen()
+  tab.click("Peek inside")
+  wait(200ms)
+  expect is_bean(color(tab, 146.0, -17.0)) and is_rice(color(tab, 146.0, -28.0))
+  expect is_rice(color(tab, 5.0, 0.0))
+  pull(tab, 150.0, 75.0)
+  wait(1s)
+  expect is_rice(color(tab, 146.0, -18.0)) and is_bean(color(tab, 146.0, -9.0))
+  tab.click("Peek inside")
+  wait(200ms)
+  expect is_leaf(color(tab, 146.0, -18.0))
 }

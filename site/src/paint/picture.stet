@@ -6,28 +6,33 @@ import ../scene { Point }
 import ./brush { Pen }
 import ./contour { Contour }
 import ./fingers
+import ./inside
 import ./leaf
 import ./strips
 
 const rolling_radius = 40.0
 
-pub fn paint(pen: Pen, kitchen: Kitchen) {
+// All that the picture depends on.
+pub data Picture { kitchen: Kitchen, shows_inside: Bool }
+
+pub fn Picture.paint(self, pen: Pen) {
+  kitchen = @kitchen
   brush.begin_scene(pen)
   shape = Contour.of(kitchen.parcel.outline())
   spin = kitchen.rolled_by / rolling_radius
   pen.translate(0, kitchen.rolled_by)
   leaf.paint_shadow(pen, shape)
-  leaf.paint(pen, shape, spin, 0.0)
-  paint_ties(pen, kitchen, spin)
+  if @shows_inside { inside.paint(pen, kitchen.parcel) } else { leaf.paint(pen, shape, spin, 0.0) }
+  paint_ties(pen, kitchen, spin, if @shows_inside { 0.4 } else { 1.0 })
   paint_fingers(pen, kitchen, shape)
 }
 
-fn paint_ties(pen: Pen, kitchen: Kitchen, spin: F64) {
+fn paint_ties(pen: Pen, kitchen: Kitchen, spin: F64, opacity: F64) {
   outline = kitchen.parcel.outline()
   held = kitchen.hand - Point { y: kitchen.rolled_by }
   for tie in kitchen.parcel.ties.all {
     hand = if kitchen.held_tie()?.id == tie.id { some(held) } else { none }
-    pen.global_alpha = if kitchen.is_undone(tie) { 0.45 } else { 1.0 }
+    pen.global_alpha = if kitchen.is_undone(tie) { 0.45 * opacity } else { opacity }
     strips.paint(pen, tie, outline, spin, hand)
   }
 

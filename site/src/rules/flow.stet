@@ -64,7 +64,11 @@ fn crowding(filling: Filling, outline: Outline, pressure: [F64]) -> List<F64> {
 fn bean_crowding(filling: Filling) -> List<F64> {
   room = List.filled_by(section_count, i => F64(filling.portions_in(i)).pow(2.5) * bean_taper(i))
   beans_per_room = F64(bean_portions) / room.sum()
-  List.filled_by(section_count, i => (F64(filling.bean[i]) - room[i] * beans_per_room) * bean_rate)
+  List.filled_by(section_count, i => {
+    // A slow rate would round down to nothing, and leave a crumb of bean in each plug.
+    rate = if room[i] == 0.0 { 1.0 } else { bean_rate }
+    (F64(filling.bean[i]) - room[i] * beans_per_room) * rate
+  })
 }
 
 fn bean_taper(section: Int) -> F64 {
@@ -95,7 +99,7 @@ fn across_seams(excess: [F64]) -> List<Int> {
   var crossing = List<Int>(), carried = 0.0
   for seam in 0..seam_count {
     carried += excess[seam] - average
-    crossing.push(carried.to_int_clamped(-100_000, 100_000))
+    crossing.push(carried.round().to_int_clamped(-100_000, 100_000))
   }
 
   crossing

@@ -1,7 +1,7 @@
 // The whole parcel, and what happens to it in one tick of time.
 import ./filling { Filling, bean_portions, rice_portions }
 import ./flow
-import ./outline { Outline, middle_of, to_mm }
+import ./outline { Outline, middle_of, radius_around, to_mm }
 import ./packing { Packing }
 import ./ties { Surface, Tie, Ties, slope_beats_grip }
 
@@ -39,6 +39,13 @@ pub fn Parcel.swell(self) -> Int {
 }
 
 pub fn Parcel.outline(self) -> Outline { Outline.of(@filling, @swell()) }
+
+// The radius of the bean center in each section.
+pub fn Parcel.bean_radii(self) -> List<Int> {
+  @filling.bean.map(portions => radius_around(portions, @swell()))
+}
+
+pub fn Parcel.cooked_share(self) -> F64 { F64(@ticks_simmered) / F64(simmer_ticks) }
 
 pub fn Parcel.is_cooked(self) -> Bool { @ticks_simmered >= simmer_ticks }
 

@@ -39,6 +39,11 @@ test "rice leaves a tight place for both sides, and the bean leaves faster" {
   expect bean_kept < rice_kept - 20 and rice_kept < 90
 }
 
+test "the ends are plugged with rice alone" {
+  bean = Parcel(Packing.by_hand(each(1..4))).filling.bean
+  expect bean[..4] == [0, 0, 0, 0] and bean[96..] == [0, 0, 0, 0]
+}
+
 test "every tightened loop loads all the others, even from the far end" {
   var parcel = Parcel(Packing.by_hand(1))
   for at in [38, 262, 150, 75, 225, 112, 188] {
