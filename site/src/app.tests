@@ -1,5 +1,5 @@
 import test_tabs { css, wait }
-import ./helpers { open_kitchen, pull, roll, tensions, to_pixels }
+import ./helpers { drawn_radius, open_kitchen, pull, roll, tensions, to_pixels }
 
 with test_tabs
 
@@ -29,4 +29,19 @@ test "a pin stands over its tie, and is as tall as its tension" {
   expect (pin.x + 1.0).is_near(tab.bounding_box(roll).x + across, 2.0)
   percent = 100.0 * pin.height / tab.bounding_box(css(".gauges")).height
   expect percent.is_near(F64(tensions(tab)[0]) + 0.5, 0.6)
+}
+
+test "simmering swells the roll, loads the ties and snaps a tight one" {
+  tab = open_kitchen()
+  pull(tab, 150.0, 80.0)
+  (before, radius) = (tensions(tab), drawn_radius(tab, 110.0))
+  tab.click("Simmer it")
+  expect tab.is_disabled("Squeeze")
+  wait(5s)
+  expect tab.is_visible("Hour 4 of 8") and tab.is_visible("A tie snapped.")
+  wait(7500ms)
+  after = tensions(tab)
+  expect before.size == 3 and after.size == 2 and after[0] > before[0] + 15
+  expect drawn_radius(tab, 110.0) > radius + 3.0
+  expect tab.texts(css(".tally dd")) == ["21%", "900,000", "300,000"]
 }

@@ -20,6 +20,8 @@
 .bands .tight { border-top: 1px dashed rgb(255 128 96 / 0.7); color: #ffb09a }
 .bands .snug { background: rgb(34 66 20 / 0.6); color: #c8f0a0 }
 
+.limit { position: absolute; top: 0.2em; right: 1.2cqw; margin: 0; color: #ffb09a; font-size: 0.9em }
+
 ol { position: absolute; inset: 0; margin: 0; padding: 0; list-style: none }
 
 li { --tone: #e9d8bd; position: absolute; bottom: 0; width: 2px; margin: 0 -1px; background: var(--tone) }

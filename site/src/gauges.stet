@@ -17,6 +17,7 @@ pub view Gauges() {
       </div>
       <div class="loose" style.height="{percent_of_breaking(snug_tension)}%">"loose"</div>
     </div>
+    <p class="limit">"snaps past {breaking_tension / newton} newtons"</p>
     <ol aria-label="Tension in each tie">
       for tie in session.current.parcel.ties.all { <Pin tie={tie}/> }
     </ol>

@@ -32,7 +32,10 @@ pub type Tool = tie | squeeze | roll
 
 pub data Loss { tie: Tie, has_snapped: Bool, age: Int = 0 }
 
+pub type Stage = tying | simmering | cooked
+
 pub type Kitchen {
+  pub readonly stage: Stage = :tying,
   pub readonly parcel: Parcel,
   pub readonly hand: Point = Point {},
   pub readonly gesture: Gesture? = none,
@@ -86,6 +89,7 @@ pub fn Kitchen.press(edit self, point: Point, tool: Tool) -> Bool {
   @release()
   @hand = point
   at = @place_under(point) else return false
+  if @stage != :tying { return false }
   @gesture = match tool {
     :tie => @take_tie(at)
     :squeeze => some(:squeezing)
@@ -112,15 +116,34 @@ pub fn Kitchen.release(edit self) {
   @gesture = none
 }
 
+pub fn Kitchen.simmer(edit self) {
+  if @stage != :tying { return }
+  @release()
+  @stage = :simmering
+}
+
 // Returns the ties that were lost in this tick.
 pub fn Kitchen.tick(edit self) -> List<Loss> {
-  handling = @follow_hand()
-  lost = @parcel.tick(handling).map(tie => Loss { tie, has_snapped: 0 <= tie.at <= roll_length })
+  lost = @tick_parcel().map(tie => Loss { tie, has_snapped: 0 <= tie.at <= roll_length })
   for edit loss in @losses { loss.age += 1 }
   @losses.retain(loss => loss.age < loss_ticks)
   @losses.extend(lost)
   if @gesture is some(:pulling(_)) and @held_tie() is none { @gesture = none }
   lost
+}
+
+fn Kitchen.tick_parcel(edit self) -> List<Tie> {
+  handling = @follow_hand()
+  match @stage {
+    :tying => @parcel.tick(handling)
+    :simmering => {
+      lost = @parcel.tick(:simmered)
+      if @parcel.is_cooked() { @stage = :cooked }
+      lost
+    }
+    // Cooked rice has set.
+    :cooked => []
+  }
 }
 
 fn Kitchen.follow_hand(edit self) -> Handling {

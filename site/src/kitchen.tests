@@ -101,3 +101,17 @@ test "the roll goes half as far as the hand, up to a limit, and comes back when 
   kitchen.run(1)
   expect kitchen.rolled_by.is_near(0.0, 0.1)
 }
+
+test "simmering lets go of the tie in hand, takes twelve seconds, and leaves the roll set" {
+  var kitchen = bare_kitchen()
+  kitchen.pull(150.0, 40.0)
+  kitchen.simmer()
+  expect kitchen.gesture is none and not kitchen.press(Point { x: 80.0 }, :tie)
+  kitchen.run(11)
+  expect kitchen.stage == :simmering
+  kitchen.run(1)
+  cooked = copy kitchen.parcel
+  kitchen.simmer()
+  kitchen.run(1)
+  expect kitchen.stage == :cooked and kitchen.parcel == cooked
+}

@@ -17,3 +17,6 @@ em { color: #b5ea7c; font-style: normal; font-weight: 600 }
 .tally div { display: flex; justify-content: space-between; padding: 0.3rem 0; border-top: 1px solid rgb(246 201 76 / 0.14) }
 .tally dt { color: #c9b69b }
 .tally dd { margin: 0 }
+
+button { min-height: 2.6rem }
+progress { width: 100% }

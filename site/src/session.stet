@@ -32,6 +32,11 @@ pub fn move_hand(point: Point) { @current.move_hand(point) }
 
 pub fn release() { @current.release() }
 
+pub fn simmer() {
+  @current.simmer()
+  @has_begun = true
+}
+
 task pass_time {
   var last_frame = await Window.next_frame(), owed_ms = 0.0
   loop {

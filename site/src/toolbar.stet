@@ -20,9 +20,17 @@ pub view Toolbar() {
       <Icon name={icons.eye}/>"Peek inside"
     </button>
   </div>
-  <p class="advice">{advice(session.tool)}</p>
+  <p class="advice">
+    if session.current.stage == :tying { {advice(session.tool)} }
+  </p>
 }
 
 view ToolButton(tool: Tool, children: view()) {
-  <button aria-pressed={session.tool == tool} on.click={session.choose(tool)}>children()</button>
+  <button
+    disabled={session.current.stage != :tying}
+    aria-pressed={session.tool == tool}
+    on.click={session.choose(tool)}
+  >
+    children()
+  </button>
 }

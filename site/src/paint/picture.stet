@@ -8,6 +8,7 @@ import ./contour { Contour }
 import ./fingers
 import ./inside
 import ./leaf
+import ./pot
 import ./strips
 
 const rolling_radius = 40.0
@@ -16,15 +17,33 @@ const rolling_radius = 40.0
 pub data Picture { kitchen: Kitchen, shows_inside: Bool }
 
 pub fn Picture.paint(self, pen: Pen) {
-  kitchen = @kitchen
   brush.begin_scene(pen)
-  shape = Contour.of(kitchen.parcel.outline())
-  spin = kitchen.rolled_by / rolling_radius
-  pen.translate(0, kitchen.rolled_by)
+  match @kitchen.stage {
+    :tying | :cooked => @paint_roll(pen)
+    :simmering => {
+      pot.paint_below(pen, @kitchen.parcel.ticks_simmered)
+      @paint_roll(pen)
+      pot.paint_above(pen, @kitchen.parcel.ticks_simmered)
+    }
+  }
+}
+
+fn Picture.paint_roll(self, pen: Pen) {
+  parcel = @kitchen.parcel
+  shape = Contour.of(parcel.outline())
+  spin = @kitchen.rolled_by / rolling_radius
+  pen.save()
+  pen.translate(0, @kitchen.rolled_by)
   leaf.paint_shadow(pen, shape)
-  if @shows_inside { inside.paint(pen, kitchen.parcel) } else { leaf.paint(pen, shape, spin, 0.0) }
-  paint_ties(pen, kitchen, spin, if @shows_inside { 0.4 } else { 1.0 })
-  paint_fingers(pen, kitchen, shape)
+  if @shows_inside {
+    inside.paint(pen, parcel)
+  } else {
+    leaf.paint(pen, shape, spin, parcel.cooked_share())
+  }
+
+  paint_ties(pen, @kitchen, spin, if @shows_inside { 0.4 } else { 1.0 })
+  paint_fingers(pen, @kitchen, shape)
+  pen.restore()
 }
 
 fn paint_ties(pen: Pen, kitchen: Kitchen, spin: F64, opacity: F64) {

@@ -17,7 +17,8 @@ pub fn paint(pen: Pen, tie: Tie, outline: Outline, spin: F64, hand: Point?) {
   x = to_mm(tie.at)
   radius = to_mm(max(tie.loop_radius, outline.radius_at(tie.at))) + 0.3
   tension = tie.tension(outline)
-  color = straw.toward(strained, F64(tension - snug_limit) / F64(breaking_tension - snug_limit))
+  strain = F64(tension - snug_limit) / F64(breaking_tension - snug_limit)
+  color = straw.toward(strained, strain.powi(3))
   paint_loop(pen, x, radius, color)
 
   // No two knots end up quite in line.
