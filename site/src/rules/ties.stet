@@ -9,7 +9,7 @@ pub const tie_width = 5 * mm
 pub const newton = 1000
 pub const breaking_tension = 100 * newton
 
-// A snug tie holds the leaf shut, and has enough to spare for when the rice swells.
+// A snug tie holds the leaf shut, and unless it's in a crowd, has enough to spare for the swelling.
 pub const snug_tension = 25 * newton
 pub const snug_limit = 60 * newton
 

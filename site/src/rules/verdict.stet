@@ -1,0 +1,91 @@
+// What grandmother looks for in a sliced cake. Lengths are in whole millimeters, as they're shown.
+import ./filling { section_count }
+import ./outline { mm, roll_length }
+import ./parcel { Parcel }
+
+// Water gets under the leaf where it goes farther than this without a tie.
+pub const longest_sealed = 60
+
+// The bean center's narrowest place, as a percentage of its widest.
+pub const least_center = 55
+
+// The most that the bulges may differ in thickness.
+pub const most_unevenness = 3
+
+// The bean center narrows by itself in this many sections at each end, so those aren't judged.
+const tapered_sections = 12
+
+pub data Stretch { from: Int, to: Int }
+
+pub fn Stretch.length(self) -> Int { @to - @from }
+
+pub type Mark = sealed | held | whole_center | even
+
+pub data Verdict {
+  stretches: List<Stretch>,
+  ties_in: Int,
+  ties_out: Int,
+  center: Int,
+  unevenness: Int,
+}
+
+// `raw` is the parcel as it went into the pot.
+pub fn Verdict.of(raw: Parcel, cooked: Parcel) -> Verdict {
+  Verdict {
+    stretches: stretches_between(sealing_places(raw, cooked)),
+    ties_in: raw.ties.all.size,
+    ties_out: cooked.ties.all.size,
+    center: narrowest_percent(
+      cooked.bean_radii()[tapered_sections..section_count - tapered_sections]
+    ),
+    unevenness: unevenness_of(cooked.outline().radii),
+  }
+}
+
+pub fn Verdict.longest_stretch(self) -> Int {
+  @stretches.map(stretch => stretch.length()).max() else 0
+}
+
+pub fn Verdict.soggy_stretches(self) -> List<Stretch> {
+  @stretches.filter(stretch => stretch.length() > longest_sealed)
+}
+
+pub fn Verdict.earns(self, mark: Mark) -> Bool {
+  match mark {
+    :sealed => @longest_stretch() <= longest_sealed
+    :held => @ties_in > 0 and @ties_out == @ties_in
+    :whole_center => @center >= least_center
+    :even => @unevenness <= most_unevenness
+  }
+}
+
+pub fn Verdict.score(self) -> Int { Mark.all.count(mark => @earns(mark)) }
+
+// A tie that went in loose has let the water in by the time that the rice swells to meet it.
+fn sealing_places(raw: Parcel, cooked: Parcel) -> List<Int> {
+  raw_outline = raw.outline()
+  cooked.ties.all
+    .filter(tie => raw.ties.get(tie.id) is some(before) and before.fit(raw_outline) != :loose)
+    .map(tie => tie.at / mm)
+}
+
+fn stretches_between(places: [Int]) -> List<Stretch> {
+  var stretches = List<Stretch>(), from = 0
+  for to in places {
+    stretches.push(Stretch { from, to })
+    from = to
+  }
+
+  stretches.push(Stretch { from, to: roll_length / mm })
+  stretches
+}
+
+fn narrowest_percent(radii: [Int]) -> Int {
+  100 * (radii.min() else 0) / max(1, radii.max() else 0)
+}
+
+// Compares the thickest place in each quarter of the roll, so that the ties' grooves don't count.
+fn unevenness_of(radii: [Int]) -> Int {
+  bulges = radii.chunks(section_count / 4).map(quarter => quarter.max() else 0)
+  2 * ((bulges.max() else 0) - (bulges.min() else 0)) / mm
+}

@@ -1,0 +1,85 @@
+import ./packing { Packing }
+import ./parcel { simmer_ticks }
+import ./ties { newton }
+
+// Eases each tie toward the same tension, as a careful player would.
+fn tied(packing: Packing, places: [Int], newtons: Int) -> Parcel {
+  var parcel = Parcel(packing)
+  for at in places { _ = parcel.ties.add(at * mm, 45 * mm) }
+  for _ in 0..1000 {
+    outline = parcel.outline()
+    for tie in copy parcel.ties.all {
+      shortfall = newtons * newton - tie.tension(outline)
+      parcel.ties.set_loop(tie.id, tie.loop_radius - shortfall / 1000)
+    }
+
+    _ = parcel.tick(:resting)
+  }
+
+  parcel
+}
+
+fn verdict_on(raw: Parcel) -> Verdict {
+  var cooked = copy raw
+  for _ in 0..simmer_ticks { _ = cooked.tick(:simmered) }
+  Verdict.of(raw, cooked)
+}
+
+fn earned(verdict: Verdict) -> List<Mark> { Mark.all.filter(mark => verdict.earns(mark)) }
+
+const five_places = [50, 100, 150, 200, 250]
+
+test "an even roll with five snug ties earns every mark, anywhere in the snug range" {
+  verdict = verdict_on(tied(Packing.even(), five_places, each(26, 60)))
+  expect verdict.score() == 4 and verdict.longest_stretch() == 50
+}
+
+test "a roll whose lumps weren't rolled out is uneven, and its center suffers" {
+  expect earned(verdict_on(tied(Packing.by_hand(1), five_places, 42))) == [:sealed, :held]
+}
+
+test "loose ties don't keep the water out, though the rice swells to meet them" {
+  verdict = verdict_on(tied(Packing.even(), five_places, 15))
+  expect verdict.ties_out == 5 and verdict.soggy_stretches() == [Stretch { from: 0, to: 300 }]
+}
+
+test "a tie that snaps in the pot leaves a soggy stretch" {
+  verdict = verdict_on(tied(Packing.even(), five_places, 68))
+  expect (verdict.ties_in, verdict.ties_out) == (5, 4)
+  expect verdict.soggy_stretches().map(stretch => stretch.length()) == [100]
+  expect earned(verdict) == [:even]
+}
+
+test "a roll with no ties gets no credit for their holding" {
+  expect earned(verdict_on(Parcel(Packing.even()))) == [:whole_center, :even]
+}
+
+test "a mark is earned at its limit, and not past it" {
+  at_limit = Verdict {
+    stretches: stretches_between([60, 120, 180, 240]),
+    ties_in: 4,
+    ties_out: 4,
+    center: 55,
+    unevenness: 3,
+  }
+
+  expect at_limit.score() == 4 and at_limit.soggy_stretches().is_empty()
+  past = Verdict {
+    stretches: stretches_between([60, 120, 180, 239]),
+    ties_in: 4,
+    ties_out: 3,
+    center: 54,
+    unevenness: 4,
+  }
+
+  expect past.score() == 0 and past.soggy_stretches() == [Stretch { from: 239, to: 300 }]
+}
+
+expect narrowest_percent([20 * mm, 9 * mm, 25 * mm]) == 36
+
+test "unevenness is in the bulges' whole thickness, and ignores grooves" {
+  var radii = List.filled(section_count, 40 * mm)
+  radii[10] = 30 * mm
+  radii[60] = 43 * mm
+  expect unevenness_of(radii) == 6
+}
