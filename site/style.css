@@ -23,7 +23,9 @@ main {
 
 main > header { grid-column: 1 / -1 }
 
-h1 { color: var(--gold); font-size: 2rem; letter-spacing: 0 }
+h1, h2 { margin: 0; color: var(--gold); font-family: var(--font-heading); letter-spacing: 0 }
+h1 { font-size: 2rem }
+h2 { font-size: 1.5rem }
 
 .bench { position: relative; container-type: inline-size }
 

@@ -1,6 +1,7 @@
 import widgets/toasts
 import ./gauges { Gauges }
 import ./panel { Panel }
+import ./session
 import ./toolbar { Toolbar }
 import ./worktop { Worktop }
 
@@ -13,7 +14,7 @@ view Page() {
       </hgroup>
     </header>
     <section class="bench" aria-label="The table">
-      <Gauges/>
+      if session.current.stage is not :sliced(_) { <Gauges/> }
       <Worktop/>
       <Toolbar/>
     </section>

@@ -72,3 +72,13 @@ pub fn is_bean(seen: TestColor) -> Bool {
 }
 
 pub fn is_rice(seen: TestColor) -> Bool { seen.a == 255 and seen.g > 170 and seen.b > 130 }
+
+pub fn simmer(tab: BrowserTab) {
+  tab.click("Simmer it")
+  wait(12500ms)
+}
+
+pub fn slice(tab: BrowserTab) {
+  tab.click("Slice it for me")
+  wait(2500ms)
+}

@@ -1,8 +1,10 @@
 // Turns what the player's hand does into what happens to the parcel. It knows nothing of the page.
+import ./knife { Knife }
 import ./rules/outline { from_mm, mm, roll_length, to_mm }
 import ./rules/packing { Packing }
 import ./rules/parcel { Handling, Parcel, ticks_per_second }
 import ./rules/ties { Tie }
+import ./rules/verdict { Verdict }
 import ./scene
 import ./scene { Point }
 
@@ -27,16 +29,19 @@ pub const loss_ticks = ticks_per_second * 3 / 4
 
 // `from_y` and `loop_radius` are from when the tie was taken hold of.
 pub data Pull { id: Int, from_y: F64, loop_radius: Int }
-pub type Gesture = pulling(Pull) | squeezing | rolling(from_y: F64)
+pub type Gesture = pulling(Pull) | squeezing | rolling(from_y: F64) | cutting
 pub type Tool = tie | squeeze | roll
 
 pub data Loss { tie: Tie, has_snapped: Bool, age: Int = 0 }
 
-pub type Stage = tying | simmering | cooked
+// `opened` goes from 0 to 1 as the halves fall apart.
+pub type Stage = tying | simmering | cooked(Knife) | sliced(opened: F64)
 
 pub type Kitchen {
   pub readonly stage: Stage = :tying,
   pub readonly parcel: Parcel,
+  // The parcel as it went into the pot, once it has.
+  pub readonly raw: Parcel? = none,
   pub readonly hand: Point = Point {},
   pub readonly gesture: Gesture? = none,
   pub readonly rolled_by: F64 = 0.0,
@@ -51,7 +56,7 @@ pub fn first_parcel() -> Parcel {
   for at in [75.0, 225.0] {
     x = scene.leaned(at, 40.0)
     _ = kitchen.press(Point { x }, :tie)
-    kitchen.move_hand(Point { x, y: 44.0 })
+    kitchen.move_hand(Point { x, y: 37.0 })
     for _ in 0..2 * ticks_per_second { _ = kitchen.tick() }
   }
 
@@ -88,15 +93,22 @@ pub fn Kitchen.is_undone(self, tie: Tie) -> Bool {
 pub fn Kitchen.press(edit self, point: Point, tool: Tool) -> Bool {
   @release()
   @hand = point
-  at = @place_under(point) else return false
-  if @stage != :tying { return false }
-  @gesture = match tool {
-    :tie => @take_tie(at)
-    :squeeze => some(:squeezing)
-    :roll => some(:rolling(point.y))
+  @gesture = match @stage {
+    :tying => @take_hold(tool)
+    :cooked(_) => some(:cutting)
+    else => none
   }
 
   @gesture is not none
+}
+
+fn Kitchen.take_hold(edit self, tool: Tool) -> Gesture? {
+  at = try @place_under(@hand)
+  match tool {
+    :tie => @take_tie(at)
+    :squeeze => some(:squeezing)
+    :roll => some(:rolling(@hand.y))
+  }
 }
 
 fn Kitchen.take_tie(edit self, at: Int) -> Gesture? {
@@ -109,7 +121,10 @@ fn Kitchen.loop_tie(edit self, at: Int) -> Tie? {
   @parcel.ties.get(id)
 }
 
-pub fn Kitchen.move_hand(edit self, point: Point) { @hand = point }
+pub fn Kitchen.move_hand(edit self, point: Point) {
+  @hand = point
+  if @gesture == :cutting and edit @stage is :cooked(knife) { knife.draw_to(point.x) }
+}
 
 pub fn Kitchen.release(edit self) {
   if @held_tie() is some(tie) and @is_undone(tie) { @parcel.ties.remove(tie.id) }
@@ -119,12 +134,22 @@ pub fn Kitchen.release(edit self) {
 pub fn Kitchen.simmer(edit self) {
   if @stage != :tying { return }
   @release()
+  @raw = @parcel
   @stage = :simmering
+}
+
+pub fn Kitchen.slice(edit self) {
+  if edit @stage is :cooked(knife) { knife.draw_through() }
+}
+
+pub fn Kitchen.verdict(self) -> Verdict? {
+  if @stage is :sliced(_) { Verdict.of(try @raw, @parcel) } else { none }
 }
 
 // Returns the ties that were lost in this tick.
 pub fn Kitchen.tick(edit self) -> List<Loss> {
   lost = @tick_parcel().map(tie => Loss { tie, has_snapped: 0 <= tie.at <= roll_length })
+  @tick_slicing()
   for edit loss in @losses { loss.age += 1 }
   @losses.retain(loss => loss.age < loss_ticks)
   @losses.extend(lost)
@@ -138,12 +163,22 @@ fn Kitchen.tick_parcel(edit self) -> List<Tie> {
     :tying => @parcel.tick(handling)
     :simmering => {
       lost = @parcel.tick(:simmered)
-      if @parcel.is_cooked() { @stage = :cooked }
+      if @parcel.is_cooked() { @stage = :cooked(Knife()) }
       lost
     }
     // Cooked rice has set.
-    :cooked => []
+    :cooked(_) | :sliced(_) => []
   }
+}
+
+fn Kitchen.tick_slicing(edit self) {
+  match edit @stage {
+    :cooked(knife) => knife.tick()
+    :sliced(opened) => opened = min(1.0, opened + 1.0 / F64(ticks_per_second))
+    else => {}
+  }
+
+  if @stage is :cooked(knife) and knife.is_through() { @stage = :sliced(0.0) }
 }
 
 fn Kitchen.follow_hand(edit self) -> Handling {
@@ -155,7 +190,7 @@ fn Kitchen.follow_hand(edit self) -> Handling {
     some(:squeezing) => :squeezed(@place_of_hand())
     // A roll under a palm goes half as far as the palm does.
     some(:rolling(from_y)) => @roll_toward((@hand.y - from_y) / 2.0)
-    none => @roll_toward(0.0)
+    some(:cutting) | none => @roll_toward(0.0)
   }
 }
 

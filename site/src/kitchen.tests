@@ -113,5 +113,20 @@ test "simmering lets go of the tie in hand, takes twelve seconds, and leaves the
   cooked = copy kitchen.parcel
   kitchen.simmer()
   kitchen.run(1)
-  expect kitchen.stage == :cooked and kitchen.parcel == cooked
+  expect kitchen.stage is :cooked(_) and kitchen.parcel == cooked
+}
+
+test "only a cooked roll can be sliced, and a cut that's left halfway can be taken up again" {
+  var kitchen = bare_kitchen()
+  kitchen.slice()
+  kitchen.simmer()
+  kitchen.slice()
+  kitchen.run(14)
+  expect kitchen.stage == :cooked(Knife()) and kitchen.verdict() is none
+
+  kitchen.pull(120.0, 0.0)
+  kitchen.pull(40.0, 0.0)
+  expect kitchen.stage is :cooked(knife) and knife.at == 120.0
+  kitchen.pull(290.0, 0.0)
+  expect kitchen.stage == :sliced(1.0) and kitchen.verdict()?.ties_in == 0
 }

@@ -9,14 +9,14 @@
   color: #f3e6d0;
 }
 
-h2 { margin: 0; color: var(--gold); font-size: 1.45rem; letter-spacing: 0 }
 p { margin: 0 }
 em { color: #b5ea7c; font-style: normal; font-weight: 600 }
 
 .tally { display: block; margin: auto 0 0; font-variant-numeric: tabular-nums }
 .tally div { display: flex; justify-content: space-between; padding: 0.3rem 0; border-top: 1px solid rgb(246 201 76 / 0.14) }
-.tally dt { color: #c9b69b }
+.tally dt { color: #c9b69b; font-size: inherit }
 .tally dd { margin: 0 }
 
 button { min-height: 2.6rem }
 progress { width: 100% }
+.row button { flex: 1 }

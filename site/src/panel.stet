@@ -1,14 +1,16 @@
 // The card beside the table, which says what to do next and how the roll stands.
 import icons { Icon }
+import ./judgment { Judgment }
 import ./rules/parcel { simmer_hours, simmer_ticks }
 import ./session
 
 pub view Panel() {
-  <aside class="panel">
+  <aside class="panel" tabindex="-1">
     match session.current.stage {
       :tying => <Tying/>
       :simmering => <Simmering/>
-      :cooked => <h2>"It's cooked"</h2>
+      :cooked(_) => <Cooked/>
+      :sliced(_) => <Sliced/>
     }
     <Tally/>
   </aside>
@@ -17,8 +19,12 @@ pub view Panel() {
 view Tying() {
   <h2>"Tie the roll"</h2>
   <p>
-    "Bà, your grandmother, has tied the first two. Add four or five more, and pull each until its pin is "
-    <em>"snug"</em>". Every one you tighten loads the rest."
+    if session.rolls_made == 1 {
+      "Bà, your grandmother, has tied the first two. Add four or five more, "
+    } else {
+      "This one is all yours. Roll out its lumps, give it five to seven ties, "
+    }
+    "and pull each until its pin is "<em>"snug"</em>". Every one you tighten loads the rest."
   </p>
   <button class="primary" on.click={session.simmer()}><Icon name={icons.flame}/>"Simmer it"</button>
 }
@@ -32,6 +38,24 @@ view Simmering() {
     "Hour {@ticks * simmer_hours / simmer_ticks + 1} of {simmer_hours}"
     <progress max={simmer_ticks} value={@ticks}></progress>
   </label>
+}
+
+view Cooked() {
+  <h2>"Slice it open"</h2>
+  <p>
+    "Drag the knife along the roll from left to right, to see what your ties did to the bean center."
+  </p>
+  <button class="primary" on.click={session.slice()}>
+    <Icon name={icons.slice}/>"Slice it for me"
+  </button>
+}
+
+view Sliced() {
+  if session.current.verdict() is some(verdict) { <Judgment verdict={verdict}/> }
+  <div class="row">
+    <button on.click={session.retie()}>"Retie this one"</button>
+    <button class="primary" on.click={session.start_new_roll()}>"Wrap another"</button>
+  </div>
 }
 
 view Tally() {

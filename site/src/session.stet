@@ -1,7 +1,8 @@
 // The page's state, and the things that its controls can do to it.
 import widgets/toasts
 import ./kitchen { Kitchen, Loss, Tool, first_parcel }
-import ./rules/parcel { ticks_per_second }
+import ./rules/packing { Packing }
+import ./rules/parcel { Parcel, ticks_per_second }
 import ./scene { Point }
 
 // A hidden tab gets no frames, so a longer gap than this counts as this long.
@@ -12,6 +13,7 @@ pub var current = Kitchen(first_parcel())
 
 pub var tool = Tool.tie
 pub var shows_inside = false
+pub var rolls_made = 1
 pub live outline = @current.parcel.outline()
 
 // The hint that shows how to pull stays until the player has taken hold of something.
@@ -35,6 +37,20 @@ pub fn release() { @current.release() }
 pub fn simmer() {
   @current.simmer()
   @has_begun = true
+}
+
+pub fn slice() { @current.slice() }
+
+// Goes back to the moment before the pot.
+pub fn retie() {
+  if @current.raw is some(raw) { @current = Kitchen(raw) }
+}
+
+// Each new roll is packed with different lumps.
+pub fn start_new_roll() {
+  @rolls_made += 1
+  @current = Kitchen(Parcel(Packing.by_hand(@rolls_made)))
+  @tool = :tie
 }
 
 task pass_time {

@@ -16,7 +16,12 @@ pub view Toolbar() {
       <ToolButton tool={:squeeze}><Icon name={icons.fold_vertical}/>"Squeeze"</ToolButton>
       <ToolButton tool={:roll}><Icon name={icons.move_vertical}/>"Roll"</ToolButton>
     </div>
-    <button class="ghost" aria-pressed={session.shows_inside} on.click={session.toggle_inside()}>
+    <button
+      class="ghost"
+      disabled={session.current.stage is :sliced(_)}
+      aria-pressed={session.shows_inside}
+      on.click={session.toggle_inside()}
+    >
       <Icon name={icons.eye}/>"Peek inside"
     </button>
   </div>

@@ -9,6 +9,7 @@ import ./fingers
 import ./inside
 import ./leaf
 import ./pot
+import ./slice
 import ./strips
 
 const rolling_radius = 40.0
@@ -19,11 +20,19 @@ pub data Picture { kitchen: Kitchen, shows_inside: Bool }
 pub fn Picture.paint(self, pen: Pen) {
   brush.begin_scene(pen)
   match @kitchen.stage {
-    :tying | :cooked => @paint_roll(pen)
+    :tying => @paint_roll(pen)
     :simmering => {
       pot.paint_below(pen, @kitchen.parcel.ticks_simmered)
       @paint_roll(pen)
       pot.paint_above(pen, @kitchen.parcel.ticks_simmered)
+    }
+    :cooked(knife) => {
+      @paint_roll(pen)
+      slice.paint_knife(pen, knife.at)
+    }
+    :sliced(opened) => {
+      soggy = @kitchen.verdict()?.soggy_stretches() else []
+      slice.paint_halves(pen, @kitchen.parcel, soggy, opened)
     }
   }
 }
