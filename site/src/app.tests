@@ -5,10 +5,12 @@ with test_tabs
 
 test "the first screen has two snug ties, and a hint that goes at the first pull" {
   tab = open_kitchen()
-  expect tab.texts(css(".tally dd")) == ["2 of 2", "900,000", "300,000"]
+  expect tab.texts(css(".tally dd")) == ["0%", "900,000", "300,000"]
+  expect tab.is_visible("2 of 2 snug")
   expect tab.is_visible("Press on the roll and pull down")
   pull(tab, 150.0, 10.0)
-  expect tab.texts(css(".tally dd")) == ["2 of 3", "900,000", "300,000"]
+  expect tab.texts(css(".tally dd")) == ["0%", "900,000", "300,000"]
+  expect tab.is_visible("2 of 3 snug")
   expect not tab.is_visible("Press on the roll and pull down")
 }
 
@@ -44,4 +46,42 @@ test "simmering swells the roll, loads the ties and snaps a tight one" {
   expect before.size == 3 and after.size == 2 and after[0] > before[0] + 15
   expect drawn_radius(tab, 110.0) > radius + 3.0
   expect tab.texts(css(".tally dd")) == ["21%", "900,000", "300,000"]
+}
+
+test "the checklist counts a gap as sealed only by ties that aren't loose" {
+  tab = open_kitchen()
+  expect tab.texts(css(".pending b"))
+    == ["Tie it all along (no)", "Make every tie snug (yes)", "Roll out the lumps (no)"]
+  pull(tab, 150.0, 10.0)
+  expect tab.is_visible("Longest unsealed gap: 150 mm (limit 60)")
+  expect tab.texts(css(".pending .met")).is_empty()
+  pull(tab, 150.0, 35.0)
+  expect tab.is_visible("Longest unsealed gap: 75 mm (limit 60)")
+}
+
+test "Undo takes back one gesture at a time, and brings back a snapped tie or a discarded roll" {
+  tab = open_kitchen()
+  pull(tab, 150.0, 40.0)
+  wait(1s)
+  three_ties = tensions(tab)
+  pull(tab, 150.0, 100.0)
+  expect tensions(tab).size == 2
+  tab.click("New roll")
+  expect tensions(tab).is_empty()
+  tab.click("Undo")
+  expect tensions(tab).size == 2
+  tab.click("Undo")
+  expect tensions(tab) == three_ties
+  tab.click("Undo")
+  expect tensions(tab).size == 2 and tab.is_disabled("Undo")
+}
+
+test "a press beside the roll leaves nothing to undo, and nor can the pot be undone" {
+  tab = open_kitchen()
+  pull(tab, -20.0, 40.0)
+  expect tab.is_disabled("Undo")
+  pull(tab, 150.0, 40.0)
+  expect not tab.is_disabled("Undo")
+  tab.click("Simmer it")
+  expect tab.is_disabled("Undo")
 }

@@ -9,7 +9,8 @@ blockquote {
 ul { display: grid; gap: 0.5rem; margin: 0; padding: 0; list-style: none }
 
 li { display: flex; gap: 0.7rem; align-items: center; margin: 0; color: #ff9373; line-height: 1.3 }
-li.earned { color: var(--gold) }
+.pending li { color: #a8927a }
+ul li.met { color: var(--gold) }
 li :global(svg) { flex: none; width: 1.5rem; height: 1.5rem }
 
 b { display: block; color: #f3e6d0; font-weight: 600 }

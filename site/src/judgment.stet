@@ -1,5 +1,6 @@
-// Grandmother's verdict, in words.
+// Grandmother's verdict in words, and the checklist that leads up to it.
 import icons { Icon }
+import ./rules/parcel { Parcel }
 import ./rules/verdict { Mark, Verdict, least_center, longest_sealed, most_unevenness }
 
 table title(mark: Mark) -> Str {
@@ -14,7 +15,7 @@ fn measure(verdict: Verdict, mark: Mark) -> Text {
     :sealed => "Longest unsealed gap: {verdict.longest_stretch()} mm (limit {longest_sealed})"
     :held => "{verdict.ties_out} of {verdict.ties_in} came through the pot"
     :whole_center => "Pinched to {verdict.center}% (needs {least_center}%)"
-    :even => "They differ by {verdict.unevenness} mm (limit {most_unevenness})"
+    :even => "Bulges differ by {verdict.unevenness} mm (limit {most_unevenness})"
   }
 }
 
@@ -38,18 +39,48 @@ pub view Judgment(verdict: Verdict) {
   <blockquote>"“{remark(verdict)}”"</blockquote>
   <ul>
     for mark in Mark.all {
-      <li class.earned={verdict.earns(mark)}>
-        <Icon name={if verdict.earns(mark) { icons.flower } else { icons.x }}/>
-        <div>
-          <b>
-            {title(mark)}
-            <span class="sr-only">
-              if verdict.earns(mark) { " (yes)" } else { " (no)" }
-            </span>
-          </b>
-          <small>{measure(verdict, mark)}</small>
-        </div>
-      </li>
+      <Check title={title(mark)} detail={measure(verdict, mark)} is_met={verdict.earns(mark)}/>
     }
   </ul>
+}
+
+// What can be told of a roll before it's cooked.
+pub view Checklist(parcel: Parcel) {
+  live so_far = Verdict.of(parcel, parcel)
+  live outline = parcel.outline()
+  live tie_count = parcel.ties.all.size
+  live snug_count = parcel.ties.all.count(tie => tie.fit(@outline) == :snug)
+
+  <ul class="pending" aria-label="Before the pot">
+    <Check
+      title="Tie it all along"
+      detail={measure(@so_far, :sealed)}
+      is_met={@so_far.earns(:sealed)}
+    />
+    <Check
+      title="Make every tie snug"
+      detail="{@snug_count} of {@tie_count} snug"
+      is_met={0 < @snug_count and @snug_count == @tie_count}
+    />
+    <Check
+      title="Roll out the lumps"
+      detail={measure(@so_far, :even)}
+      is_met={@so_far.earns(:even)}
+    />
+  </ul>
+}
+
+view Check(title: Str, detail: Str, is_met: Bool) {
+  <li class.met={is_met}>
+    <Icon name={if is_met { icons.flower } else { icons.circle_dashed }}/>
+    <div>
+      <b>
+        {title}
+        <span class="sr-only">
+          if is_met { " (yes)" } else { " (no)" }
+        </span>
+      </b>
+      <small>{detail}</small>
+    </div>
+  </li>
 }

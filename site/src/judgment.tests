@@ -26,7 +26,7 @@ test "a roll that's rolled smooth and tied snugly gets full marks" {
   wait(500ms)
   tab.click("Tie")
   for x in [33.0, 124.0, 176.0, 267.0] { pull(tab, x, 36.0) }
-  expect tab.is_visible("6 of 6")
+  expect tab.is_visible("6 of 6 snug") and tab.count(css(".pending .met")) == 3
   simmer(tab)
   slice(tab)
   expect tab.texts(css("h2")) == ["Bà gives it 4 of 4"]
@@ -68,7 +68,8 @@ test "a roll with no ties can be cooked, and the next roll starts bare" {
   expect tab.is_visible("0 of 0 came through the pot")
   expect tab.is_visible("“See the gray rice? Water got in. Put snug ties closer together.”")
   tab.click("Wrap another")
-  expect tab.texts(css(".tally dd")) == ["0 of 0", "900,000", "300,000"]
+  expect tab.texts(css(".tally dd")) == ["0%", "900,000", "300,000"]
+  expect tab.is_visible("0 of 0 snug")
   pull(tab, 150.0, 40.0)
-  expect tab.is_visible("1 of 1")
+  expect tab.is_visible("1 of 1 snug")
 }

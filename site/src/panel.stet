@@ -1,6 +1,6 @@
 // The card beside the table, which says what to do next and how the roll stands.
 import icons { Icon }
-import ./judgment { Judgment }
+import ./judgment { Checklist, Judgment }
 import ./rules/parcel { simmer_hours, simmer_ticks }
 import ./session
 
@@ -22,10 +22,11 @@ view Tying() {
     if session.rolls_made == 1 {
       "Bà, your grandmother, has tied the first two. Add four or five more, "
     } else {
-      "This one is all yours. Roll out its lumps, give it five to seven ties, "
+      "This one is all yours. Give it five to seven ties, "
     }
     "and pull each until its pin is "<em>"snug"</em>". Every one you tighten loads the rest."
   </p>
+  <Checklist parcel={session.current.parcel}/>
   <button class="primary" on.click={session.simmer()}><Icon name={icons.flame}/>"Simmer it"</button>
 }
 
@@ -60,14 +61,9 @@ view Sliced() {
 
 view Tally() {
   live parcel = session.current.parcel
-  live snug_count = @parcel.ties.all.count(tie => tie.fit(session.outline) == :snug)
 
   <dl class="tally">
-    if session.current.stage == :tying {
-      <div><dt>"Snug ties"</dt><dd>"{@snug_count} of {@parcel.ties.all.size}"</dd></div>
-    } else {
-      <div><dt>"Swollen by"</dt><dd>"{(@parcel.swell() - 1000) / 10}%"</dd></div>
-    }
+    <div><dt>"Swollen by"</dt><dd>"{(@parcel.swell() - 1000) / 10}%"</dd></div>
     <div><dt>"Portions of rice"</dt><dd>{@parcel.filling.rice.sum().with_commas()}</dd></div>
     <div><dt>"Portions of bean"</dt><dd>{@parcel.filling.bean.sum().with_commas()}</dd></div>
   </dl>

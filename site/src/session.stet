@@ -1,4 +1,5 @@
 // The page's state, and the things that its controls can do to it.
+import extra/undo { History }
 import widgets/toasts
 import ./kitchen { Kitchen, Loss, Tool, first_parcel }
 import ./rules/packing { Packing }
@@ -19,6 +20,10 @@ pub live outline = @current.parcel.outline()
 // The hint that shows how to pull stays until the player has taken hold of something.
 pub var has_begun = false
 
+// The parcel as it was before each gesture, and before each new roll.
+var history = History<Parcel>.new(max_steps: 100)
+pub live can_undo = @current.stage == :tying and @history.can_undo()
+
 pub fn choose(chosen: Tool) {
   release()
   @tool = chosen
@@ -27,12 +32,23 @@ pub fn choose(chosen: Tool) {
 pub fn toggle_inside() { @shows_inside = not @shows_inside }
 
 pub fn press(point: Point) {
-  if @current.press(point, @tool) { @has_begun = true }
+  release()
+  before = copy @current.parcel
+  if not @current.press(point, @tool) { return }
+  if @current.stage == :tying { @history.record(before) }
+  @has_begun = true
 }
 
 pub fn move_hand(point: Point) { @current.move_hand(point) }
 
 pub fn release() { @current.release() }
+
+pub fn undo() {
+  if not @can_undo { return }
+  var parcel = @current.parcel
+  @history.undo(edit parcel)
+  @current = Kitchen(parcel)
+}
 
 pub fn simmer() {
   @current.simmer()
@@ -48,6 +64,7 @@ pub fn retie() {
 
 // Each new roll is packed with different lumps.
 pub fn start_new_roll() {
+  @history.record(@current.raw else @current.parcel)
   @rolls_made += 1
   @current = Kitchen(Parcel(Packing.by_hand(@rolls_made)))
   @tool = :tie

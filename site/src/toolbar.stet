@@ -24,6 +24,12 @@ pub view Toolbar() {
     >
       <Icon name={icons.eye}/>"Peek inside"
     </button>
+    <button class="ghost" disabled={not session.can_undo} on.click={session.undo()}>
+      <Icon name={icons.undo_2}/>"Undo"
+    </button>
+    <button class="ghost" on.click={session.start_new_roll()}>
+      <Icon name={icons.leaf}/>"New roll"
+    </button>
   </div>
   <p class="advice">
     if session.current.stage == :tying { {advice(session.tool)} }
