@@ -21,11 +21,13 @@ main {
   background: none;
 }
 
-main > header { grid-column: 1 / -1 }
+main > header { display: flex; grid-column: 1 / -1; gap: 0.5rem; align-items: end }
+main > header hgroup { margin-right: auto }
 
-h1, h2 { margin: 0; color: var(--gold); font-family: var(--font-heading); letter-spacing: 0 }
+h1, h2 { color: var(--gold); font-family: var(--font-heading); letter-spacing: 0 }
 h1 { font-size: 2rem }
 h2 { font-size: 1.5rem }
+aside h2 { margin: 0 }
 
 .bench { position: relative; container-type: inline-size }
 

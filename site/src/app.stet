@@ -1,17 +1,22 @@
+import icons { Icon }
+import widgets/dialog
+import widgets/shortcuts
 import widgets/toasts
 import ./gauges { Gauges }
+import ./keyboard
 import ./panel { Panel }
 import ./session
 import ./toolbar { Toolbar }
 import ./worktop { Worktop }
 
 view Page() {
-  <main class="dark">
+  <main class="dark" on.keydown={keyboard.press_on_page(event)}>
     <header>
       <hgroup>
         <h1>"Tying a Soft Rice Cake"</h1>
         <p><span lang="vi">"Bánh tét"</span>", sticky rice and mung bean in a banana leaf"</p>
       </hgroup>
+      <KeysHelp/>
     </header>
     <section class="bench" aria-label="The table">
       if session.current.stage is not :sliced(_) { <Gauges/> }
@@ -21,4 +26,20 @@ view Page() {
     <Panel/>
     <toasts.ToastList/>
   </main>
+}
+
+view KeysHelp() {
+  var is_open = false
+
+  <button class="ghost wide-only" on.click={@is_open = true}><Icon name={icons.keyboard}/>"Keys"</button>
+  if @is_open {
+    <dialog.Dialog aria-label="Keys" on.close={@is_open = false}>
+      <h2>"Keys"</h2>
+      <p>"Press Tab until the roll has the focus, and then:"</p>
+      <shortcuts.Sheet commands={keyboard.roll_commands}/>
+      <p>"Anywhere on the page:"</p>
+      <shortcuts.Sheet commands={keyboard.page_commands}/>
+      <footer><button on.click={@is_open = false}>"Close"</button></footer>
+    </dialog.Dialog>
+  }
 }

@@ -11,6 +11,29 @@
 
 #roll { touch-action: none; cursor: grab }
 
+#roll:focus-visible { border-radius: inherit; outline: 2px solid var(--gold); outline-offset: -2px }
+
+.marker {
+  position: absolute;
+  inset-block: 26% 22%;
+  border-left: 2px dashed rgb(255 255 255 / 0.75);
+  margin-left: -1px;
+  opacity: 0;
+  pointer-events: none;
+}
+
+#roll:focus-visible ~ .marker { opacity: 1 }
+
+.marker span {
+  position: absolute;
+  top: 100%;
+  padding: 0 0.5em;
+  border-radius: 1em;
+  background: rgb(24 10 4 / 0.72);
+  white-space: nowrap;
+  translate: -50%;
+}
+
 .hint {
   position: absolute;
   top: 76%;

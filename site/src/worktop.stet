@@ -1,7 +1,9 @@
 // The canvas, and the pointer on it.
 import browser
+import ./keyboard
 import ./paint/picture { Picture }
 import ./paint/tabletop
+import ./rules/outline { mm, to_mm }
 import ./scene
 import ./scene { Point }
 import ./session
@@ -31,17 +33,31 @@ pub view Worktop() {
     <canvas width="1800" height="1080" aria-hidden="true" on.mount={paint_table(element)}></canvas>
     <canvas
       id="roll"
-      role="img"
-      aria-label="The roll"
+      role="application"
+      aria-label="The roll. Left and Right move along it, Down pulls, and Up eases."
+      tabindex="0"
+      on.keydown={keyboard.press_on_roll(event)}
+      on.blur={session.release()}
       on.mount={await keep_painted(element)}
       on.pointerdown={press(event)}
       on.pointermove={if @pointer_id == event.id { session.move_hand(point_of(event)) }}
       on.pointerup={lift(event)}
       on.pointercancel={lift(event)}
     ></canvas>
+    if session.current.stage == :tying { <Marker/> }
     if not session.has_begun and session.tool == :tie {
       <p class="hint"><span class="fingertip"></span>"Press on the roll and pull down"</p>
     }
+  </div>
+}
+
+// It shows only while the keyboard is in use.
+view Marker() {
+  <div class="marker" style.left="{scene.percent_across(to_mm(keyboard.marker))}%">
+    <span role="status">
+      "{keyboard.marker / mm} mm"
+      if session.current.held_tie() is some(tie) { ", {tie.fit(session.outline).name}" }
+    </span>
   </div>
 }
 

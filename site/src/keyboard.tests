@@ -1,0 +1,46 @@
+import test_tabs { BrowserTab, css, wait }
+import ./helpers { open_kitchen, roll, tensions }
+
+with test_tabs
+
+fn press_times(tab: BrowserTab, key: Str, times: Int) {
+  for _ in 0..times { tab.press(key) }
+  wait(1s)
+}
+
+test "the arrows put a tie at the marker, pull it snug, and ease it off" {
+  tab = open_kitchen()
+  tab.focus(roll)
+  press_times(tab, "left", 6)
+  press_times(tab, "up", 1)
+  expect tensions(tab).size == 2
+  press_times(tab, "down", 7)
+  expect tab.texts(css(".marker")) == ["120 mm, snug"]
+  expect tab.texts(css(".held")) == ["{tensions(tab)[1]} newtons, snug, at 120 mm"]
+  tab.press("enter")
+  expect tab.count(css(".held")) == 0
+  press_times(tab, "up", 12)
+  tab.press("right")
+  expect tensions(tab).size == 2
+  tab.press("ctrl+z")
+  expect tab.is_visible("3 of 3 snug")
+}
+
+test "a squeeze by keyboard ends when the focus leaves the roll" {
+  tab = open_kitchen()
+  before = tensions(tab)[0]
+  tab.focus(roll)
+  tab.press("s")
+  press_times(tab, "down", 1)
+  expect tensions(tab)[0] > before + 6
+  press_times(tab, "tab", 1)
+  expect tensions(tab)[0] < before + 3
+}
+
+test "the help lists the keys" {
+  tab = open_kitchen()
+  tab.click("Keys")
+  expect tab.is_visible("Let go") and tab.count(css("dialog dl dt")) == 10
+  tab.press("escape")
+  expect not tab.is_visible("Let go")
+}
