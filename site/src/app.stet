@@ -31,7 +31,9 @@ view Page() {
 view KeysHelp() {
   var is_open = false
 
-  <button class="ghost wide-only" on.click={@is_open = true}><Icon name={icons.keyboard}/>"Keys"</button>
+  <button class="ghost wide-only" on.click={@is_open = true}>
+    <Icon name={icons.keyboard}/>"Keys"
+  </button>
   if @is_open {
     <dialog.Dialog aria-label="Keys" on.close={@is_open = false}>
       <h2>"Keys"</h2>

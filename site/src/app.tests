@@ -85,3 +85,15 @@ test "a press beside the roll leaves nothing to undo, and nor can the pot be und
   tab.click("Simmer it")
   expect tab.is_disabled("Undo")
 }
+
+test "the page fits a phone either way up, and a pull lands under the finger there" {
+  tab = open_kitchen()
+  (width, height) = each((360, 740), (844, 390))
+  tab.resize(width, height)
+  wait(200ms)
+  expect not tab.overflows_horizontally(css("html"))
+  expect tab.bounding_box(roll).height < F64(height) * 0.7
+  pull(tab, 150.0, 40.0)
+  expect tab.texts(css(".gauges .sr-only"))[1] is "newtons, snug, at 149 mm"
+    | "newtons, snug, at 150 mm"
+}

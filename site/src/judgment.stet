@@ -1,7 +1,9 @@
 // Grandmother's verdict in words, and the checklist that leads up to it.
 import icons { Icon }
 import ./rules/parcel { Parcel }
-import ./rules/verdict { Mark, Verdict, least_center, longest_sealed, most_unevenness }
+import ./rules/verdict {
+  Mark, Verdict, least_center, longest_sealed, most_raw_unevenness, most_unevenness,
+}
 
 table title(mark: Mark) -> Str {
   :sealed       => "Water kept out"
@@ -64,8 +66,8 @@ pub view Checklist(parcel: Parcel) {
     />
     <Check
       title="Roll out the lumps"
-      detail={measure(@so_far, :even)}
-      is_met={@so_far.earns(:even)}
+      detail="Bulges differ by {@so_far.unevenness} mm (aim for {most_raw_unevenness})"
+      is_met={@so_far.unevenness <= most_raw_unevenness}
     />
   </ul>
 }

@@ -12,6 +12,9 @@ pub const least_center = 55
 // The most that the bulges may differ in thickness.
 pub const most_unevenness = 3
 
+// Lumps grow in the pot, so a raw roll has to be smoother than that.
+pub const most_raw_unevenness = 2
+
 // The bean center narrows by itself in this many sections at each end, so those aren't judged.
 const tapered_sections = 12
 
