@@ -130,3 +130,64 @@ test "only a cooked roll can be sliced, and a cut that's left halfway can be tak
   kitchen.pull(290.0, 0.0)
   expect kitchen.stage == :sliced(1.0) and kitchen.verdict()?.ties_in == 0
 }
+
+test "a roll that's strangled by a band of ties fills out again when they come off" {
+  var kitchen = bare_kitchen()
+  for at in 100..200 by 8 { kitchen.pull(F64(at), 30.0) }
+  for _ in 0..4 {
+    for tie in copy kitchen.parcel.ties.all {
+      expect kitchen.press(Point { x: to_mm(tie.at), y: -10.0 }, :tie)
+      kitchen.move_hand(Point { x: to_mm(tie.at), y: 8.0 })
+      for _ in 0..60 { _ = kitchen.tick() }
+    }
+
+  }
+
+  expect kitchen.parcel.outline().radius_at(150 * mm) < 30 * mm
+  var parcel = copy kitchen.parcel
+  for tie in kitchen.parcel.ties.all { parcel.ties.remove(tie.id) }
+  parcel.settle()
+  expect parcel.outline().radii[20..80].all(radius => 38 * mm < radius < 42 * mm)
+}
+
+type Across = Int where -30 <= it <= 330
+type Down = Int where -120 <= it <= 120
+type Move = press(Across, Tool) | drag(Across, Down) | let_go | simmer | slice
+
+fn Kitchen.make(edit self, move: Move) {
+  match move {
+    :press(x, tool) => _ = @press(Point { x: F64(x) }, tool)
+    :drag(x, y) => @move_hand(Point { x: F64(x), y: F64(y) })
+    :let_go => @release()
+    :simmer => @simmer()
+    :slice => @slice()
+  }
+}
+
+// The ids of the ties that are also in `other`, sorted by where they are.
+fn shared_ids(parcel: Parcel, other: Parcel) -> List<Int> {
+  shared = parcel.ties.all.filter(tie => other.ties.get(tie.id) is not none)
+  shared.sorted_by(tie => tie.at).map(tie => tie.id)
+}
+
+test "whatever the hand does, no portion is lost, and ties keep their order and hold on gentle slopes" (
+  moves: [Move; 10],
+) {
+  var kitchen = Kitchen(first_parcel())
+  for move in moves {
+    kitchen.make(move)
+    for _ in 0..60 {
+      before = copy kitchen.parcel
+      _ = kitchen.tick()
+      after = kitchen.parcel
+      expect shared_ids(before, after) == shared_ids(after, before)
+      for tie in after.ties.all {
+        was_at = before.ties.get(tie.id)?.at else panic("a tie came from nowhere")
+        if tie.at != was_at { expect after.outline().slope_at(was_at).abs() > 90 }
+      }
+    }
+
+    filling = kitchen.parcel.filling
+    expect (filling.rice.sum(), filling.bean.sum()) == (900_000, 300_000)
+  }
+}

@@ -1,3 +1,4 @@
+import ./filling { Flow, seam_count }
 import ./outline { mm }
 import ./ties { newton }
 
@@ -110,4 +111,15 @@ test "a roll that's crowded with tight ties comes to a complete rest" {
   before = copy parcel
   _ = parcel.tick(:resting)
   expect parcel.ties.all.size >= 15 and parcel == before
+}
+
+test "a place that has been emptied fills again" {
+  var parcel = Parcel(Packing.even())
+  parcel.filling.shift(List.filled_by(seam_count, seam => {
+    if 40 <= seam < 44 { Flow { rice: 99_000, bean: 99_000 } } else { Flow {} }
+  }))
+
+  expect parcel.radius(126) == 0
+  parcel.run(:resting, 5)
+  expect parcel.lumpiness() < mm
 }
