@@ -23,7 +23,7 @@ pub fn paint(pen: Pen, shape: Contour, spin: F64, cooked: F64) {
   pen.save()
   trace_contour(pen, shape)
   pen.clip()
-  paint_light(pen, shading.pixels(shape, color(cooked), spin))
+  paint_light(pen, shading.pixels(shape, color(cooked), spin), shading.height_for(shape))
   for angle in hems { paint_hem(pen, shape, angle + spin) }
   for angle in folds {
     paint_fold(pen, shape, contour.start, 30.0, angle + spin)
@@ -50,11 +50,11 @@ pub fn paint_shadow(pen: Pen, shape: Contour) {
   pen.draw_image(sheet, left + 2.5, top + 5.5, 66.0 * coarseness, 26.0 * coarseness)
 }
 
-fn paint_light(pen: Pen, pixels: [u8]) {
-  sheet = OffscreenCanvas(shading.width, shading.height)
+fn paint_light(pen: Pen, pixels: [u8], height: Int) {
+  sheet = OffscreenCanvas(shading.width, height)
   sheet_pen = sheet.get_context("2d") else panic("a new canvas has a 2D context")
   sheet_pen.put_image_data(ImageData(Uint8ClampedArray(pixels), shading.width), 0, 0)
-  pen.draw_image(sheet, contour.start, -shading.height / 2)
+  pen.draw_image(sheet, contour.start, -height / 2)
 }
 
 fn paint_veins(pen: Pen, shape: Contour, spin: F64) {

@@ -6,7 +6,6 @@ import ./contour
 import ./contour { Contour }
 
 pub const width = (contour.end - contour.start).to_int_clamped(0, 1000)
-pub const height = 116
 
 // The lamp is up and to the left. A glint shows where the leaf faces halfway between it and the
 // eye.
@@ -15,11 +14,15 @@ const halfway = (-0.159, -0.291, 0.943)
 
 const streak_count = 128
 
+// There are just enough rows for the thickest place.
+pub fn height_for(shape: Contour) -> Int { 2 * ((shape.radii.max() else 0.0).to_int_clamped(0, 200) + 2) }
+
 // Returns red, green, blue and alpha for each pixel. `spin` is the angle that the roll has turned.
 pub fn pixels(shape: Contour, color: Color, spin: F64) -> List<u8> {
   slopes = List.filled_by(width + 1, i => shape.slope(contour.start + F64(i)))
   shade = List.filled_by(width + 1, i => 1.0 / (1.0 + 0.11 * shape.hollow(contour.start + F64(i))))
   streaks = streaks_at(spin)
+  height = height_for(shape)
   var image = List.filled(width * height * 4, u8(255))
   for row in 0..height {
     y = F64(row - height / 2) + 0.5
