@@ -6,6 +6,7 @@ import ./gauges { Gauges }
 import ./keyboard
 import ./panel { Panel }
 import ./session
+import ./sounds
 import ./toolbar { Toolbar }
 import ./worktop { Worktop }
 
@@ -16,6 +17,14 @@ view Page() {
         <h1>"Tying a Soft Rice Cake"</h1>
         <p><span lang="vi">"Bánh tét"</span>", sticky rice and mung bean in a banana leaf"</p>
       </hgroup>
+      <button
+        class="ghost icon"
+        aria-label="Sound"
+        aria-pressed={sounds.is_on}
+        on.click={sounds.toggle()}
+      >
+        <Icon name={if sounds.is_on { icons.volume_2 } else { icons.volume_x }}/>
+      </button>
       <KeysHelp/>
     </header>
     <section class="bench" aria-label="The table">

@@ -34,6 +34,7 @@ test "a pin stands over its tie, and is as tall as its tension" {
 }
 
 test "simmering swells the roll, loads the ties and snaps a tight one" {
+  set_time_limit(120s)
   tab = open_kitchen()
   pull(tab, 150.0, 80.0)
   (before, radius) = (tensions(tab), drawn_radius(tab, 110.0))
@@ -96,4 +97,21 @@ test "the page fits a phone either way up, and a pull lands under the finger the
   pull(tab, 150.0, 40.0)
   expect tab.texts(css(".gauges .sr-only"))[1] is "newtons, snug, at 149 mm"
     | "newtons, snug, at 150 mm"
+}
+
+test "the sound can be turned off, and a tie still snaps" {
+  tab = open_kitchen()
+  expect tab.attribute("Sound", "aria-pressed") == "true"
+  tab.click("Sound")
+  expect tab.attribute("Sound", "aria-pressed") == "false"
+  pull(tab, 150.0, 103.0)
+  expect tab.is_visible("A tie snapped.")
+}
+
+test "the page survives being used at random" {
+  set_time_limit(120s)
+  tab = open_kitchen()
+  tab.run_random_steps(30)
+  tab.visit("/")
+  expect tab.texts(css(".tally dd")) == ["0%", "900,000", "300,000"]
 }

@@ -140,7 +140,6 @@ test "a roll that's strangled by a band of ties fills out again when they come o
       kitchen.move_hand(Point { x: to_mm(tie.at), y: 8.0 })
       for _ in 0..60 { _ = kitchen.tick() }
     }
-
   }
 
   expect kitchen.parcel.outline().radius_at(150 * mm) < 30 * mm

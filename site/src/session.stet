@@ -5,10 +5,14 @@ import ./kitchen { Kitchen, Loss, Tool, first_parcel }
 import ./rules/packing { Packing }
 import ./rules/parcel { Parcel, ticks_per_second }
 import ./scene { Point }
+import ./sounds
 
 // A hidden tab gets no frames, so a longer gap than this counts as this long.
 const longest_frame_ms = 100.0
 const tick_ms = 1000.0 / F64(ticks_per_second)
+
+// A tie creaks each time that its loop changes by this many micrometers.
+const creak_length = 500
 
 pub var current = Kitchen(first_parcel())
 
@@ -88,10 +92,20 @@ fn advance(ticks: Int) {
     for loss in next.tick() { report(loss) }
   }
 
+  if has_creaked(@current, next) and next.held_tie() is some(tie) {
+    sounds.creak(tie.tension(@outline))
+  }
+
   if next != @current { @current = next }
 }
 
+fn has_creaked(before: Kitchen, after: Kitchen) -> Bool {
+  notch_before = before.held_tie().map(tie => tie.loop_radius / creak_length)
+  notch_before != after.held_tie().map(tie => tie.loop_radius / creak_length)
+}
+
 fn report(loss: Loss) {
+  if loss.has_snapped { sounds.snap() }
   toasts.show(
     if loss.has_snapped { "A tie snapped." } else { "A tie slid off the end." },
     kind: :warning,

@@ -15,7 +15,9 @@ const halfway = (-0.159, -0.291, 0.943)
 const streak_count = 128
 
 // There are just enough rows for the thickest place.
-pub fn height_for(shape: Contour) -> Int { 2 * ((shape.radii.max() else 0.0).to_int_clamped(0, 200) + 2) }
+pub fn height_for(shape: Contour) -> Int {
+  2 * ((shape.radii.max() else 0.0).to_int_clamped(0, 200) + 2)
+}
 
 // Returns red, green, blue and alpha for each pixel. `spin` is the angle that the roll has turned.
 pub fn pixels(shape: Contour, color: Color, spin: F64) -> List<u8> {
