@@ -115,3 +115,14 @@ test "the page survives being used at random" {
   tab.visit("/")
   expect tab.texts(css(".tally dd")) == ["0%", "900,000", "300,000"]
 }
+
+test "a roll that's taken out of the pot is as it was before it went in" {
+  tab = open_kitchen()
+  before = tensions(tab)
+  tab.click("Simmer it")
+  wait(2s)
+  expect tab.texts(css(".tally dd"))[0] == "6%"
+  tab.click("Take it out and retie")
+  wait(200ms)
+  expect tensions(tab) == before and tab.texts(css(".tally dd"))[0] == "0%"
+}

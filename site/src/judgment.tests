@@ -67,7 +67,8 @@ test "a roll with no ties can be cooked, and the next roll starts bare" {
   slice(tab)
   expect tab.is_visible("0 of 0 came through the pot")
   expect tab.is_visible("“See the gray rice? Water got in. Put snug ties closer together.”")
-  tab.click("Wrap another")
+  tab.double_click("Wrap another")
+  expect tab.is_visible("Tie the roll")
   expect tab.texts(css(".tally dd")) == ["0%", "900,000", "300,000"]
   expect tab.is_visible("0 of 0 snug")
   pull(tab, 150.0, 40.0)

@@ -20,6 +20,7 @@ const undone_slack = 4 * mm
 // ticks, so that the rice has time to give way.
 const purchase = 0.15
 const fastest_pull = 70
+const fastest_easing = 400
 
 // The roll goes no farther than this from the middle of the table.
 const farthest_roll = 17.0
@@ -208,6 +209,6 @@ fn Kitchen.draw_in(edit self, pull: Pull) {
   tie = @parcel.ties.get(pull.id) else return
   loosest = @parcel.outline().radius_at(tie.at) + undone_slack + mm
   wanted = min(pull.loop_radius - from_mm((@hand.y - pull.from_y) * purchase), loosest)
-  change = (wanted - tie.loop_radius).clamp(-fastest_pull, fastest_pull)
+  change = (wanted - tie.loop_radius).clamp(-fastest_pull, fastest_easing)
   @parcel.ties.set_loop(tie.id, tie.loop_radius + change)
 }

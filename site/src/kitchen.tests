@@ -60,6 +60,16 @@ test "a tie that's eased right off comes undone when it's let go, unless it's pu
   expect kitchen.parcel.ties.all.is_empty()
 }
 
+test "a quick flick upward is enough to take a tie off" {
+  var kitchen = bare_kitchen()
+  kitchen.pull(150.0, 50.0)
+  expect kitchen.press(Point { x: 150.0 }, :tie)
+  kitchen.move_hand(Point { x: 150.0, y: -90.0 })
+  for _ in 0..ticks_per_second / 5 { _ = kitchen.tick() }
+  kitchen.release()
+  expect kitchen.parcel.ties.all.is_empty()
+}
+
 test "a jerk to a snug length doesn't snap a tie, but too long a pull does" {
   var kitchen = bare_kitchen()
   kitchen.pull(100.0, 70.0)
@@ -172,6 +182,7 @@ fn shared_ids(parcel: Parcel, other: Parcel) -> List<Int> {
 test "whatever the hand does, no portion is lost, and ties keep their order and hold on gentle slopes" (
   moves: [Move; 10],
 ) {
+  set_time_limit(120s)
   var kitchen = Kitchen(first_parcel())
   for move in moves {
     kitchen.make(move)

@@ -27,7 +27,11 @@ view Tying() {
     "and pull each until its pin is "<em>"snug"</em>". Every one you tighten loads the rest."
   </p>
   <Checklist parcel={session.current.parcel}/>
-  <button class="primary" on.click={session.simmer()}><Icon name={icons.flame}/>"Simmer it"</button>
+
+  // This appears where the verdict's buttons were, so the second click of a double one lands here.
+  <button class="primary" on.click={if event.click_count < 2 { session.simmer() }}>
+    <Icon name={icons.flame}/>"Simmer it"
+  </button>
 }
 
 view Simmering() {
@@ -39,6 +43,7 @@ view Simmering() {
     "Hour {@ticks * simmer_hours / simmer_ticks + 1} of {simmer_hours}"
     <progress max={simmer_ticks} value={@ticks}></progress>
   </label>
+  <button on.click={session.retie()}>"Take it out and retie"</button>
 }
 
 view Cooked() {
