@@ -1,6 +1,7 @@
 import test_tabs { BrowserTab, TestColor, css, wait }
 import ./helpers {
-  color, hold, is_bean, is_leaf, is_rice, open_kitchen, point, pull, simmer, slice, tensions,
+  color, drawn_radius, hold, is_bean, is_leaf, is_rice, open_kitchen, point, pull, simmer, slice,
+  tensions,
 }
 
 with test_tabs
@@ -73,4 +74,29 @@ test "a roll with no ties can be cooked, and the next roll starts bare" {
   expect tab.is_visible("0 of 0 snug")
   pull(tab, 150.0, 40.0)
   expect tab.is_visible("1 of 1 snug")
+}
+
+// How far the bean reaches from the axis of the lower half.
+fn drawn_center(tab: BrowserTab, x: F64) -> F64 {
+  var inside = 0.0, outside = 36.0
+  while outside - inside > 0.2 {
+    halfway = (inside + outside) / 2.0
+    seen = half_color(tab, x, halfway)
+    if seen.r > seen.g + 10 { inside = halfway } else { outside = halfway }
+  }
+
+  inside
+}
+
+test "the verdict's figures agree with what's drawn" {
+  set_time_limit(120s)
+  tab = open_kitchen()
+  simmer(tab)
+
+  // This roll's thinnest bulge is in its first quarter, and its fattest in its last.
+  unevenness = 2.0 * (drawn_radius(tab, 270.0) - drawn_radius(tab, 52.0))
+  slice(tab)
+  center = 100.0 * drawn_center(tab, 225.0) / drawn_center(tab, 262.0)
+  expect tab.is_visible("Bulges differ by 5 mm (limit 3)") and unevenness.is_near(5.5, 1.3)
+  expect tab.is_visible("Pinched to 54% (needs 55%)") and center.is_near(54.5, 3.0)
 }
