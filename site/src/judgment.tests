@@ -55,7 +55,7 @@ test "a roll with two ties is soggy between them, and its center is pinched at t
   expect is_soggy(half_color(tab, 150.0, 37.0))
   expect is_bean(half_color(tab, 150.0, 19.0)) and not is_bean(half_color(tab, 225.0, 19.0))
 
-  tab.click("Retie this one")
+  tab.double_click("Retie this one")
   wait(200ms)
   expect tensions(tab) == raw_tensions and is_leaf(color(tab, 150.0, 0.0))
 }

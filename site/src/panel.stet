@@ -28,10 +28,7 @@ view Tying() {
   </p>
   <Checklist parcel={session.current.parcel}/>
 
-  // This appears where the verdict's buttons were, so the second click of a double one lands here.
-  <button class="primary" on.click={if event.click_count < 2 { session.simmer() }}>
-    <Icon name={icons.flame}/>"Simmer it"
-  </button>
+  <button class="primary" on.click={session.simmer()}><Icon name={icons.flame}/>"Simmer it"</button>
 }
 
 view Simmering() {

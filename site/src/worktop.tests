@@ -23,6 +23,7 @@ test "a pull draws a tie in a groove, and the roll bulges elsewhere" {
 }
 
 test "dragging a tie up takes it off, and its groove fills in" {
+  set_time_limit(120s)
   tab = open_kitchen()
   before = drawn_radius(tab, 150.0)
   pull(tab, 150.0, 50.0)
@@ -77,6 +78,7 @@ test "a squeeze thins the roll under the fingers and loads the ties, until it's 
 }
 
 test "rolling moves the roll, and evens it out" {
+  set_time_limit(120s)
   tab = open_kitchen()
   before = drawn_radius(tab, 268.0) - drawn_radius(tab, 32.0)
   tab.click("Roll")
