@@ -1,9 +1,10 @@
 // The whole parcel, and what happens to it in one tick of time.
 import ./filling { Filling, bean_portions, rice_portions }
 import ./flow
+import ./laws { slope_beats_grip }
 import ./outline { Outline, middle_of, radius_around, to_mm }
 import ./packing { Packing }
-import ./ties { Surface, Tie, Ties, slope_beats_grip }
+import ./ties { Surface, Tie, Ties }
 
 pub const ticks_per_second = 240
 pub const simmer_hours = 8
@@ -68,7 +69,8 @@ pub fn Parcel.tick(edit self, handling: Handling) -> List<Tie> {
   claim every tie in @ties.all {
     any before in old @ties.all {
       tie == Tie { ..before, at: tie.at }
-        and (tie.at == before.at or slope_beats_grip(before, @outline(), surface_for(handling)))
+        and (tie.at == before.at
+          or slope_beats_grip(before, @outline(), surface_for(handling).grip))
     }
   }
 

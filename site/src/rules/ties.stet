@@ -1,5 +1,6 @@
 // The ties, in their order along the roll. Only this file can change them, so its claims cover all
 // that can happen to one: it's added, pulled, slips or comes off.
+import ./laws { just_downhill_of, slope_beats_grip, snaps_or_slides_off, tension_in }
 import ./outline { Outline, mm, roll_length }
 
 // The least distance between the middles of two ties, which is when they touch.
@@ -27,6 +28,8 @@ pub table Surface | grip: Int {
 }
 
 pub fn Tie.tension(self, outline: Outline) -> Int {
+  claim result == tension_in(self, outline)
+
   max(0, outline.radius_at(@at) - @loop_radius) * stiffness
 }
 
@@ -45,12 +48,10 @@ pub fn Tie.grip(self, outline: Outline, surface: Surface) -> Int {
   surface.grip + @tension(outline) * 3 / newton
 }
 
-pub spec fn slope_beats_grip(tie: Tie, outline: Outline, surface: Surface) -> Bool {
-  outline.slope_at(tie.at).abs() > tie.grip(outline, surface)
-}
-
 // A tie is lost when it snaps, or slides off an end.
 pub fn Tie.is_lost(self, outline: Outline) -> Bool {
+  claim result == snaps_or_slides_off(self, outline)
+
   @tension(outline) > breaking_tension or not (0 <= @at <= roll_length)
 }
 
@@ -124,18 +125,18 @@ pub fn Ties.slip(edit self, outline: Outline, surface: Surface) {
 
   // A tie moves only if the slope beats its grip, and never uphill.
   claim every i, tie in old @all {
-    @all[i].at == tie.at or slope_beats_grip(tie, outline, surface)
+    @all[i].at == tie.at or slope_beats_grip(tie, outline, surface.grip)
   }
 
   claim every i, tie in old @all {
     if outline.slope_at(tie.at) > 0 { @all[i].at <= tie.at } else { @all[i].at >= tie.at }
   }
 
-  // Then it does move, unless it has ended up against a neighbor or started out against one.
+  // Then it does move, unless the neighbor on its downhill side is touching it.
   claim every i, tie in old @all {
-    if slope_beats_grip(tie, outline, surface) and @all[i].at == tie.at {
-      (i > 0 and @all[i - 1].at + tie_width == tie.at)
-        or (i + 1 < @all.size and (old @all)[i + 1].at - tie_width == tie.at)
+    if slope_beats_grip(tie, outline, surface.grip) and @all[i].at == tie.at {
+      (i > 0 and @all[i - 1].at == just_downhill_of(tie, outline))
+        or (i + 1 < @all.size and (old @all)[i + 1].at == just_downhill_of(tie, outline))
     }
   }
 
