@@ -1,6 +1,7 @@
 // The outside of the roll, which is what the ties sit on. The rules measure it in whole
 // micrometers, so that nothing they decide depends on rounding.
 import ./filling { Filling, section_count }
+import ./laws { radius_beneath, slope_beneath }
 
 pub const mm = 1000
 pub const section_length = 3 * mm
@@ -37,6 +38,8 @@ pub fn locate(at: Int) -> (Int, Int) {
 }
 
 pub fn Outline.radius_at(self, at: Int) -> Int {
+  claim result == radius_beneath(self, at)
+
   (left, past) = locate(at)
   (@radii[left] * (section_length - past) + @radii[left + 1] * past) / section_length
 }
@@ -44,6 +47,8 @@ pub fn Outline.radius_at(self, at: Int) -> Int {
 // The rise over the run, in thousandths. It's positive where the roll thickens to the right. It's
 // measured to both sides, so the two walls of a tie's own groove cancel out.
 pub fn Outline.slope_at(self, at: Int) -> Int {
+  claim result == slope_beneath(self, at)
+
   rise = @radius_at(at + section_length) - @radius_at(at - section_length)
   rise * 1000 / (2 * section_length)
 }

@@ -1,7 +1,9 @@
 // The whole parcel, and what happens to it in one tick of time.
 import ./filling { Filling, bean_portions, rice_portions }
 import ./flow
-import ./laws { slope_beats_grip }
+import ./laws {
+  are_the_same_ties, keep_their_loops, keep_their_order, obey_the_slope, only_lose_what_fails,
+}
 import ./outline { Outline, middle_of, radius_around, to_mm }
 import ./packing { Packing }
 import ./ties { Surface, Tie, Ties }
@@ -61,39 +63,28 @@ table surface_for(handling: Handling) -> Surface {
   else       => :dry
 }
 
+// This is what the claims expect of `surface_for`, and has to stay apart from it.
+pub spec fn bare_grip(handling: Handling) -> Int {
+  match handling {
+    :resting | :squeezed(_) => 220
+    :simmered => 150
+    :rolled(_) => 90
+  }
+}
+
 // Returns the ties that snapped or slid off.
 pub fn Parcel.tick(edit self, handling: Handling) -> List<Tie> {
   claim @filling.rice.sum() == rice_portions and @filling.bean.sum() == bean_portions
 
-  // Each tie was there before, and has stayed put unless the slope beneath it beat its grip.
-  claim every tie in @ties.all {
-    any before in old @ties.all {
-      tie == Tie { ..before, at: tie.at }
-        and (tie.at == before.at
-          or slope_beats_grip(before, @outline(), surface_for(handling).grip))
-    }
-  }
-
-  // Of any two ties, the one that was on the left is still on the left.
-  claim every left in old @ties.all {
-    every right in old @ties.all {
-      if left.at < right.at { is_left_of(@ties.all, left.id, right.id) }
-    }
-  }
+  claim are_the_same_ties(old @ties.all, @ties.all + result)
+  claim keep_their_loops(old @ties.all, @ties.all + result)
+  claim keep_their_order(old @ties.all, @ties.all + result)
+  claim obey_the_slope(old @ties.all, @ties.all + result, @outline(), bare_grip(handling))
+  claim only_lose_what_fails(@ties.all, result, @outline())
 
   @work(handling)
   @shift_filling(handling)
-  outline = @outline()
-  @ties.slip(outline, surface_for(handling))
-  @ties.shed(outline)
-}
-
-spec fn is_left_of(ties: [Tie], left_id: Int, right_id: Int) -> Bool {
-  every left in ties {
-    every right in ties {
-      if left.id == left_id and right.id == right_id { left.at < right.at }
-    }
-  }
+  @ties.tick(@outline(), surface_for(handling))
 }
 
 // The lasting effects of a handling.

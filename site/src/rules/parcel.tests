@@ -91,6 +91,25 @@ test "a tie on a rounded end slides off it" {
   expect parcel.ties.all.is_empty()
 }
 
+fn does_slack_tie_slip(at: Int, handling: Handling) -> Bool {
+  var parcel = Parcel(Packing.even())
+  _ = parcel.ties.add(at * mm, 50 * mm)
+  _ = parcel.tick(handling)
+  parcel.ties.all[0].at != at * mm
+}
+
+// The left end's slope is 255 thousandths at 19 mm, 187 at 21, 123 at 23 and 65 at 25.
+test does_slack_tie_slip {
+  19, :resting            => true
+  21, :resting            => false
+  19, :squeezed(200 * mm) => true
+  21, :squeezed(200 * mm) => false
+  21, :simmered           => true
+  23, :simmered           => false
+  23, :rolled(0.5)        => true
+  25, :rolled(0.5)        => false
+}
+
 test "simmering swells the roll against its ties, and snaps one that was too tight" {
   var parcel = Parcel(Packing.even())
   parcel.tie(100, 6)

@@ -1,6 +1,9 @@
 // The ties, in their order along the roll. Only this file can change them, so its claims cover all
 // that can happen to one: it's added, pulled, slips or comes off.
-import ./laws { just_downhill_of, slope_beats_grip, snaps_or_slides_off, tension_in }
+import ./laws {
+  are_the_same_ties, just_downhill_of, keep_their_order, keep_their_loops, obey_the_slope,
+  only_lose_what_fails, slope_beats_grip, slope_beneath, snaps_or_slides_off, tension_in,
+}
 import ./outline { Outline, mm, roll_length }
 
 // The least distance between the middles of two ties, which is when they touch.
@@ -107,10 +110,29 @@ pub fn Ties.remove(edit self, id: Int) {
   @all.retain(tie => tie.id != id)
 }
 
+// Lets the ties slip for one tick, and returns those that snapped or slid off.
+pub fn Ties.tick(edit self, outline: Outline, surface: Surface) -> List<Tie> {
+  claim are_the_same_ties(old @all, @all + result)
+  claim keep_their_loops(old @all, @all + result)
+  claim keep_their_order(old @all, @all + result)
+  claim obey_the_slope(old @all, @all + result, outline, surface.grip)
+  claim only_lose_what_fails(@all, result, outline)
+
+  @slip(outline, surface)
+  prove keep_their_order(old @all, @all)
+  proof permutation_partition(
+    @all,
+    tie => not snaps_or_slides_off(tie, outline),
+    tie => snaps_or_slides_off(tie, outline),
+  )
+
+  @shed(outline)
+}
+
 // Takes off the ties that are lost, and returns them.
-pub fn Ties.shed(edit self, outline: Outline) -> List<Tie> {
-  claim @all == (old @all).filter(tie => not tie.is_lost(outline))
-  claim result == (old @all).filter(tie => tie.is_lost(outline))
+fn Ties.shed(edit self, outline: Outline) -> List<Tie> {
+  claim @all == (old @all).filter(tie => not snaps_or_slides_off(tie, outline))
+  claim result == (old @all).filter(tie => snaps_or_slides_off(tie, outline))
 
   lost = @all.filter(tie => tie.is_lost(outline))
   @all.retain(tie => not tie.is_lost(outline))
@@ -118,7 +140,7 @@ pub fn Ties.shed(edit self, outline: Outline) -> List<Tie> {
 }
 
 // Lets each tie slip for one tick. It stops when it meets a neighbor, and never pushes that along.
-pub fn Ties.slip(edit self, outline: Outline, surface: Surface) {
+fn Ties.slip(edit self, outline: Outline, surface: Surface) {
   // Each tie keeps its place in the list, which is in order, so no two can trade places.
   claim @all.size == old @all.size
   claim every i, tie in old @all { @all[i] == Tie { ..tie, at: @all[i].at } }
@@ -129,7 +151,7 @@ pub fn Ties.slip(edit self, outline: Outline, surface: Surface) {
   }
 
   claim every i, tie in old @all {
-    if outline.slope_at(tie.at) > 0 { @all[i].at <= tie.at } else { @all[i].at >= tie.at }
+    if slope_beneath(outline, tie.at) > 0 { @all[i].at <= tie.at } else { @all[i].at >= tie.at }
   }
 
   // Then it does move, unless the neighbor on its downhill side is touching it.
