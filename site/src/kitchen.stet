@@ -1,5 +1,6 @@
 // Turns what the player's hand does into what happens to the parcel. It knows nothing of the page.
 import ./knife { Knife }
+import ./rules/laws { radius_beneath, tension_in }
 import ./rules/outline { from_mm, mm, roll_length, to_mm }
 import ./rules/packing { Packing }
 import ./rules/parcel { Handling, Parcel, ticks_per_second }
@@ -48,6 +49,31 @@ pub type Kitchen {
   pub readonly rolled_by: F64 = 0.0,
   pub readonly losses: List<Loss> = [],
 }
+  // Once the roll has gone into the pot, the hand can hold nothing but the knife.
+  claim @stage == :tying or @gesture is none | some(:cutting)
+
+  // Only a tick can move a tie or the filling. Nothing else can even take a tie off and put it back
+  // somewhere else, unless the player has eased that tie right off.
+  claim every pub method except [tick] {
+    identical(@parcel, Parcel { ..old @parcel, ties: @parcel.ties })
+      and every tie in old @parcel.ties.all {
+        @parcel.ties.all.has(tie) or is_eased_off(old self, tie)
+      }
+  }
+
+  // Only a press can add a tie.
+  claim every pub method except [press, tick] {
+    every tie in @parcel.ties.all { (old @parcel.ties.all).has(tie) }
+  }
+
+spec fn is_in_hand(kitchen: Kitchen, id: Int) -> Bool {
+  kitchen.gesture is some(:pulling(pull)) and pull.id == id
+}
+
+spec fn is_eased_off(kitchen: Kitchen, tie: Tie) -> Bool {
+  is_in_hand(kitchen, tie.id)
+    and tie.loop_radius >= radius_beneath(kitchen.parcel.outline(), tie.at) + 4000
+}
 
 pub fn Kitchen.new(take parcel: Parcel) -> Kitchen { Kitchen { parcel } }
 
@@ -92,6 +118,15 @@ pub fn Kitchen.is_undone(self, tie: Tie) -> Bool {
 
 // Returns whether the press took hold of anything.
 pub fn Kitchen.press(edit self, point: Point, tool: Tool) -> Bool {
+  // The only tie that it can add is a new, slack one, which is then in hand.
+  claim every tie in @parcel.ties.all {
+    (old @parcel.ties.all).has(tie)
+      or (tool == :tie
+        and is_in_hand(self, tie.id)
+        and tension_in(tie, @parcel.outline()) == 0
+        and every was in old @parcel.ties.all { was.id != tie.id })
+  }
+
   @release()
   @hand = point
   @gesture = match @stage {
