@@ -1,9 +1,12 @@
 // Turns what the player's hand does into what happens to the parcel. It knows nothing of the page.
 import ./knife { Knife }
-import ./rules/laws { radius_beneath, tension_in }
+import ./rules/laws {
+  are_the_same_ties, is_off_the_roll, keep_their_order, obey_the_slope, only_lose_what_fails,
+  radius_beneath, tension_in,
+}
 import ./rules/outline { from_mm, mm, roll_length, to_mm }
 import ./rules/packing { Packing }
-import ./rules/parcel { Handling, Parcel, ticks_per_second }
+import ./rules/parcel { Handling, Parcel, bare_grip, ticks_per_second }
 import ./rules/ties { Tie }
 import ./rules/verdict { Verdict }
 import ./scene
@@ -182,8 +185,38 @@ pub fn Kitchen.verdict(self) -> Verdict? {
   if @stage is :sliced(_) { Verdict.of(try @raw, @parcel) } else { none }
 }
 
+// A roll is wet in the pot, and on the table it's rolling whenever it moves.
+spec fn bare_grip_between(before: Kitchen, after: Kitchen) -> Int {
+  if before.stage == :simmering { return bare_grip(:simmered) }
+  distance = after.rolled_by - before.rolled_by
+  bare_grip(if distance.abs() > 0.0 { :rolled(distance) } else { :resting })
+}
+
+spec fn is_fair_tick(before: Kitchen, after: Kitchen, lost: [Tie]) -> Bool {
+  if before.stage is :cooked(_) | :sliced(_) {
+    return identical(after.parcel, before.parcel) and lost.size == 0
+  }
+
+  (ties_before, ties_after) = (before.parcel.ties.all, after.parcel.ties.all + lost)
+  outline = after.parcel.outline()
+  are_the_same_ties(ties_before, ties_after)
+    and keep_their_order(ties_before, ties_after)
+    and obey_the_slope(ties_before, ties_after, outline, bare_grip_between(before, after))
+    and only_lose_what_fails(after.parcel.ties.all, lost, outline)
+    and every was in ties_before {
+      every now in ties_after {
+        if now.id == was.id {
+          now.loop_radius == was.loop_radius or is_in_hand(before, was.id)
+        }
+      }
+    }
+}
+
 // Returns the ties that were lost in this tick.
 pub fn Kitchen.tick(edit self) -> List<Loss> {
+  claim is_fair_tick(old self, self, result.map(loss => loss.tie))
+  claim every loss in result { loss.has_snapped == not is_off_the_roll(loss.tie) }
+
   lost = @tick_parcel().map(tie => Loss { tie, has_snapped: 0 <= tie.at <= roll_length })
   @tick_slicing()
   for edit loss in @losses { loss.age += 1 }
@@ -194,6 +227,8 @@ pub fn Kitchen.tick(edit self) -> List<Loss> {
 }
 
 fn Kitchen.tick_parcel(edit self) -> List<Tie> {
+  claim is_fair_tick(old self, self, result)
+
   handling = @follow_hand()
   match @stage {
     :tying => @parcel.tick(handling)
@@ -218,6 +253,17 @@ fn Kitchen.tick_slicing(edit self) {
 }
 
 fn Kitchen.follow_hand(edit self) -> Handling {
+  claim identical(@stage, old @stage)
+  claim identical(@parcel, Parcel { ..old @parcel, ties: @parcel.ties })
+  claim @stage == :tying or identical(@parcel, old @parcel)
+  claim if @stage == :tying { bare_grip(result) == bare_grip_between(old self, self) }
+  claim @parcel.ties.all.size == old @parcel.ties.all.size
+  claim every i, tie in old @parcel.ties.all {
+    now = @parcel.ties.all[i]
+    now == tie
+      or (is_in_hand(old self, tie.id) and now == Tie { ..tie, loop_radius: now.loop_radius })
+  }
+
   match copy @gesture {
     some(:pulling(pull)) => {
       @draw_in(pull)
@@ -234,10 +280,10 @@ pub fn Kitchen.place_of_hand(self) -> Int { from_mm(@hand.x).clamp(0, roll_lengt
 
 fn Kitchen.roll_toward(edit self, y: F64) -> Handling {
   gap = y.clamp(-farthest_roll, farthest_roll) - @rolled_by
-  if gap.abs() < 0.05 { return :resting }
-  distance = gap * 0.07
-  @rolled_by += distance
-  :rolled(distance)
+  from = @rolled_by
+  if gap.abs() >= 0.05 { @rolled_by += gap * 0.07 }
+  distance = @rolled_by - from
+  if distance.abs() > 0.0 { :rolled(distance) } else { :resting }
 }
 
 fn Kitchen.draw_in(edit self, pull: Pull) {

@@ -141,6 +141,32 @@ test "only a cooked roll can be sliced, and a cut that's left halfway can be tak
   expect kitchen.stage == :sliced(1.0) and kitchen.verdict()?.ties_in == 0
 }
 
+test "a slack tie near an end holds at rest, and slides off if the roll is rolled or simmered" {
+  var kitchen = bare_kitchen()
+  kitchen.pull(scene.leaned(21.0, 40.0), -15.0)
+  kitchen.release()
+  kitchen.run(2)
+  expect kitchen.parcel.ties.all.map(tie => tie.at / mm) == [20]
+  if each(true, false) {
+    kitchen.simmer()
+  } else {
+    expect kitchen.press(Point { x: 150.0 }, :roll)
+    kitchen.move_hand(Point { x: 150.0, y: 30.0 })
+  }
+
+  var losses = List<Loss>()
+  for _ in 0..2 * ticks_per_second { losses.extend(kitchen.tick()) }
+  expect losses.map(loss => (loss.tie.id, loss.has_snapped)) == [(1, false)]
+}
+
+test "a dozen gently pulled ties all come through the pot" {
+  var kitchen = bare_kitchen()
+  for at in 40..=260 by 20 { kitchen.pull(F64(at), 15.0) }
+  kitchen.simmer()
+  for _ in 0..12 * ticks_per_second { kitchen.checked_tick() }
+  expect kitchen.stage is :cooked(_) and kitchen.parcel.ties.all.size == 12
+}
+
 test "a roll that's strangled by a band of ties fills out again when they come off" {
   var kitchen = bare_kitchen()
   for at in 100..200 by 8 { kitchen.pull(F64(at), 30.0) }
@@ -179,24 +205,34 @@ fn shared_ids(parcel: Parcel, other: Parcel) -> List<Int> {
   shared.sorted_by(tie => tie.at).map(tie => tie.id)
 }
 
-test "whatever the hand does, no portion is lost, and ties keep their order and hold on gentle slopes" (
+// Takes one tick, and checks each tie against the grip that README.md gives it.
+fn Kitchen.checked_tick(edit self) {
+  before = copy self
+  lost = @tick().map(loss => loss.tie)
+  expect shared_ids(before.parcel, @parcel) == shared_ids(@parcel, before.parcel)
+  expect @parcel.ties.all.size + lost.size == before.parcel.ties.all.size
+
+  is_rolling = @rolled_by != before.rolled_by
+  slack_grip = if before.stage == :simmering { 150 } else if is_rolling { 90 } else { 220 }
+  outline = @parcel.outline()
+  for tie in @parcel.ties.all + lost {
+    was_at = before.parcel.ties.get(tie.id)?.at else panic("a tie came from nowhere")
+    slope = outline.slope_at(was_at)
+    grip = slack_grip + 3 * Tie { ..tie, at: was_at }.tension(outline) / newton
+    if tie.at != was_at {
+      expect slope.abs() > grip and (tie.at < was_at) == (slope > 0)
+    }
+  }
+}
+
+test "whatever the hand does, no portion is lost, and ties keep their order and hold their grip" (
   moves: [Move; 10],
 ) {
   set_time_limit(120s)
   var kitchen = Kitchen(first_parcel())
   for move in moves {
     kitchen.make(move)
-    for _ in 0..60 {
-      before = copy kitchen.parcel
-      _ = kitchen.tick()
-      after = kitchen.parcel
-      expect shared_ids(before, after) == shared_ids(after, before)
-      for tie in after.ties.all {
-        was_at = before.ties.get(tie.id)?.at else panic("a tie came from nowhere")
-        if tie.at != was_at { expect after.outline().slope_at(was_at).abs() > 90 }
-      }
-    }
-
+    for _ in 0..60 { kitchen.checked_tick() }
     filling = kitchen.parcel.filling
     expect (filling.rice.sum(), filling.bean.sum()) == (900_000, 300_000)
   }
