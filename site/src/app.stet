@@ -4,11 +4,29 @@ import widgets/shortcuts
 import widgets/toasts
 import ./gauges { Gauges }
 import ./keyboard
+import ./kitchen { Kitchen }
 import ./panel { Panel }
+import ./rules/parcel { Parcel }
+import ./rules/ties { Ties }
 import ./session
 import ./sounds
 import ./toolbar { Toolbar }
 import ./worktop { Worktop }
+
+// Anywhere on the page, ties change only through the kitchen's methods, whose claims cover them.
+claim never uses Ties.add except [Kitchen.press]
+claim never uses Ties.remove except [Kitchen.release]
+claim never uses Ties.set_loop except [Kitchen.tick]
+claim never uses Ties.tick except [Kitchen.tick, Parcel.new]
+claim never uses Ties.new except [Parcel.new]
+
+// Only Undo, Retie and New roll start another kitchen, which could have its ties anywhere.
+claim never uses Kitchen.new except [
+  session.first_kitchen,
+  session.undo,
+  session.retie,
+  session.start_new_roll,
+]
 
 view Page() {
   <main class="dark" on.keydown={keyboard.press_on_page(event)}>

@@ -14,7 +14,7 @@ const tick_ms = 1000.0 / F64(ticks_per_second)
 // A tie creaks each time that its loop changes by this many micrometers.
 const creak_length = 500
 
-pub var current = Kitchen(first_parcel())
+pub var current = first_kitchen()
 
 pub var tool = Tool.tie
 pub var shows_inside = false
@@ -27,6 +27,8 @@ pub var has_begun = false
 // The parcel as it was before each gesture, and before each new roll.
 var history = History<Parcel>.new(max_steps: 100)
 pub live can_undo = @current.stage == :tying and @history.can_undo()
+
+fn first_kitchen() -> Kitchen { Kitchen(first_parcel()) }
 
 pub fn choose(chosen: Tool) {
   release()
