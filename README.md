@@ -1,8 +1,8 @@
 # Tying a Soft Rice Cake
 
 A web page on which you tie a *bánh tét*, the long roll of sticky rice and mung bean that families
-wrap for Tet. The roll bulges between its ties, and each one that you tighten loads the others. Then
-you simmer it, slice it lengthwise, and hear what your grandmother thinks.
+wrap for Tet. The roll bulges between its ties, and each one that you tighten loads those farther
+off. Then you simmer it, slice it lengthwise, and hear what your grandmother thinks.
 
 It's written in Stet, whose pages are experimental. It has been tried only in Chromium.
 
@@ -37,9 +37,15 @@ tension, is only tested. Grip grows with tension, and is less in the pot and whi
 **Two ties never trade places.** It's proved that the ties stay at least 5 mm apart, and that
 slipping, pulling, adding and removing all keep their order. A tie that slides into another stops.
 
+**A tightened tie loads the others, except those that are close to it.** On a roll at rest, a pull of
+10 newtons or more adds tension to each taut tie that's 35 mm or more away, as long as no tie slips
+or comes off. Closer ties share a groove, and so a load: one within 10 mm loses tension, and from
+there to 35 mm it can go either way. A slack tie feels nothing until the roll reaches it. This is
+only tested, on randomly drawn rolls.
+
 Undo, Retie and New roll replace the whole roll, so a tie may then be back where it was earlier.
 
-The rest is only tested: that rice leaves tight places, that a tightened tie loads the others, how
+The rest is only tested: that rice leaves tight places, how
 the roll swells, the verdict, the controls, and that the canvas and the figures show the roll as it
 is. The sounds are run by the tests, but nothing checks how they sound. The forces were chosen to
 feel right, and weren't measured on a real cake.
