@@ -40,6 +40,9 @@ pub type Fit = loose | snug | tight
 
 // This goes by whole newtons, so that it agrees with the number that the player is shown.
 pub fn Tie.fit(self, outline: Outline) -> Fit {
+  claim (result == :loose) == (tension_in(self, outline) < 25_000)
+  claim (result == :tight) == (tension_in(self, outline) >= 61_000)
+
   shown = @tension(outline) / newton * newton
   if shown < snug_tension { :loose } else if shown <= snug_limit { :snug } else { :tight }
 }

@@ -1,7 +1,9 @@
 // What grandmother looks for in a sliced cake. Lengths are in whole millimeters, as they're shown.
 import ./filling { section_count }
-import ./outline { mm, roll_length }
+import ./laws { tension_in }
+import ./outline { Outline, mm, roll_length }
 import ./parcel { Parcel }
+import ./ties { Tie }
 
 // Water gets under the leaf where it goes farther than this without a tie.
 pub const longest_sealed = 60
@@ -32,8 +34,23 @@ pub data Verdict {
   unevenness: Int,
 }
 
+// A tie seals the leaf where it ended up, if it had 25 newtons in it when it went into the pot.
+spec fn seals(raw: Parcel, cooked: Parcel) -> [Int] {
+  outline = raw.outline()
+  cooked.ties.all.filter(tie => is_firm(tie.id, raw.ties.all, outline)).map(tie => tie.at / 1000)
+}
+
+spec fn is_firm(id: Int, ties: [Tie], outline: Outline) -> Bool {
+  any tie in ties { tie.id == id and tension_in(tie, outline) >= 25_000 }
+}
+
 // `raw` is the parcel as it went into the pot.
 pub fn Verdict.of(raw: Parcel, cooked: Parcel) -> Verdict {
+  // The stretches run from end to end, and are split at each seal and nowhere else.
+  claim result.stretches.map(stretch => stretch.from) == [0] + seals(raw, cooked)
+  claim result.stretches.map(stretch => stretch.to) == seals(raw, cooked) + [300]
+  claim result.ties_in == raw.ties.all.size and result.ties_out == cooked.ties.all.size
+
   Verdict {
     stretches: stretches_between(sealing_places(raw, cooked)),
     ties_in: raw.ties.all.size,
@@ -54,6 +71,12 @@ pub fn Verdict.soggy_stretches(self) -> List<Stretch> {
 }
 
 pub fn Verdict.earns(self, mark: Mark) -> Bool {
+  // No cake is both praised for keeping the water out and drawn soggy, or neither.
+  claim if mark == :sealed { result == @soggy_stretches().is_empty() }
+  claim if mark == :sealed {
+    result == every stretch in @stretches { stretch.to - stretch.from <= 60 }
+  }
+
   match mark {
     :sealed => @longest_stretch() <= longest_sealed
     :held => @ties_in > 0 and @ties_out == @ties_in
@@ -66,6 +89,8 @@ pub fn Verdict.score(self) -> Int { Mark.all.count(mark => @earns(mark)) }
 
 // A tie that went in loose has let the water in by the time that the rice swells to meet it.
 fn sealing_places(raw: Parcel, cooked: Parcel) -> List<Int> {
+  claim result == seals(raw, cooked)
+
   raw_outline = raw.outline()
   cooked.ties.all
     .filter(tie => raw.ties.get(tie.id) is some(before) and before.fit(raw_outline) != :loose)
@@ -73,6 +98,9 @@ fn sealing_places(raw: Parcel, cooked: Parcel) -> List<Int> {
 }
 
 fn stretches_between(places: [Int]) -> List<Stretch> {
+  claim result.map(stretch => stretch.from) == [0] + places
+  claim result.map(stretch => stretch.to) == places + [300]
+
   var stretches = List<Stretch>(), from = 0
   for to in places {
     stretches.push(Stretch { from, to })

@@ -1,6 +1,6 @@
 import ./packing { Packing }
 import ./parcel { simmer_ticks }
-import ./ties { newton }
+import ./ties { Ties, newton }
 
 // Eases each tie toward the same tension, as a careful player would.
 fn tied(packing: Packing, places: [Int], newtons: Int) -> Parcel {
@@ -48,6 +48,15 @@ test "a tie that snaps in the pot leaves a soggy stretch" {
   expect (verdict.ties_in, verdict.ties_out) == (5, 4)
   expect verdict.soggy_stretches().map(stretch => stretch.length()) == [100]
   expect earned(verdict) == [:even]
+}
+
+test "a tie that slips in the pot seals where it ends up, and not where it went in" {
+  raw = tied(Packing.even(), [60, 120, 180, 240], 40)
+  var cooked = copy raw
+  cooked.ties = Ties()
+  for at in [60, 130, 180, 240] { _ = cooked.ties.add(at * mm, 45 * mm) }
+  expect Verdict.of(raw, raw).earns(:sealed)
+  expect Verdict.of(raw, cooked).soggy_stretches() == [Stretch { from: 60, to: 130 }]
 }
 
 test "a roll with no ties gets no credit for their holding" {
