@@ -28,6 +28,7 @@ const smoothing = 0.01
 pub type Handling = resting | squeezed(at: Int) | rolled(distance: F64) | simmered
 
 pub data Parcel { filling: Filling, packing: Packing, ties: Ties, ticks_simmered: Int = 0 }
+  where 0 <= ticks_simmered <= simmer_ticks
 
 pub fn Parcel.new(packing: Packing) -> Parcel {
   var parcel = Parcel { filling: Filling(), packing, ties: Ties() }
@@ -37,11 +38,26 @@ pub fn Parcel.new(packing: Packing) -> Parcel {
 
 // The rice swells quickly at first, and hardly at all by the end.
 pub fn Parcel.swell(self) -> Int {
+  claim 1000 <= result <= 1210
+  claim if @ticks_simmered == 0 { result == 1000 }
+  claim if @is_cooked() { result == 1210 }
+
   ticks_left = simmer_ticks - @ticks_simmered
   1000 + full_swell - full_swell * ticks_left * ticks_left / (simmer_ticks * simmer_ticks)
 }
 
-pub fn Parcel.outline(self) -> Outline { Outline.of(@filling, @swell()) }
+pub fn Parcel.outline(self) -> Outline {
+  // The claims about ties call this, and would say nothing of a roll on which it panicked.
+  claim never panics
+
+  // The square of a section's radius goes with the room that its rice and bean take.
+  claim every i, radius in result.radii {
+    room = (@filling.rice[i] + @filling.bean[i]) * 125 * @swell()
+    radius >= 0 and radius * radius <= room < (radius + 1) * (radius + 1)
+  }
+
+  Outline.of(@filling, @swell())
+}
 
 // The radius of the bean center in each section.
 pub fn Parcel.bean_radii(self) -> List<Int> {
@@ -76,6 +92,10 @@ pub spec fn bare_grip(handling: Handling) -> Int {
 pub fn Parcel.tick(edit self, handling: Handling) -> List<Tie> {
   claim @filling.rice.sum() == rice_portions and @filling.bean.sum() == bean_portions
 
+  // Only the pot cooks it.
+  claim @ticks_simmered
+    == min(old @ticks_simmered + if handling == :simmered { 1 } else { 0 }, simmer_ticks)
+
   claim are_the_same_ties(old @ties.all, @ties.all + result)
   claim keep_their_loops(old @ties.all, @ties.all + result)
   claim keep_their_order(old @ties.all, @ties.all + result)
@@ -102,7 +122,7 @@ fn Parcel.work(edit self, handling: Handling) {
 }
 
 fn Parcel.shift_filling(edit self, handling: Handling) {
-  claim identical(@ties, old @ties)
+  claim identical(self, Parcel { ..old self, filling: @filling })
 
   outline = @outline()
   var pressures = flow.pressures(outline, @packing, @ties.all)

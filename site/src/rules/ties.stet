@@ -75,6 +75,8 @@ pub fn Ties.new() -> Ties { Ties { all: [], next_id: 1 } }
 pub fn Ties.get(self, id: Int) -> Tie? { @all.first_where(tie => tie.id == id) }
 
 pub fn Ties.has_room_at(self, at: Int) -> Bool {
+  claim result == (0 <= at <= 300_000 and every tie in @all { (tie.at - at).abs() >= 5000 })
+
   0 <= at <= roll_length and @all.all(tie => (tie.at - at).abs() >= tie_width)
 }
 

@@ -67,12 +67,12 @@ pub fn Verdict.longest_stretch(self) -> Int {
 }
 
 pub fn Verdict.soggy_stretches(self) -> List<Stretch> {
+  claim result == @stretches.filter(stretch => stretch.to - stretch.from > 60)
+
   @stretches.filter(stretch => stretch.length() > longest_sealed)
 }
 
 pub fn Verdict.earns(self, mark: Mark) -> Bool {
-  // No cake is both praised for keeping the water out and drawn soggy, or neither.
-  claim if mark == :sealed { result == @soggy_stretches().is_empty() }
   claim if mark == :sealed {
     result == every stretch in @stretches { stretch.to - stretch.from <= 60 }
   }
