@@ -40,6 +40,24 @@ test "a press beside a tie takes hold of that one, and goes on from its tension"
   expect kitchen.tensions()[0] > first + 15 and kitchen.tensions().size == 1
 }
 
+test "a press between two close ties takes hold of the nearer" {
+  var kitchen = bare_kitchen()
+  kitchen.pull(145.0, 0.0)
+  kitchen.pull(155.0, 0.0)
+  (x, id) = each((149.0, 1), (151.0, 2))
+  kitchen.pull(x, 0.0)
+  expect kitchen.held_tie()?.id == id
+}
+
+test "a tie that has gone slack doesn't come off at a tap" {
+  var parcel = Parcel(Packing.even())
+  _ = parcel.ties.add(150 * mm, 50 * mm)
+  var kitchen = Kitchen(parcel)
+  kitchen.pull(150.0, 0.0)
+  kitchen.release()
+  expect kitchen.parcel.ties.all.size == 1
+}
+
 test "a press off the roll does nothing" {
   var kitchen = bare_kitchen()
   (x, y) = each((150.0, 70.0), (150.0, -70.0), (-15.0, 0.0), (320.0, 0.0))
@@ -139,6 +157,23 @@ test "only a cooked roll can be sliced, and a cut that's left halfway can be tak
   expect kitchen.stage is :cooked(knife) and knife.at == 120.0
   kitchen.pull(290.0, 0.0)
   expect kitchen.stage == :sliced(1.0) and kitchen.verdict()?.ties_in == 0
+}
+
+test "the verdict goes by the ties that went into the pot, and how tight they were then" {
+  var kitchen = bare_kitchen()
+  for (at, distance) in [(60.0, 15.0), (150.0, 80.0), (240.5, 45.0)] {
+    kitchen.pull(scene.leaned(at, 40.0), distance)
+  }
+
+  expect kitchen.tensions()[0] < 25
+  kitchen.simmer()
+  kitchen.run(12)
+  expect kitchen.tensions()[0] >= 25
+  kitchen.slice()
+  kitchen.run(2)
+  verdict = kitchen.verdict() else panic("it has been sliced")
+  expect (verdict.ties_in, verdict.ties_out) == (3, 2)
+  expect verdict.stretches.map(stretch => stretch.to) == [240, 300]
 }
 
 test "a slack tie near an end holds at rest, and slides off if the roll is rolled or simmered" {

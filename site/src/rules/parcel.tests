@@ -69,6 +69,23 @@ test "a squeeze loads the ties while it lasts, and leaves a dent" {
   expect before.radius(200) - 2 * mm < parcel.radius(200) < before.radius(200) - mm / 2
 }
 
+test "however long a squeeze lasts, its dent is at most 4 mm deep" {
+  var parcel = Parcel(Packing.even())
+  before = parcel.radius(150)
+  parcel.run(:squeezed(150 * mm), 15)
+  parcel.settle()
+  expect 3 * mm < before - parcel.radius(150) <= 4 * mm
+}
+
+test "the bean center swells as much as the rice does" {
+  raw = Parcel(Packing.even())
+  cooked = Parcel { ..raw, ticks_simmered: simmer_ticks }
+
+  // Room that's 21% greater is 10% greater in radius.
+  expect (cooked.bean_radii()[50] - raw.bean_radii()[50] * 11 / 10).abs() <= 2
+  expect (cooked.radius(150) - raw.radius(150) * 11 / 10).abs() <= 2
+}
+
 test "lumps stay until they're rolled out" {
   var parcel = Parcel(Packing.by_hand(1))
   parcel.settle()

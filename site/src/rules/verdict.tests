@@ -1,3 +1,4 @@
+import ./filling { Filling, Flow, seam_count }
 import ./packing { Packing }
 import ./parcel { simmer_ticks }
 import ./ties { Ties, newton }
@@ -61,6 +62,18 @@ test "a tie that slips in the pot seals where it ends up, and not where it went 
 
 test "a roll with no ties gets no credit for their holding" {
   expect earned(verdict_on(Parcel(Packing.even()))) == [:whole_center, :even]
+}
+
+test "a pinch in the bean center counts unless it's in the last 36 mm of either end" {
+  (section, center) = each((11, 100), (12, 50), (87, 50), (88, 100))
+  var parcel = Parcel { filling: Filling(), packing: Packing.even(), ties: Ties() }
+
+  // Three quarters of the section's bean goes out to the nearer end, which halves its radius.
+  parcel.filling.shift(List.filled_by(seam_count, seam => {
+    Flow { bean: if seam < section < 50 { -2250 } else if 50 < section <= seam { 2250 } else { 0 } }
+  }))
+
+  expect (Verdict.of(parcel, parcel).center - center).abs() <= 1
 }
 
 test "a mark is earned at its limit, and not past it" {
