@@ -126,3 +126,45 @@ test "a roll that's taken out of the pot is as it was before it went in" {
   wait(200ms)
   expect tensions(tab) == before and tab.texts(css(".tally dd"))[0] == "0%"
 }
+
+test "a new roll that's begun from the pot can be undone, and the old one comes back raw" {
+  tab = open_kitchen()
+  before = tensions(tab)
+  tab.click("Squeeze")
+  tab.click("Simmer it")
+  wait(2s)
+  tab.click("New roll")
+  expect tensions(tab).is_empty() and tab.attribute("Tie", "aria-pressed") == "true"
+  tab.click("Undo")
+  wait(200ms)
+  expect tensions(tab) == before and tab.texts(css(".tally dd"))[0] == "0%"
+}
+
+test "the key for Undo doesn't take a roll out of the pot" {
+  tab = open_kitchen()
+  pull(tab, 150.0, 40.0)
+  tab.click("Simmer it")
+  tab.focus(roll)
+  tab.press("ctrl+z")
+  expect tab.is_visible("Watch the pot") and tensions(tab).size == 3
+}
+
+test "the checklist doesn't count a tight tie as snug, or pass a roll that has no ties" {
+  tab = open_kitchen()
+  pull(tab, 150.0, 75.0)
+  expect tab.is_visible("2 of 3 snug")
+  expect tab.texts(css(".pending b"))[1] == "Make every tie snug (no)"
+  tab.click("New roll")
+  expect tab.texts(css(".pending b"))[1] == "Make every tie snug (no)"
+}
+
+test "a tab that was hidden doesn't catch up on the time that it missed" {
+  tab = open_kitchen()
+  tab.click("Simmer it")
+  wait(1s)
+  tab.hide()
+  wait(1m)
+  tab.show()
+  wait(200ms)
+  expect tab.is_visible("Hour 1 of 8")
+}

@@ -3,6 +3,7 @@ import ./helpers {
   color, drawn_radius, hold, is_bean, is_leaf, is_rice, open_kitchen, point, pull, simmer, slice,
   tensions,
 }
+import ./rules/verdict { Stretch }
 
 with test_tabs
 
@@ -74,6 +75,33 @@ test "a roll with no ties can be cooked, and the next roll starts bare" {
   expect tab.is_visible("0 of 0 snug")
   pull(tab, 150.0, 40.0)
   expect tab.is_visible("1 of 1 snug")
+}
+
+test "a tie that snaps in the pot is counted, and Undo after the knife and Retie gives a raw roll" {
+  set_time_limit(120s)
+  tab = open_kitchen()
+  pull(tab, 150.0, 80.0)
+  simmer(tab)
+  pull(tab, 295.0, 0.0)
+  wait(1s)
+  expect tab.is_visible("2 of 3 came through the pot")
+  expect tab.is_visible("“You lost a tie in the pot. Rice needs room to swell, child.”")
+  tab.click("Retie this one")
+  tab.click("Undo")
+  expect tensions(tab).size == 2 and tab.texts(css(".tally dd"))[0] == "0%"
+}
+
+fn remark_on(ties_out: Int, gap: Int, unevenness: Int, center: Int) -> Text {
+  stretches = [Stretch { from: 0, to: gap }]
+  remark(Verdict { stretches, ties_in: 5, ties_out, center, unevenness })
+}
+
+test "grandmother brings up a lost tie first, then water, then lumps, then a pinch" {
+  expect remark_on(4, 61, 4, 54).starts_with("You lost a tie")
+  expect remark_on(5, 61, 4, 54).starts_with("See the gray rice?")
+  expect remark_on(5, 60, 4, 54).starts_with("It's lumpy.")
+  expect remark_on(5, 60, 3, 54).starts_with("You've pinched the bean.")
+  expect remark_on(5, 60, 3, 55).starts_with("This one goes on the altar.")
 }
 
 // How far the bean reaches from the axis of the lower half.

@@ -1,5 +1,5 @@
 import test_tabs { BrowserTab, css, wait }
-import ./helpers { open_kitchen, roll, tensions }
+import ./helpers { color, is_leaf, open_kitchen, roll, tensions }
 
 with test_tabs
 
@@ -43,4 +43,26 @@ test "the help lists the keys" {
   expect tab.is_visible("Let go") and tab.count(css("dialog dl dt")) == 10
   tab.press("escape")
   expect not tab.is_visible("Let go")
+}
+
+test "Up ends a squeeze, and so does choosing another tool" {
+  tab = open_kitchen()
+  before = tensions(tab)[0]
+  tab.focus(roll)
+  tab.press("s")
+  press_times(tab, "down", 1)
+  expect tensions(tab)[0] > before + 6
+  press_times(tab, each("up", "t"), 1)
+  expect tensions(tab)[0] < before + 3
+}
+
+test "P peeks inside, and R and the arrows roll the roll" {
+  tab = open_kitchen()
+  tab.focus(roll)
+  tab.press("r")
+  expect not is_leaf(color(tab, 110.0, 50.0))
+  press_times(tab, "down", 6)
+  expect is_leaf(color(tab, 110.0, 50.0))
+  tab.press("p")
+  expect tab.attribute("Peek inside", "aria-pressed") == "true"
 }
