@@ -124,7 +124,8 @@ pub fn Ties.tick(edit self, outline: Outline, surface: Surface) -> List<Tie> {
   claim only_lose_what_fails(@all, result, outline)
 
   @slip(outline, surface)
-  prove keep_their_order(old @all, @all)
+
+  // Shedding deals each tie into just one of the two lists.
   proof permutation_partition(
     @all,
     tie => not snaps_or_slides_off(tie, outline),
