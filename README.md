@@ -29,13 +29,24 @@ It can also be played by keyboard, and the Keys button lists the keys. Nothing i
 Simmering makes the portions larger, and adds none.
 
 **A tie slips only when the slope beneath it beats its grip.** It's proved that in each tick a tie
-stays where it is unless the slope at that place is steeper than its grip. It's also proved that it
-then does move unless a neighbor is in the way, that it never moves uphill, and that adding, pulling
-or removing one tie moves no other. Working out the slope from the filling, and the grip from the
-tension, is only tested. Grip grows with tension, and is less in the pot and while rolling.
+stays where it is unless the slope there is steeper than its grip. Then it does move, and downhill,
+unless another tie touches it on that side. It's also proved that:
+
+- The slope is that of the outline, from 3 mm on one side of the tie to 3 mm on the other, and the
+  outline follows from the portions in each section and how far they've swollen.
+- A slack tie holds a slope of 0.22 on the table, 0.15 in the pot and 0.09 while the roll is rolling.
+  Each newton of tension adds 0.003.
+- No press, drag or release moves a tie, and a pull changes only the loop that's in hand. Once the
+  roll is cooked, nothing moves at all.
+
+How fast a tie slips is only tested.
 
 **Two ties never trade places.** It's proved that the ties stay at least 5 mm apart, and that
-slipping, pulling, adding and removing all keep their order. A tie that slides into another stops.
+slipping, pulling, adding and removing all keep their order.
+
+**No tie goes missing.** It's proved that a tie is lost when it passes 100 newtons or slides off an
+end, and that the tick then reports it and says which. The only other way off is to be let go with at
+least 4 mm of slack, and only a press adds a tie. That the page announces a loss is only tested.
 
 **A tightened tie loads the others, except those that are close to it.** On a roll at rest, a pull of
 10 newtons or more adds tension to each taut tie that's 35 mm or more away, as long as no tie slips
@@ -43,12 +54,26 @@ or comes off. Closer ties share a groove, and so a load: one within 10 mm loses 
 there to 35 mm it can go either way. A slack tie feels nothing until the roll reaches it. This is
 only tested, on randomly drawn rolls.
 
-Undo, Retie and New roll replace the whole roll, so a tie may then be back where it was earlier.
+**Water gets in where the roll goes more than 60 mm without a firm tie.** It's proved that the gaps
+are measured, in whole millimeters, between the ends and the places where the ties ended up, and that
+a tie counts just if it came through the pot and had 25 newtons going in. That the verdict is given
+the right rolls to compare is only tested, and so are the other three marks.
 
-The rest is only tested: that rice leaves tight places, how
-the roll swells, the verdict, the controls, and that the canvas and the figures show the roll as it
-is. The sounds are run by the tests, but nothing checks how they sound. The forces were chosen to
-feel right, and weren't measured on a real cake.
+### Where the proofs stop
+
+The rules about ties are proved of `Kitchen`, which is what the page calls, and the compiler checks
+that the page adds, pulls and removes ties in no other way. But Undo, Retie and New roll replace the
+whole roll, so a tie may then be back where it was earlier. The compiler checks that only they and
+the first screen start a new kitchen. That they bring back the right roll, and that the page keeps
+the result of each tick, is only tested.
+
+The proofs are about calls that return. It isn't proved that a tick never panics, and sums and
+indexes that the compiler can't prove safe are checked as the page runs.
+
+The rest is only tested: that rice leaves tight places, how quickly the roll swells, the controls,
+and that the canvas and the figures show the roll as it is. The sounds are run by the tests, but
+nothing checks how they sound, or that a gesture ends when the window loses the focus. The forces
+were chosen to feel right, and weren't measured on a real cake.
 
 ## The code
 
@@ -57,6 +82,7 @@ All of it is in site/src.
 | Where | What |
 |-|-|
 | rules/filling, ties, parcel | The proved rules, in whole numbers. The roll is 100 sections of 3 mm |
+| rules/laws | The words that the claims about ties use, with their own copy of each number |
 | rules/outline, packing, flow | The roll's shape, and the pressures that propose where the portions go |
 | rules/verdict | The four marks |
 | kitchen, knife, scene | Gestures and stages, which know nothing of the page |

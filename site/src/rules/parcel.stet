@@ -1,5 +1,5 @@
 // The whole parcel, and what happens to it in one tick of time.
-import ./filling { Filling, bean_portions, rice_portions }
+import ./filling { Filling }
 import ./flow
 import ./laws {
   are_the_same_ties, keep_their_loops, keep_their_order, obey_the_slope, only_lose_what_fails,
@@ -90,7 +90,7 @@ pub spec fn bare_grip(handling: Handling) -> Int {
 
 // Returns the ties that snapped or slid off.
 pub fn Parcel.tick(edit self, handling: Handling) -> List<Tie> {
-  claim @filling.rice.sum() == rice_portions and @filling.bean.sum() == bean_portions
+  claim @filling.rice.sum() == 900_000 and @filling.bean.sum() == 300_000
 
   // Only the pot cooks it.
   claim @ticks_simmered
