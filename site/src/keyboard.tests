@@ -66,3 +66,19 @@ test "P peeks inside, and R and the arrows roll the roll" {
   tab.press("p")
   expect tab.attribute("Peek inside", "aria-pressed") == "true"
 }
+
+test "ties that are put 60 mm apart by the marker seal the roll" {
+  set_time_limit(120s)
+  tab = open_kitchen()
+  tab.click("New roll")
+  tab.focus(roll)
+  press_times(tab, "left", 30)
+  for _ in 0..4 {
+    press_times(tab, "right", 12)
+    press_times(tab, "down", 7)
+  }
+
+  expect tab.texts(css(".pending small"))[0] == "Longest unsealed gap: 60 mm (limit 60)"
+  expect tab.texts(css(".gauges .sr-only"))
+    == [60, 120, 180, 240].map(at => "newtons, snug, at {at} mm")
+}
