@@ -1,8 +1,7 @@
 // Keys. The arrows move a marker along the roll and drag from there, just as a pointer would.
 import widgets/shortcuts { Command, Listener }
 import ./kitchen { Tool }
-import ./rules/outline { mm, roll_length, to_mm }
-import ./scene
+import ./rules/outline { mm, roll_length }
 import ./scene { Point }
 import ./session
 
@@ -64,9 +63,7 @@ fn drag(distance: F64, event: KeyEvent) {
     has_nothing_to_ease =
       distance < 0.0 and session.tool == :tie and session.current.tie_near(@marker) is none
     if event.repeat or has_nothing_to_ease { return }
-    session.press(Point {
-      x: scene.leaned(to_mm(@marker), to_mm(session.outline.radius_at(@marker))),
-    })
+    session.press_at(@marker)
   }
 
   reach = if session.tool == :roll { 36.0 } else { 120.0 }

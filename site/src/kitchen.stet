@@ -65,7 +65,7 @@ pub type Kitchen {
   }
 
   // Only a press can add a tie.
-  claim every pub method except [press, tick] {
+  claim every pub method except [press, press_at, tick] {
     every tie in @parcel.ties.all { (old @parcel.ties.all).has(tie) }
   }
 
@@ -119,16 +119,28 @@ pub fn Kitchen.is_undone(self, tie: Tie) -> Bool {
     and tie.loop_radius >= @parcel.outline().radius_at(tie.at) + undone_slack
 }
 
-// Returns whether the press took hold of anything.
-pub fn Kitchen.press(edit self, point: Point, tool: Tool) -> Bool {
-  // The only tie that it can add is a new, slack one, which is then in hand.
-  claim every tie in @parcel.ties.all {
-    (old @parcel.ties.all).has(tie)
+// The only tie that a press can add is a new, slack one, which is then in hand.
+spec fn is_fair_press(before: Kitchen, after: Kitchen, tool: Tool) -> Bool {
+  every tie in after.parcel.ties.all {
+    before.parcel.ties.all.has(tie)
       or (tool == :tie
-        and is_in_hand(self, tie.id)
-        and tension_in(tie, @parcel.outline()) == 0
-        and every was in old @parcel.ties.all { was.id != tie.id })
+        and is_in_hand(after, tie.id)
+        and tension_in(tie, after.parcel.outline()) == 0
+        and every was in before.parcel.ties.all { was.id != tie.id })
   }
+}
+
+// Presses at a place along the roll. Returns whether that took hold of anything.
+pub fn Kitchen.press_at(edit self, at: Int, tool: Tool) -> Bool {
+  claim is_fair_press(old self, self, tool)
+  claim every tie in @parcel.ties.all { (old @parcel.ties.all).has(tie) or tie.at == at }
+
+  @press(Point { x: scene.leaned(to_mm(at), to_mm(@parcel.outline().radius_at(at))) }, tool)
+}
+
+// Presses on a point of the picture. Returns whether that took hold of anything.
+pub fn Kitchen.press(edit self, point: Point, tool: Tool) -> Bool {
+  claim is_fair_press(old self, self, tool)
 
   @release()
   @hand = point

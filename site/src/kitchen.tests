@@ -49,6 +49,18 @@ test "a press between two close ties takes hold of the nearer" {
   expect kitchen.held_tie()?.id == id
 }
 
+type Place = Int where 0 <= it <= 300_000
+
+test "a press at a place ties or squeezes exactly there, whatever the roll's shape" (
+  seed: u32,
+  at: Place,
+) {
+  var kitchen = Kitchen(Parcel(Packing.by_hand(seed)))
+  expect kitchen.press_at(at, :squeeze) and kitchen.place_of_hand() == at
+  for _ in 0..30 { _ = kitchen.tick() }
+  expect kitchen.press_at(at, :tie) and kitchen.held_tie()?.at == at
+}
+
 test "a tie that has gone slack doesn't come off at a tap" {
   var parcel = Parcel(Packing.even())
   _ = parcel.ties.add(150 * mm, 50 * mm)

@@ -37,10 +37,14 @@ pub fn choose(chosen: Tool) {
 
 pub fn toggle_inside() { @shows_inside = not @shows_inside }
 
-pub fn press(point: Point) {
+pub fn press(point: Point) { begin_gesture(() => @current.press(point, @tool)) }
+
+pub fn press_at(at: Int) { begin_gesture(() => @current.press_at(at, @tool)) }
+
+fn begin_gesture(take_hold: fn() -> Bool) {
   release()
   before = copy @current.parcel
-  if not @current.press(point, @tool) { return }
+  if not take_hold() { return }
   if @current.stage == :tying { @history.record(before) }
   @has_begun = true
 }
