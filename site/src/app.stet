@@ -14,7 +14,7 @@ import ./toolbar { Toolbar }
 import ./worktop { Worktop }
 
 // Anywhere on the page, ties change only through the kitchen's methods, whose claims cover them.
-claim never uses Ties.add except [Kitchen.press]
+claim never uses Ties.add except [Kitchen.press, Kitchen.press_at]
 claim never uses Ties.remove except [Kitchen.release]
 claim never uses Ties.set_loop except [Kitchen.tick]
 claim never uses Ties.tick except [Kitchen.tick, Parcel.new]

@@ -135,17 +135,22 @@ pub fn Kitchen.press_at(edit self, at: Int, tool: Tool) -> Bool {
   claim is_fair_press(old self, self, tool)
   claim every tie in @parcel.ties.all { (old @parcel.ties.all).has(tie) or tie.at == at }
 
-  @press(Point { x: scene.leaned(to_mm(at), to_mm(@parcel.outline().radius_at(at))) }, tool)
+  @put_hand_down(Point { x: to_mm(at) }, at, tool)
 }
 
 // Presses on a point of the picture. Returns whether that took hold of anything.
 pub fn Kitchen.press(edit self, point: Point, tool: Tool) -> Bool {
   claim is_fair_press(old self, self, tool)
 
+  @put_hand_down(point, @place_under(point), tool)
+}
+
+// `place` is none if the hand is off the roll.
+fn Kitchen.put_hand_down(edit self, point: Point, place: Int?, tool: Tool) -> Bool {
   @release()
   @hand = point
   @gesture = match @stage {
-    :tying => @take_hold(tool)
+    :tying => @take_hold(place, tool)
     :cooked(_) => some(:cutting)
     else => none
   }
@@ -153,8 +158,8 @@ pub fn Kitchen.press(edit self, point: Point, tool: Tool) -> Bool {
   @gesture is not none
 }
 
-fn Kitchen.take_hold(edit self, tool: Tool) -> Gesture? {
-  at = try @place_under(@hand)
+fn Kitchen.take_hold(edit self, place: Int?, tool: Tool) -> Gesture? {
+  at = try place
   match tool {
     :tie => @take_tie(at)
     :squeeze => some(:squeezing)
