@@ -63,6 +63,19 @@ test "a second finger doesn't disturb a pull, and an interrupted touch ends it" 
   expect is_straw(color(tab, 150.6, -20.0)) and not is_straw(color(tab, 150.0, 50.0))
 }
 
+// A finger that's still down hasn't given the canvas the focus, so only the window hears of this.
+test "a pull ends when the window loses the focus" {
+  tab = open_kitchen()
+  (x, y) = to_pixels(tab, 150.0, 0.0)
+  tab.finger_down(roll, x, y)
+  wait(200ms)
+  expect tab.count(css(".held")) == 1 and not tab.is_focused(roll)
+  tab.hide()
+  tab.show()
+  wait(200ms)
+  expect tab.count(css(".held")) == 0 and tensions(tab).size == 3
+}
+
 test "a squeeze thins the roll under the fingers and loads the ties, until it's let go" {
   tab = open_kitchen()
   before = tensions(tab)
