@@ -1,5 +1,5 @@
 import test_tabs { BrowserTab, css, wait }
-import ./helpers { color, is_leaf, open_kitchen, roll, tensions }
+import ./helpers { color, hold, is_leaf, open_kitchen, point, roll, tensions }
 
 with test_tabs
 
@@ -81,4 +81,17 @@ test "ties that are put 60 mm apart by the marker seal the roll" {
   expect tab.texts(css(".pending small"))[0] == "Longest unsealed gap: 60 mm (limit 60)"
   expect tab.texts(css(".gauges .sr-only"))
     == [60, 120, 180, 240].map(at => "newtons, snug, at {at} mm")
+}
+
+// The page never hears that the button was let go in the other window.
+test "a mouse that was let go in another window doesn't snap a tie that the keys are pulling" {
+  tab = open_kitchen()
+  hold(tab, 110.0, 35.0)
+  tab.hide()
+  tab.show()
+  press_times(tab, "down", 6)
+  expect tensions(tab).size == 4
+  point(tab, 110.0, 103.0)
+  wait(1s)
+  expect tensions(tab).size == 4
 }
