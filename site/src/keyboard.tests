@@ -95,3 +95,18 @@ test "a mouse that was let go in another window doesn't snap a tie that the keys
   wait(1s)
   expect tensions(tab).size == 4
 }
+
+test "a pointer has no hold on a pull that the keys began, however its own gesture ended" {
+  set_time_limit(120s)
+  tab = open_kitchen()
+  (y, key) = each((0.0, "enter"), (0.0, "t"), (0.0, "ctrl+z"), (80.0, "enter"))
+  point(tab, 110.0, y)
+  tab.pointer_down()
+  tab.press(key)
+  press_times(tab, "down", 6)
+  expect tab.texts(css(".marker")) == ["150 mm, snug"]
+  point(tab, 110.0, -60.0)
+  tab.pointer_up()
+  wait(500ms)
+  expect tab.texts(css(".marker")) == ["150 mm, snug"]
+}
