@@ -24,6 +24,9 @@ pub live outline = @current.parcel.outline()
 // The hint that shows how to pull stays until the player has taken hold of something.
 pub var has_begun = false
 
+// The pointer that began the gesture, unless the keys did. No other can move the hand or let go.
+var pointer_id: Int? = none
+
 // The parcel as it was before each gesture, and before each new roll.
 var history = History<Parcel>.new(max_steps: 100)
 pub live can_undo = @current.stage == :tying and @history.can_undo()
@@ -37,12 +40,25 @@ pub fn choose(chosen: Tool) {
 
 pub fn toggle_inside() { @shows_inside = not @shows_inside }
 
-pub fn press(point: Point) { begin_gesture(() => @current.press(point, @tool)) }
+// A second finger doesn't take over from one that has hold of something.
+pub fn press_pointer(id: Int, point: Point) {
+  if @pointer_id is not none and @current.gesture is not none { return }
+  begin_gesture(id, () => @current.press(point, @tool))
+}
 
-pub fn press_at(at: Int) { begin_gesture(() => @current.press_at(at, @tool)) }
+pub fn move_pointer(id: Int, point: Point) {
+  if @pointer_id == id { move_hand(point) }
+}
 
-fn begin_gesture(take_hold: fn() -> Bool) {
+pub fn lift_pointer(id: Int) {
+  if @pointer_id == id { release() }
+}
+
+pub fn press_at(at: Int) { begin_gesture(none, () => @current.press_at(at, @tool)) }
+
+fn begin_gesture(pointer: Int?, take_hold: fn() -> Bool) {
   release()
+  @pointer_id = pointer
   before = copy @current.parcel
   if not take_hold() { return }
   if @current.stage == :tying { @history.record(before) }
@@ -51,7 +67,10 @@ fn begin_gesture(take_hold: fn() -> Bool) {
 
 pub fn move_hand(point: Point) { @current.move_hand(point) }
 
-pub fn release() { @current.release() }
+pub fn release() {
+  @current.release()
+  @pointer_id = none
+}
 
 pub fn undo() {
   if not @can_undo { return }

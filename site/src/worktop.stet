@@ -11,24 +11,6 @@ import ./session
 const most_pixels_across = 2000
 
 pub view Worktop() {
-  // Only the first finger down is followed.
-  var pointer_id: Int? = none
-
-  fn press(event: PointerEvent) {
-    if event.button != 0 or (@pointer_id is not none and session.current.gesture is not none) {
-      return
-    }
-
-    @pointer_id = event.id
-    session.press(point_of(event))
-  }
-
-  fn lift(event: PointerEvent) {
-    if @pointer_id != event.id { return }
-    @pointer_id = none
-    session.release()
-  }
-
   <div class="worktop">
     <canvas width="1800" height="1080" aria-hidden="true" on.mount={paint_table(element)}></canvas>
     <canvas
@@ -39,10 +21,10 @@ pub view Worktop() {
       on.keydown={keyboard.press_on_roll(event)}
       on.blur={session.release()}
       on.mount={await keep_painted(element)}
-      on.pointerdown={press(event)}
-      on.pointermove={if @pointer_id == event.id { session.move_hand(point_of(event)) }}
-      on.pointerup={lift(event)}
-      on.pointercancel={lift(event)}
+      on.pointerdown={if event.button == 0 { session.press_pointer(event.id, point_of(event)) }}
+      on.pointermove={session.move_pointer(event.id, point_of(event))}
+      on.pointerup={session.lift_pointer(event.id)}
+      on.pointercancel={session.lift_pointer(event.id)}
     ></canvas>
     if session.current.stage == :tying { <Marker/> }
     if not session.has_begun and session.tool == :tie {
