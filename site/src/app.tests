@@ -177,3 +177,11 @@ test "each new roll has its own lumps, and the checklist asks for less than the 
     expect tab.texts(css(".pending b"))[2] == "Roll out the lumps ({answer})"
   }
 }
+
+test "the first roll is still grandmother's when Undo brings it back" {
+  tab = open_kitchen()
+  tab.click("New roll")
+  expect tab.has_text(css(".panel"), "This one is all yours.")
+  tab.click("Undo")
+  expect tab.has_text(css(".panel"), "has tied the first two. Add four or five more")
+}
