@@ -1,4 +1,4 @@
-import test_tabs { css, wait }
+import test_tabs { BrowserTab, css, wait }
 import ./helpers { drawn_radius, open_kitchen, pull, roll, tensions, to_pixels }
 
 with test_tabs
@@ -184,4 +184,46 @@ test "the first roll is still grandmother's when Undo brings it back" {
   expect tab.has_text(css(".panel"), "This one is all yours.")
   tab.click("Undo")
   expect tab.has_text(css(".panel"), "has tied the first two. Add four or five more")
+}
+
+type Change = tie | squeeze | roll | new_roll | new_roll_from_the_pot
+
+fn make_change(tab: BrowserTab, change: Change) {
+  match change {
+    :tie => pull(tab, 150.0, 30.0)
+    :squeeze | :roll => {
+      tab.press(if change == :squeeze { "s" } else { "r" })
+      pull(tab, 110.0, 30.0)
+      tab.press("t")
+    }
+    :new_roll => tab.click("New roll")
+    :new_roll_from_the_pot => {
+      tab.click("Simmer it")
+      wait(500ms)
+      tab.click("New roll")
+    }
+  }
+
+  wait(2s)  // The pins have come to rest by then.
+}
+
+// All that the page says about the roll.
+fn description(tab: BrowserTab) -> List<Text> { tab.texts(css(".gauges li, .panel")) }
+
+test "Undo brings back all that the page said of the roll, whatever was done to it" {
+  set_time_limit(120s)
+  tab = open_kitchen()
+  var earlier = List<List<Text>>()
+  for change in Change.all[..] + [Change.tie] {
+    earlier.push(description(tab))
+    make_change(tab, change)
+    expect description(tab) != earlier.last()
+  }
+
+  while earlier.pop() is some(before) {
+    tab.click("Undo")
+    expect description(tab) == before
+  }
+
+  expect tab.is_disabled("Undo")
 }
