@@ -19,7 +19,7 @@ pub view Panel() {
 view Tying() {
   <h2>"Tie the roll"</h2>
   <p>
-    if session.rolls_made == 1 {
+    if session.is_first_roll {
       "Bà, your grandmother, has tied the first two. Add four or five more, "
     } else {
       "This one is all yours. Give it five to seven ties, "

@@ -18,7 +18,8 @@ pub var current = first_kitchen()
 
 pub var tool = Tool.tie
 pub var shows_inside = false
-pub var rolls_made = 1
+pub var is_first_roll = true
+var rolls_made = 1
 pub live outline = @current.parcel.outline()
 
 // The hint that shows how to pull stays until the player has taken hold of something.
@@ -27,11 +28,18 @@ pub var has_begun = false
 // The pointer that began the gesture, unless the keys did. No other can move the hand or let go.
 var pointer_id: Int? = none
 
-// The parcel as it was before each gesture, and before each new roll.
-var history = History<Parcel>.new(max_steps: 100)
+data Snapshot { parcel: Parcel, is_first_roll: Bool }
+
+// The roll as it was before each gesture, and before each new roll.
+var history = History<Snapshot>.new(max_steps: 100)
 pub live can_undo = @current.stage == :tying and @history.can_undo()
 
 fn first_kitchen() -> Kitchen { Kitchen(first_parcel()) }
+
+// A roll that has gone into the pot is remembered raw.
+fn snapshot() -> Snapshot {
+  Snapshot { parcel: @current.raw else @current.parcel, is_first_roll: @is_first_roll }
+}
 
 pub fn choose(chosen: Tool) {
   release()
@@ -59,7 +67,7 @@ pub fn press_at(at: Int) { begin_gesture(none, () => @current.press_at(at, @tool
 fn begin_gesture(pointer: Int?, take_hold: fn() -> Bool) {
   release()
   @pointer_id = pointer
-  before = copy @current.parcel
+  before = snapshot()
   if not take_hold() { return }
   if @current.stage == :tying { @history.record(before) }
   @has_begun = true
@@ -74,9 +82,10 @@ pub fn release() {
 
 pub fn undo() {
   if not @can_undo { return }
-  var parcel = @current.parcel
-  @history.undo(edit parcel)
-  @current = Kitchen(parcel)
+  var restored = snapshot()
+  @history.undo(edit restored)
+  @current = Kitchen(restored.parcel)
+  @is_first_roll = restored.is_first_roll
 }
 
 pub fn simmer() {
@@ -93,7 +102,8 @@ pub fn retie() {
 
 // Each new roll is packed with different lumps.
 pub fn start_new_roll() {
-  @history.record(@current.raw else @current.parcel)
+  @history.record(snapshot())
+  @is_first_roll = false
   @rolls_made += 1
   @current = Kitchen(Parcel(Packing.by_hand(@rolls_made)))
   @tool = :tie
