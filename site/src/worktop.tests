@@ -1,4 +1,4 @@
-import test_tabs { css, wait }
+import test_tabs { css, open_blank_tab, wait }
 import ./helpers {
   color, drawn_radius, hold, is_bean, is_leaf, is_rice, is_skin, is_straw, open_kitchen, point,
   pull, roll, tensions, to_pixels,
@@ -9,6 +9,16 @@ with test_tabs
 test "a green roll about 80 mm thick lies across the table" {
   tab = open_kitchen()
   expect is_leaf(color(tab, 150.0, 0.0))
+  expect 38.0 < drawn_radius(tab, 150.0) < 43.0
+}
+
+// That's the width that a canvas has before it's given one.
+test "the roll isn't stretched on a table that's 300 pixels wide" {
+  tab = open_blank_tab()
+  tab.resize(324, 800)
+  tab.visit("/")
+  wait(100ms)
+  expect tab.bounding_box(roll).width == 300.0
   expect 38.0 < drawn_radius(tab, 150.0) < 43.0
 }
 
