@@ -1,4 +1,4 @@
-import test_tabs { css, open_blank_tab, wait }
+import test_tabs { BrowserTab, css, open_blank_tab, wait }
 import ./helpers {
   color, drawn_radius, hold, is_bean, is_leaf, is_rice, is_skin, is_straw, open_kitchen, point,
   pull, roll, tensions, to_pixels,
@@ -20,6 +20,21 @@ test "the roll isn't stretched on a table that's 300 pixels wide" {
   wait(100ms)
   expect tab.bounding_box(roll).width == 300.0
   expect 38.0 < drawn_radius(tab, 150.0) < 43.0
+}
+
+fn canvas_size(tab: BrowserTab, side: Str) -> F64 {
+  tab.attribute(roll, side)?.to_float() else panic("the canvas should have been given a size")
+}
+
+test "the canvas has the table's shape and the screen's pixels, whatever window it opens in" {
+  tab = open_blank_tab()
+  pixel_ratio = each(1.0, 2.0)
+  tab.resize(each(174, 323, 324, 1280), 800, pixel_ratio: pixel_ratio)
+  tab.visit("/")
+  wait(50ms)
+  (shown, across) = (tab.bounding_box(roll), canvas_size(tab, "width"))
+  expect across.is_near(shown.width * pixel_ratio, pixel_ratio)
+  expect canvas_size(tab, "height").is_near(across * shown.height / shown.width, 1.0)
 }
 
 test "a pull draws a tie in a groove, and the roll bulges elsewhere" {
