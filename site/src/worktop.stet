@@ -71,8 +71,9 @@ fn keep_painted(canvas: HTMLCanvasElement) {
 fn fit_to_screen(canvas: HTMLCanvasElement) -> Bool {
   width =
     (F64(canvas.client_width) * window.device_pixel_ratio).to_int_clamped(1, most_pixels_across)
-  if width == canvas.width { return false }
+  height = (F64(width) * scene.height / scene.width).round().to_int_clamped(1, most_pixels_across)
+  if width == canvas.width and height == canvas.height { return false }
   canvas.width = width
-  canvas.height = (F64(width) * scene.height / scene.width).round()
+  canvas.height = height
   true
 }
