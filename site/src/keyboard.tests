@@ -110,3 +110,11 @@ test "a pointer has no hold on a pull that the keys began, however its own gestu
   wait(500ms)
   expect tab.texts(css(".marker")) == ["150 mm, snug"]
 }
+
+// That's a laptop's screen, zoomed in to 250%.
+test "the keys can be looked up in a narrow window" {
+  tab = open_kitchen()
+  tab.resize(512, 320)
+  tab.press_in("Keys", "enter")
+  expect tab.is_visible("Let go")
+}
