@@ -99,6 +99,16 @@ test "the page fits a phone either way up, and a pull lands under the finger the
     | "newtons, snug, at 150 mm"
 }
 
+test "no window is too small to have every control" {
+  tab = open_kitchen()
+  controls = tab.bounding_boxes(css("button")).size
+  for (width, height) in [(320, 640), (512, 320), (768, 1024)] {
+    tab.resize(width, height)
+    expect tab.bounding_boxes(css("button")).size == controls
+    expect not tab.overflows_horizontally(css("html"))
+  }
+}
+
 test "the sound can be turned off, and a tie still snaps" {
   tab = open_kitchen()
   expect tab.attribute("Sound", "aria-pressed") == "true"
