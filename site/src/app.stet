@@ -58,8 +58,8 @@ view Page() {
 view KeysHelp() {
   var is_open = false
 
-  <button class="ghost wide-only" on.click={@is_open = true}>
-    <Icon name={icons.keyboard}/>"Keys"
+  <button class="ghost" aria-label="Keys" on.click={@is_open = true}>
+    <Icon name={icons.keyboard}/><span class="wide-only">"Keys"</span>
   </button>
   if @is_open {
     <dialog.Dialog aria-label="Keys" on.close={@is_open = false}>
