@@ -69,6 +69,22 @@ pub type Kitchen {
     every tie in @parcel.ties.all { (old @parcel.ties.all).has(tie) }
   }
 
+  // A cooked roll stays cooked, and nothing in it moves again.
+  claim every pub method {
+    if has_set(old @stage) { has_set(@stage) and identical(@parcel, old @parcel) }
+  }
+
+  // It leaves the table only for the pot, and is remembered from then on as it went in.
+  claim every pub method {
+    if old @stage == :tying {
+      @stage == :tying or (@stage == :simmering and identical(@raw, some(@parcel)))
+    } else {
+      @stage != :tying and identical(@raw, old @raw)
+    }
+  }
+
+spec fn has_set(stage: Stage) -> Bool { stage is :cooked(_) | :sliced(_) }
+
 spec fn is_in_hand(kitchen: Kitchen, id: Int) -> Bool {
   kitchen.gesture is some(:pulling(pull)) and pull.id == id
 }
@@ -210,7 +226,7 @@ spec fn bare_grip_between(before: Kitchen, after: Kitchen) -> Int {
 }
 
 spec fn is_fair_tick(before: Kitchen, after: Kitchen, lost: [Tie]) -> Bool {
-  if before.stage is :cooked(_) | :sliced(_) {
+  if has_set(before.stage) {
     return identical(after.parcel, before.parcel) and lost.size == 0
   }
 
@@ -233,6 +249,9 @@ spec fn is_fair_tick(before: Kitchen, after: Kitchen, lost: [Tie]) -> Bool {
 pub fn Kitchen.tick(edit self) -> List<Loss> {
   claim is_fair_tick(old self, self, result.map(loss => loss.tie))
   claim every loss in result { loss.has_snapped == not is_off_the_roll(loss.tie) }
+
+  // The roll comes out of the pot in the tick that cooks it through.
+  claim if old @stage == :simmering { has_set(@stage) == @parcel.is_cooked() }
 
   lost = @tick_parcel().map(tie => Loss { tie, has_snapped: 0 <= tie.at <= roll_length })
   @tick_slicing()
