@@ -10,13 +10,33 @@ It's written in Stet, whose pages are experimental. It has been tried only in Ch
     stet prove --thorough              # proves the rules
     stet test --thorough --scripts     # needs Node 22.15 or later, and Chromium
 
+## Questions for the owner
+
+1. **Should a tie load its close neighbors too?** SPEC.md has "every tightened loop loading the
+   others", and the page says so too. But it also has rice leaving tight places, so a tie within
+   about 20 mm of a pull sits in the same groove, and is eased: by 8 newtons at 12 mm, for a pull of
+   45. Loading it would take a much narrower groove, or ties that pull on each other directly.
+2. **Should a finished checklist promise full marks?** It doesn't. Of 236 drawn rolls that met all
+   three checks with five to seven ties, 38 lost the mark for the bean and 18 the one for even
+   bulges. Grandmother then blames lumps, even if unevenly spaced ties were the cause. And with eight
+   ties at 60 newtons, which is still snug, one snaps in the pot. The checks could be stricter, or the
+   marks kinder.
+3. **Should a quick pull be finished after it's let go?** A loop tightens at a limited speed, and
+   stops when it's let go. So a drag of 45 mm leaves 42 newtons if it takes 0.4 s, and 5 if it takes
+   0.1 s. Finishing it would let a tie change, and snap, while it's in nobody's hand.
+4. **Should the roll settle before the pot?** A tie counts as firm by its tension at the instant that
+   Simmer it is pressed. Just after a pull or a squeeze, that can be 9 newtons more than at rest.
+5. **Should a roll outlast a reload?** Nothing is saved. Undo goes back 100 presses, including those
+   that changed nothing, and there's no Redo.
+
 ## How to play
 
 - **Tie.** Press on the roll and drag down. The pin above a tie shows its tension, which is snug from
   25 to 60 newtons. Past 100 it snaps. Drag a tie up to ease it, or to take it off.
 - **Squeeze** by pressing and holding, and **Roll** by dragging up and down. A squeeze leaves a dent,
   and rolling evens out dents and lumps. **Peek inside** shows the grains moving.
-- **Simmer it.** The filling swells by 21%, which adds some 30 newtons to each tie.
+- **Simmer it.** The filling swells by 21%, which adds 30 to 40 newtons to each tie, and more in a
+  crowd.
 - **Slice it** by dragging the knife. There's a mark each for keeping the water out, losing no tie in
   the pot, leaving the bean center whole, and having even bulges.
 
@@ -36,17 +56,18 @@ unless another tie touches it on that side. It's also proved that:
   outline follows from the portions in each section and how far they've swollen.
 - A slack tie holds a slope of 0.22 on the table, 0.15 in the pot and 0.09 while the roll is rolling.
   Each newton of tension adds 0.003.
-- No press, drag or release moves a tie, and a pull changes only the loop that's in hand. Once the
-  roll is cooked, nothing moves at all.
+- No press, drag or release moves a tie, and a pull changes only the loop that's in hand.
+- The roll leaves the pot as soon as it's cooked, and from then on nothing in it moves at all.
 
-How fast a tie slips is only tested.
+How far a tie slips in a tick is only tested.
 
 **Two ties never trade places.** It's proved that the ties stay at least 5 mm apart, and that
 slipping, pulling, adding and removing all keep their order.
 
 **No tie goes missing.** It's proved that a tie is lost when it passes 100 newtons or slides off an
 end, and that the tick then reports it and says which. The only other way off is to be let go with at
-least 4 mm of slack, and only a press adds a tie. That the page announces a loss is only tested.
+least 4 mm of slack, and only a press adds a tie. One that's added at a given place, as the keys do, is
+exactly there. That a press does add one, and that the page announces a loss, is only tested.
 
 **A tightened tie loads the others, except those that are close to it.** On a roll at rest, a pull of
 10 newtons or more adds tension to each taut tie that's 35 mm or more away, as long as no tie slips
@@ -56,24 +77,26 @@ only tested, on randomly drawn rolls.
 
 **Water gets in where the roll goes more than 60 mm without a firm tie.** It's proved that the gaps
 are measured, in whole millimeters, between the ends and the places where the ties ended up, and that
-a tie counts just if it came through the pot and had 25 newtons going in. That the verdict is given
-the right rolls to compare is only tested, and so are the other three marks.
+a tie counts just if it came through the pot and had 25 newtons going in. It's also proved that
+the kitchen remembers the roll as it went in. That the verdict is given that roll and the cooked one
+is only tested, and so are the other three marks.
 
 ### Where the proofs stop
 
-The rules about ties are proved of `Kitchen`, which is what the page calls, and the compiler checks
-that the page adds, pulls and removes ties in no other way. But Undo, Retie and New roll replace the
-whole roll, so a tie may then be back where it was earlier. The compiler checks that only they and
-the first screen start a new kitchen. That they bring back the right roll, and that the page keeps
-the result of each tick, is only tested.
+The rules about ties are proved of `Kitchen`'s methods, which are what the page calls, and the
+compiler checks that nothing else on the page adds, pulls or removes a tie. But Undo, Retie and New
+roll replace the whole roll, so a tie may then be back where it was earlier. The compiler checks that
+only they and the first screen call `Kitchen.new`. It wouldn't stop later code from putting back a
+copy of a kitchen, or a plain function in kitchen.stet from replacing its roll. That Undo and Retie
+bring back the right roll, and that the page keeps the result of each tick, is only tested.
 
 The proofs are about calls that return. It isn't proved that a tick never panics, and sums and
 indexes that the compiler can't prove safe are checked as the page runs.
 
 The rest is only tested: that rice leaves tight places, how quickly the roll swells, the controls,
 and that the canvas and the figures show the roll as it is. The sounds are run by the tests, but
-nothing checks how they sound, or that a gesture ends when the window loses the focus. The forces
-were chosen to feel right, and weren't measured on a real cake.
+nothing checks how they sound. The forces were chosen to feel right, and weren't measured on a real
+cake.
 
 ## The code
 
