@@ -113,6 +113,57 @@ test "a jerk to a snug length doesn't snap a tie, but too long a pull does" {
   expect kitchen.losses.is_empty()
 }
 
+// Presses, drags down at an even pace for some ticks, and lets go.
+fn Kitchen.swipe(edit self, x: Int, distance: Int, ticks: Int) {
+  expect @press_at(x * mm, :tie)
+  for tick in 0..ticks {
+    @move_hand(Point { x: F64(x), y: F64(distance * tick) / F64(ticks) })
+    _ = @tick()
+  }
+
+  @move_hand(Point { x: F64(x), y: F64(distance) })
+  @release()
+}
+
+fn Kitchen.loops(self) -> List<Int> { @parcel.ties.all.map(tie => tie.loop_radius) }
+
+fn Kitchen.loops_after_swipe(self, x: Int, distance: Int, ticks: Int) -> List<Int> {
+  var kitchen = copy self
+  kitchen.swipe(x, distance, ticks)
+  kitchen.run(1)
+  expect kitchen.gesture is none
+  kitchen.loops()
+}
+
+// These keep clear of grandmother's ties, and of a pull so long that it may snap.
+type BetweenTies = Int where 85 <= it <= 215
+type FirstPull = Int where 0 <= it <= 70
+type TotalPull = Int where -50 <= it <= 70
+
+test "a drag leaves the same loops however quick it is, whether it pulls, eases or takes off" (
+  x: BetweenTies,
+  first: FirstPull,
+  total: TotalPull,
+  ticks: u8,
+) {
+  set_time_limit(120s)
+  var kitchen = Kitchen(first_parcel())
+  kitchen.swipe(x, first, ticks_per_second)
+  expect kitchen.loops_after_swipe(x, total - first, ticks)
+    == kitchen.loops_after_swipe(x, total - first, 2 * ticks_per_second)
+}
+
+// For a moment, a quick ease leaves more than 4 mm of slack over the groove that the tie was in.
+test "a tight tie is taken off by the same length of drag, however quick it is" {
+  var kitchen = bare_kitchen()
+  kitchen.pull(150.0, 70.0)
+  [tight] = kitchen.loops() else panic("there should be one tie")
+  for ticks in [0, 30, 2 * ticks_per_second] {
+    expect kitchen.loops_after_swipe(150, -89, ticks) == [tight + 13_350]
+    expect kitchen.loops_after_swipe(150, -91, ticks).is_empty()
+  }
+}
+
 test "the first roll has two ties that are fairly tight" {
   expect Kitchen(first_parcel()).tensions().map(tension => 30 < tension < 45) == [true, true]
 }
