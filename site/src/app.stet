@@ -4,7 +4,7 @@ import widgets/shortcuts
 import widgets/toasts
 import ./gauges { Gauges }
 import ./keyboard
-import ./kitchen { Kitchen }
+import ./kitchen { Kitchen, Pull }
 import ./panel { Panel }
 import ./rules/parcel { Parcel }
 import ./rules/ties { Ties }
@@ -14,10 +14,11 @@ import ./toolbar { Toolbar }
 import ./worktop { Worktop }
 
 // Anywhere on the page, ties change only through the kitchen's methods, whose claims cover them.
+// `Pull.ending` only tries a loop on a copy of the roll, which it throws away.
 claim never uses Ties.add except [Kitchen.press, Kitchen.press_at]
-claim never uses Ties.remove except [Kitchen.release]
-claim never uses Ties.set_loop except [Kitchen.tick]
-claim never uses Ties.tick except [Kitchen.tick, Parcel.new]
+claim never uses Ties.remove except [Kitchen.stop]
+claim never uses Ties.set_loop except [Kitchen.tick, Pull.ending]
+claim never uses Ties.tick except [Kitchen.tick, Parcel.new, Pull.ending]
 claim never uses Ties.new except [Parcel.new]
 
 // Only Undo, Retie and New roll start another kitchen, which could have its ties anywhere.

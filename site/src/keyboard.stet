@@ -58,8 +58,8 @@ fn move_marker(distance: Int) {
 }
 
 fn drag(distance: F64, event: KeyEvent) {
-  if session.current.gesture is none {
-    // A key that's still held after its tie has snapped shouldn't begin another.
+  if not session.current.is_pressed() {
+    // A key that's still held after its tie has snapped or been let go shouldn't begin another.
     has_nothing_to_ease =
       distance < 0.0 and session.tool == :tie and session.current.tie_near(@marker) is none
     if event.repeat or has_nothing_to_ease { return }

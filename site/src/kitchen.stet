@@ -19,6 +19,7 @@ const roll_reach = 14.0
 // A new loop is this much larger than the roll. One that's eased to `undone_slack` comes off.
 const first_slack = mm
 const undone_slack = 4 * mm
+const most_slack = undone_slack + mm
 
 // Each millimeter of pull takes this many off the loop's radius. A jerk is spread over several
 // ticks, so that the rice has time to give way.
@@ -32,9 +33,20 @@ const farthest_roll = 17.0
 // How long a lost tie stays in the picture.
 pub const loss_ticks = ticks_per_second * 3 / 4
 
-// `from_y` and `loop_radius` are from when the tie was taken hold of.
-pub data Pull { id: Int, from_y: F64, loop_radius: Int }
-pub type Gesture = pulling(Pull) | squeezing | rolling(from_y: F64) | cutting
+// How things stood when the tie was taken hold of.
+pub data Pull { tie: Tie, from_y: F64, parcel: Parcel }
+
+// What a pull comes to, once it's been let go.
+pub type Ending = tied(loop_radius: Int) | taken_off
+
+// A pull that's let go is `finishing` until its loop has caught up. Its tie is still in hand.
+pub type Gesture =
+  | pulling(Pull)
+  | finishing(id: Int, ending: Ending)
+  | squeezing
+  | rolling(from_y: F64)
+  | cutting
+
 pub type Tool = tie | squeeze | roll
 
 pub data Loss { tie: Tie, has_snapped: Bool, age: Int = 0 }
@@ -86,7 +98,11 @@ pub type Kitchen {
 spec fn has_set(stage: Stage) -> Bool { stage is :cooked(_) | :sliced(_) }
 
 spec fn is_in_hand(kitchen: Kitchen, id: Int) -> Bool {
-  kitchen.gesture is some(:pulling(pull)) and pull.id == id
+  match kitchen.gesture {
+    some(:pulling(pull)) => pull.tie.id == id
+    some(:finishing(held, _)) => held == id
+    else => false
+  }
 }
 
 spec fn is_eased_off(kitchen: Kitchen, tie: Tie) -> Bool {
@@ -124,15 +140,25 @@ pub fn Kitchen.tie_near(self, at: Int) -> Tie? {
 }
 
 pub fn Kitchen.held_tie(self) -> Tie? {
-  if @gesture is some(:pulling(pull)) { @parcel.ties.get(pull.id) } else { none }
+  match @gesture {
+    some(:pulling(pull)) => @parcel.ties.get(pull.tie.id)
+    some(:finishing(id, _)) => @parcel.ties.get(id)
+    else => none
+  }
 }
 
-// Whether the tie is so loose that it would come off if it were let go now.
+// Whether the player has hold of something, and hasn't let go yet.
+pub fn Kitchen.is_pressed(self) -> Bool { @gesture is not none | some(:finishing(_, _)) }
+
+// Whether the tie is so loose that it would come off if its pull were stopped now.
 pub fn Kitchen.is_undone(self, tie: Tie) -> Bool {
-  @gesture is some(:pulling(pull))
-    and pull.id == tie.id
-    and @hand.y < pull.from_y
-    and tie.loop_radius >= @parcel.outline().radius_at(tie.at) + undone_slack
+  is_eased = match @gesture {
+    some(:pulling(pull)) => pull.tie.id == tie.id and @hand.y < pull.from_y
+    some(:finishing(id, :taken_off)) => id == tie.id
+    else => false
+  }
+
+  is_eased and tie.loop_radius >= @parcel.outline().radius_at(tie.at) + undone_slack
 }
 
 // The only tie that a press can add is a new, slack one, which is then in hand.
@@ -163,7 +189,7 @@ pub fn Kitchen.press(edit self, point: Point, tool: Tool) -> Bool {
 
 // `place` is none if the hand is off the roll.
 fn Kitchen.put_hand_down(edit self, point: Point, place: Int?, tool: Tool) -> Bool {
-  @release()
+  @stop()
   @hand = point
   @gesture = match @stage {
     :tying => @take_hold(place, tool)
@@ -185,7 +211,7 @@ fn Kitchen.take_hold(edit self, place: Int?, tool: Tool) -> Gesture? {
 
 fn Kitchen.take_tie(edit self, at: Int) -> Gesture? {
   tie = try (@tie_near(at) else @loop_tie(at))
-  :pulling(Pull { id: tie.id, from_y: @hand.y, loop_radius: tie.loop_radius })
+  :pulling(Pull { tie, from_y: @hand.y, parcel: @parcel })
 }
 
 fn Kitchen.loop_tie(edit self, at: Int) -> Tie? {
@@ -194,18 +220,33 @@ fn Kitchen.loop_tie(edit self, at: Int) -> Tie? {
 }
 
 pub fn Kitchen.move_hand(edit self, point: Point) {
+  if @gesture is some(:finishing(_, _)) { return }
   @hand = point
   if @gesture == :cutting and edit @stage is :cooked(knife) { knife.draw_to(point.x) }
 }
 
+// Lets go. A pull carries on to where the hand left it, and any other gesture just ends.
 pub fn Kitchen.release(edit self) {
+  if @gesture is some(:pulling(pull)) { @gesture = :finishing(pull.tie.id, pull.ending(@hand.y)) }
+  if @is_pressed() or @has_caught_up() { @stop() }
+}
+
+// Whether a pull that was let go has come to its ending.
+fn Kitchen.has_caught_up(self) -> Bool {
+  some(:finishing(_, ending)) = @gesture else return false
+  tie = @held_tie() else return false
+  ending == :tied(tie.loop_radius) or @is_undone(tie)
+}
+
+// Ends the gesture where it is, even a pull whose loop hasn't caught up.
+pub fn Kitchen.stop(edit self) {
   if @held_tie() is some(tie) and @is_undone(tie) { @parcel.ties.remove(tie.id) }
   @gesture = none
 }
 
 pub fn Kitchen.simmer(edit self) {
   if @stage != :tying { return }
-  @release()
+  @stop()
   @raw = @parcel
   @stage = :simmering
 }
@@ -225,12 +266,23 @@ spec fn bare_grip_between(before: Kitchen, after: Kitchen) -> Int {
   bare_grip(if distance.abs() > 0.0 { :rolled(distance) } else { :resting })
 }
 
-spec fn is_fair_tick(before: Kitchen, after: Kitchen, lost: [Tie]) -> Bool {
+// A tick begins by taking off a tie that was let go to come off, once that's been eased far enough.
+spec fn ties_left_on(kitchen: Kitchen) -> [Tie] {
+  ties = kitchen.parcel.ties.all
+  some(:finishing(id, :taken_off)) = kitchen.gesture else return ties
+  if any tie in ties { is_eased_off(kitchen, tie) } {
+    ties.filter(tie => tie.id != id)
+  } else {
+    ties
+  }
+}
+
+spec fn is_fair_tick(before: Kitchen, ties_before: [Tie], after: Kitchen, lost: [Tie]) -> Bool {
   if has_set(before.stage) {
     return identical(after.parcel, before.parcel) and lost.size == 0
   }
 
-  (ties_before, ties_after) = (before.parcel.ties.all, after.parcel.ties.all + lost)
+  ties_after = after.parcel.ties.all + lost
   outline = after.parcel.outline()
   are_the_same_ties(ties_before, ties_after)
     and keep_their_order(ties_before, ties_after)
@@ -247,23 +299,24 @@ spec fn is_fair_tick(before: Kitchen, after: Kitchen, lost: [Tie]) -> Bool {
 
 // Returns the ties that were lost in this tick.
 pub fn Kitchen.tick(edit self) -> List<Loss> {
-  claim is_fair_tick(old self, self, result.map(loss => loss.tie))
+  claim is_fair_tick(old self, ties_left_on(old self), self, result.map(loss => loss.tie))
   claim every loss in result { loss.has_snapped == not is_off_the_roll(loss.tie) }
 
   // The roll comes out of the pot in the tick that cooks it through.
   claim if old @stage == :simmering { has_set(@stage) == @parcel.is_cooked() }
 
+  if @has_caught_up() { @stop() }
   lost = @tick_parcel().map(tie => Loss { tie, has_snapped: 0 <= tie.at <= roll_length })
   @tick_slicing()
   for edit loss in @losses { loss.age += 1 }
   @losses.retain(loss => loss.age < loss_ticks)
   @losses.extend(lost)
-  if @gesture is some(:pulling(_)) and @held_tie() is none { @gesture = none }
+  if @gesture is some(:pulling(_) | :finishing(_, _)) and @held_tie() is none { @gesture = none }
   lost
 }
 
 fn Kitchen.tick_parcel(edit self) -> List<Tie> {
-  claim is_fair_tick(old self, self, result)
+  claim is_fair_tick(old self, old @parcel.ties.all, self, result)
 
   handling = @follow_hand()
   match @stage {
@@ -302,7 +355,14 @@ fn Kitchen.follow_hand(edit self) -> Handling {
 
   match copy @gesture {
     some(:pulling(pull)) => {
-      @draw_in(pull)
+      if @held_tie() is some(tie) { @draw_in(tie, min(pull.loop_at(@hand.y), @loosest(tie))) }
+      @roll_toward(0.0)
+    }
+    some(:finishing(_, ending)) => {
+      if @held_tie() is some(tie) {
+        @draw_in(tie, if ending is :tied(loop_radius) { loop_radius } else { @loosest(tie) })
+      }
+
       @roll_toward(0.0)
     }
     some(:squeezing) => :squeezed(@place_of_hand())
@@ -322,10 +382,26 @@ fn Kitchen.roll_toward(edit self, y: F64) -> Handling {
   if distance.abs() > 0.0 { :rolled(distance) } else { :resting }
 }
 
-fn Kitchen.draw_in(edit self, pull: Pull) {
-  tie = @parcel.ties.get(pull.id) else return
-  loosest = @parcel.outline().radius_at(tie.at) + undone_slack + mm
-  wanted = min(pull.loop_radius - from_mm((@hand.y - pull.from_y) * purchase), loosest)
+fn Kitchen.loosest(self, tie: Tie) -> Int { @parcel.outline().radius_at(tie.at) + most_slack }
+
+fn Kitchen.draw_in(edit self, tie: Tie, wanted: Int) {
   change = (wanted - tie.loop_radius).clamp(-fastest_pull, fastest_easing)
   @parcel.ties.set_loop(tie.id, tie.loop_radius + change)
+}
+
+// The loop that the hand asks for when it's at `y`.
+fn Pull.loop_at(self, y: F64) -> Int { @tie.loop_radius - from_mm((y - @from_y) * purchase) }
+
+// This goes just by the press and where the hand let go, so the speed of a drag can't change it.
+pub fn Pull.ending(self, y: F64) -> Ending {
+  asked = @loop_at(y)
+  if asked <= @parcel.outline().radius_at(@tie.at) { return :tied(asked) }
+
+  // A groove takes a second to fill, so the slack is measured on a copy of the roll at rest.
+  var settled = copy @parcel
+  settled.ties.set_loop(@tie.id, asked)
+  settled.settle()
+  radius = settled.outline().radius_at(settled.ties.get(@tie.id)?.at else @tie.at)
+  if y < @from_y and asked >= radius + undone_slack { return :taken_off }
+  :tied(min(asked, radius + most_slack))
 }

@@ -164,6 +164,48 @@ test "a tight tie is taken off by the same length of drag, however quick it is" 
   }
 }
 
+test "a pull that's let go tightens or snaps just as if it were held, wherever the hand goes" {
+  var held = bare_kitchen()
+  expect held.press_at(150 * mm, :tie)
+  held.move_hand(Point { x: 150.0, y: each(45.0, 110.0) })
+  var finishing = copy held
+  finishing.release()
+  for _ in 0..2 * ticks_per_second {
+    finishing.move_hand(Point { y: -100.0 })
+    expect finishing.tick() == held.tick()
+    expect finishing.parcel == held.parcel
+  }
+
+  expect finishing.gesture is none
+}
+
+test "a pull that's stopped while it's finishing keeps the loop that it had, in the pot too" {
+  var kitchen = bare_kitchen()
+  kitchen.pull(150.0, 30.0)
+  kitchen.swipe(150, each(30, -90), 0)
+  for _ in 0..5 { _ = kitchen.tick() }
+  loops = kitchen.loops()
+  expect kitchen.held_tie() is not none
+  if each(true, false) { kitchen.simmer() } else { kitchen.stop() }
+  kitchen.run(13)
+  expect kitchen.loops() == loops
+}
+
+test "a tie that's been eased right off comes off when its pull is stopped" {
+  var kitchen = bare_kitchen()
+  kitchen.pull(150.0, -40.0)
+  kitchen.stop()
+  expect kitchen.loops().is_empty()
+}
+
+test "a tap leaves a very slack tie with 5 mm of slack, however short it is" {
+  var parcel = Parcel(Packing.even())
+  _ = parcel.ties.add(150 * mm, 50 * mm)
+  parcel.settle()
+  expect Kitchen(parcel).loops_after_swipe(150, 0, each(0, ticks_per_second))
+    == [parcel.outline().radius_at(150 * mm) + 5 * mm]
+}
+
 test "the first roll has two ties that are fairly tight" {
   expect Kitchen(first_parcel()).tensions().map(tension => 30 < tension < 45) == [true, true]
 }

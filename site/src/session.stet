@@ -42,7 +42,7 @@ fn snapshot() -> Snapshot {
 }
 
 pub fn choose(chosen: Tool) {
-  release()
+  stop()
   @tool = chosen
 }
 
@@ -50,7 +50,7 @@ pub fn toggle_inside() { @shows_inside = not @shows_inside }
 
 // A second finger doesn't take over from one that has hold of something.
 pub fn press_pointer(id: Int, point: Point) {
-  if @pointer_id is not none and @current.gesture is not none { return }
+  if @pointer_id is not none and @current.is_pressed() { return }
   begin_gesture(id, () => @current.press(point, @tool))
 }
 
@@ -59,13 +59,19 @@ pub fn move_pointer(id: Int, point: Point) {
 }
 
 pub fn lift_pointer(id: Int) {
-  if @pointer_id == id { release() }
+  if @pointer_id != id { return }
+  release()
+  @pointer_id = none
+}
+
+pub fn cancel_pointer(id: Int) {
+  if @pointer_id == id { stop() }
 }
 
 pub fn press_at(at: Int) { begin_gesture(none, () => @current.press_at(at, @tool)) }
 
 fn begin_gesture(pointer: Int?, take_hold: fn() -> Bool) {
-  release()
+  stop()
   @pointer_id = pointer
   before = snapshot()
   if not take_hold() { return }
@@ -75,8 +81,10 @@ fn begin_gesture(pointer: Int?, take_hold: fn() -> Bool) {
 
 pub fn move_hand(point: Point) { @current.move_hand(point) }
 
-pub fn release() {
-  @current.release()
+pub fn release() { @current.release() }
+
+pub fn stop() {
+  @current.stop()
   @pointer_id = none
 }
 
@@ -152,6 +160,6 @@ fn report(loss: Loss) {
 task release_on_leaving {
   loop {
     await Window.wait_for(["blur"])
-    release()
+    stop()
   }
 }

@@ -1,5 +1,5 @@
 import test_tabs { BrowserTab, css, wait }
-import ./helpers { open_kitchen, point, roll, tensions }
+import ./helpers { open_kitchen, point, pull, roll, tensions, to_pixels }
 
 with test_tabs
 
@@ -46,4 +46,118 @@ test "a quick pull by keyboard is finished after Enter, or after the marker move
   for key in each("enter", "left", "right enter right").words() { tab.press(key) }
   wait(2s)
   expect tensions(tab)[1] == 39 and tab.count(css(".held")) == 0
+}
+
+test "a quick flick upward takes a tie off after it's let go, and isn't reported as a loss" {
+  tab = open_kitchen()
+  pull(tab, 150.0, 45.0)
+  swipe(tab, -90.0, time: 0ms)
+  tab.pointer_up()
+  expect tensions(tab).size == 3
+  wait(300ms)
+  expect tensions(tab).size == 2 and not tab.has_text(css("main"), "A tie s")
+}
+
+test "a pull that Simmer it cuts short goes in loose, and is still loose after Retie" {
+  set_time_limit(120s)
+  tab = open_kitchen()
+  swipe(tab, 45.0)
+  tab.pointer_up()
+  helpers.simmer(tab)
+  helpers.slice(tab)
+  expect tab.is_visible("Longest unsealed gap: 150 mm (limit 60)")
+  tab.click("Retie this one")
+  for _ in 0..2 {
+    expect tab.texts(css(".gauges .sr-only"))[1] == "newtons, loose, at 150 mm"
+    wait(1s)
+  }
+}
+
+type Interruption = tool | simmer | new_roll | focus_moved | window_left
+
+// Each of these ends with the same roll on the table.
+fn interrupt(tab: BrowserTab, interruption: Interruption) {
+  match interruption {
+    :tool => tab.press("t")
+    // A plain click would move the focus, which stops a pull by itself.
+    :simmer => {
+      tab.fire_event("Simmer it", "click")
+      tab.fire_event("Take it out and retie", "click")
+    }
+    :new_roll => {
+      tab.fire_event("New roll", "click")
+      tab.press("ctrl+z")
+    }
+    :focus_moved => tab.press("tab")
+    :window_left => {
+      tab.hide()
+      tab.show()
+    }
+  }
+}
+
+fn expect_stopped_loose(tab: BrowserTab) {
+  expect tab.count(css(".held")) == 0
+  wait(500ms)
+  expect tab.texts(css(".gauges .sr-only"))[1] == "newtons, loose, at 150 mm"
+}
+
+test "an interruption stops a pull where it is, whether it's held or finishing" {
+  set_time_limit(120s)
+  tab = open_kitchen()
+  swipe(tab, 45.0)
+  if each(true, false) { tab.pointer_up() }
+  expect tab.count(css(".held")) == 1
+  interrupt(tab, each(Interruption.all))
+  expect_stopped_loose(tab)
+}
+
+test "a new press stops a pull that's finishing, even a press beside the roll" {
+  tab = open_kitchen()
+  swipe(tab, 45.0)
+  tab.pointer_up()
+  point(tab, 150.0, 90.0)
+  tab.pointer_down()
+  expect_stopped_loose(tab)
+}
+
+test "a canceled touch stops its pull, even after Enter has let go of it" {
+  tab = open_kitchen()
+  tab.focus(roll)
+  (x, y) = to_pixels(tab, 150.2, 0.0)
+  tab.finger_down(roll, x, y)
+  tab.finger_move(roll, x, to_pixels(tab, 150.2, 45.0).1)
+  if each(true, false) { tab.press("enter") }
+  tab.cancel_touch()
+  expect_stopped_loose(tab)
+}
+
+test "Undo takes back the whole of a pull that's still finishing" {
+  tab = open_kitchen()
+  pull(tab, 150.0, 20.0)
+  wait(1s)
+  before = tensions(tab)
+  swipe(tab, 45.0)
+  tab.pointer_up()
+  tab.press("ctrl+z")
+  wait(500ms)
+  expect tensions(tab) == before
+}
+
+test "Down is a new press while a pull is finishing, unless it was never let up" {
+  tab = open_kitchen()
+  tab.focus(roll)
+  for _ in 0..6 { tab.press("down") }
+  tab.key_down("down")
+  tab.press("enter")
+  if each(true, false) {
+    tab.key_repeat("down")
+    wait(2s)
+    expect tensions(tab)[1] == 39
+  } else {
+    tab.key_up("down")
+    tab.press("down")
+    wait(1s)
+    expect tab.texts(css(".marker")) == ["150 mm, loose"]
+  }
 }

@@ -19,12 +19,12 @@ pub view Worktop() {
       aria-label="The roll. Left and Right move along it, Down pulls, and Up eases."
       tabindex="0"
       on.keydown={keyboard.press_on_roll(event)}
-      on.blur={session.release()}
+      on.blur={session.stop()}
       on.mount={await keep_painted(element)}
       on.pointerdown={if event.button == 0 { session.press_pointer(event.id, point_of(event)) }}
       on.pointermove={session.move_pointer(event.id, point_of(event))}
       on.pointerup={session.lift_pointer(event.id)}
-      on.pointercancel={session.lift_pointer(event.id)}
+      on.pointercancel={session.cancel_pointer(event.id)}
     ></canvas>
     if session.current.stage == :tying { <Marker/> }
     if not session.has_begun and session.tool == :tie {
