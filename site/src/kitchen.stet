@@ -81,6 +81,16 @@ pub type Kitchen {
     every tie in @parcel.ties.all { (old @parcel.ties.all).has(tie) }
   }
 
+  // However long a pull is held, it goes by how things stood at the press.
+  claim every pub method except [press, press_at] {
+    if @gesture is some(:pulling(_)) { identical(@gesture, old @gesture) }
+  }
+
+  // Once it's let go, only these can change what it comes to, or end it before it gets there.
+  claim every pub method except [press, press_at, simmer, stop] {
+    if old @gesture is some(:finishing(id, ending)) { is_bound_for(self, id, ending) }
+  }
+
   // A cooked roll stays cooked, and nothing in it moves again.
   claim every pub method {
     if has_set(old @stage) { has_set(@stage) and identical(@parcel, old @parcel) }
@@ -108,6 +118,12 @@ spec fn is_in_hand(kitchen: Kitchen, id: Int) -> Bool {
 spec fn is_eased_off(kitchen: Kitchen, tie: Tie) -> Bool {
   is_in_hand(kitchen, tie.id)
     and tie.loop_radius >= radius_beneath(kitchen.parcel.outline(), tie.at) + 4000
+}
+
+// The pull is on its way to that ending, or it's over, and has left that loop or no tie at all.
+spec fn is_bound_for(kitchen: Kitchen, id: Int, ending: Ending) -> Bool {
+  if kitchen.gesture is some(gesture) { return identical(gesture, :finishing(id, ending)) }
+  every tie in kitchen.parcel.ties.all { tie.id != id or ending == :tied(tie.loop_radius) }
 }
 
 pub fn Kitchen.new(take parcel: Parcel) -> Kitchen { Kitchen { parcel } }
@@ -227,15 +243,24 @@ pub fn Kitchen.move_hand(edit self, point: Point) {
 
 // Lets go. A pull carries on to where the hand left it, and any other gesture just ends.
 pub fn Kitchen.release(edit self) {
+  claim if old @gesture is some(:pulling(pull)) {
+    ending = pull.ending(old @hand.y)
+    is_bound_for(self, pull.tie.id, ending)
+      and (ending == :taken_off or identical(@parcel, old @parcel))
+  }
+
   if @gesture is some(:pulling(pull)) { @gesture = :finishing(pull.tie.id, pull.ending(@hand.y)) }
-  if @is_pressed() or @has_caught_up() { @stop() }
+  if @is_pressed() { @stop() } else { @end_finished_pull() }
 }
 
-// Whether a pull that was let go has come to its ending.
-fn Kitchen.has_caught_up(self) -> Bool {
-  some(:finishing(_, ending)) = @gesture else return false
-  tie = @held_tie() else return false
-  ending == :tied(tie.loop_radius) or @is_undone(tie)
+// Ends a pull that was let go, if it has come to its ending.
+fn Kitchen.end_finished_pull(edit self) {
+  claim @parcel.ties.all == ties_left_on(old self)
+  claim @gesture is none or identical(self, old self)
+
+  some(:finishing(_, ending)) = @gesture else return
+  tie = @held_tie() else return
+  if ending == :tied(tie.loop_radius) or @is_undone(tie) { @stop() }
 }
 
 // Ends the gesture where it is, even a pull whose loop hasn't caught up.
@@ -305,7 +330,7 @@ pub fn Kitchen.tick(edit self) -> List<Loss> {
   // The roll comes out of the pot in the tick that cooks it through.
   claim if old @stage == :simmering { has_set(@stage) == @parcel.is_cooked() }
 
-  if @has_caught_up() { @stop() }
+  @end_finished_pull()
   lost = @tick_parcel().map(tie => Loss { tie, has_snapped: 0 <= tie.at <= roll_length })
   @tick_slicing()
   for edit loss in @losses { loss.age += 1 }
