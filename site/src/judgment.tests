@@ -1,7 +1,7 @@
 import test_tabs { BrowserTab, TestColor, css, wait }
 import ./helpers {
-  color, drawn_radius, hold, is_bean, is_leaf, is_rice, open_kitchen, point, pull, simmer, slice,
-  tensions,
+  color, drawn_radius, hold, is_bean, is_leaf, is_rice, open_kitchen, point, pull, roll, simmer,
+  slice, tensions,
 }
 import ./rules/verdict { Stretch }
 
@@ -102,6 +102,94 @@ test "grandmother brings up a lost tie first, then water, then lumps, then a pin
   expect remark_on(5, 60, 4, 54).starts_with("It's lumpy.")
   expect remark_on(5, 60, 3, 54).starts_with("You've pinched the bean.")
   expect remark_on(5, 60, 3, 55).starts_with("This one goes on the altar.")
+}
+
+// The first New roll, after twenty full strokes. A small window is quicker to paint.
+fn open_smooth_roll() -> BrowserTab {
+  tab = open_kitchen()
+  tab.resize(390, 800)
+  tab.click("New roll")
+  tab.press("r")
+  point(tab, 150.0, 0.0)
+  tab.pointer_down()
+  for stroke in 0..20 {
+    point(tab, 150.0, if stroke % 2 == 0 { 40.0 } else { -40.0 })
+    wait(300ms)
+  }
+
+  tab.pointer_up()
+  tab.press("t")
+  wait(1s)
+  tab
+}
+
+// Takes each place in millimeters, and how many times to press Down there.
+fn tie_by_keyboard(tab: BrowserTab, pulls: [(Int, Int)]) {
+  tab.focus(roll)
+  var marker = 150
+  for (at, presses) in pulls {
+    for _ in 0..(at - marker).abs() / 5 {
+      tab.press(if at < marker { "left" } else { "right" })
+    }
+
+    marker = at
+    for _ in 0..presses { tab.press("down") }
+    wait(2s)
+    tab.press("enter")
+  }
+}
+
+fn third_check(tab: BrowserTab) -> List<Text> {
+  tab.texts(css(".pending li:last-child :is(b, small)"))
+}
+
+fn hear_verdict(tab: BrowserTab) -> List<Text> {
+  simmer(tab)
+  slice(tab)
+  tab.texts(css("h2, blockquote"))
+}
+
+test "uneven bulges on a smooth roll are blamed on its ties" {
+  set_time_limit(180s)
+  tab = open_smooth_roll()
+  tie_by_keyboard(tab, [55, 115, 175, 200, 225, 250, 275].map(at => (at, 6)))
+  expect third_check(tab) == ["Even out the ties (no)", "Bulges differ by 3 mm (aim for 2)"]
+  expect hear_verdict(tab)
+    == ["Bà gives it 3 of 4", "“The ties are uneven. Space them alike, and pull them alike.”"]
+  expect tab.is_visible("Bulges differ by 7 mm (limit 3)")
+}
+
+test "a pinch in a smooth roll is blamed on its ties" {
+  set_time_limit(180s)
+  tab = open_smooth_roll()
+  tie_by_keyboard(tab, [(50, 6), (100, 6), (145, 8), (155, 8), (200, 6), (250, 6)])
+  expect hear_verdict(tab) == [
+    "Bà gives it 3 of 4",
+    "“You've pinched the bean. Pull more gently, and keep the ties apart.”",
+  ]
+  expect tab.is_visible("Pinched to 52% (needs 55%)")
+}
+
+test "uneven bulges on a roll that wasn't rolled are blamed on its lumps" {
+  set_time_limit(180s)
+  tab = open_kitchen()
+  tie_by_keyboard(tab, [35, 125, 175, 265].map(at => (at, 6)))
+  expect third_check(tab) == ["Roll out the lumps (no)", "Bulges differ by 4 mm (aim for 2)"]
+  expect hear_verdict(tab)
+    == ["Bà gives it 2 of 4", "“It's lumpy. Roll it back and forth before it goes in the pot.”"]
+}
+
+test "a smooth roll needs rolling again after a squeeze, unless that's undone" {
+  set_time_limit(120s)
+  tab = open_smooth_roll()
+  expect third_check(tab)[0] == "Even out the ties (yes)"
+  tab.press("s")
+  tab.press("down")
+  wait(2s)
+  tab.press("enter")
+  expect third_check(tab)[0].starts_with("Roll out the lumps")
+  tab.click("Undo")
+  expect third_check(tab)[0] == "Even out the ties (yes)"
 }
 
 // How far the bean reaches from the axis of the lower half.
