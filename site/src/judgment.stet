@@ -21,8 +21,12 @@ fn measure(verdict: Verdict, mark: Mark) -> Text {
   }
 }
 
+spec fn says_to_roll(advice: Str) -> Bool { advice.contains("Roll") or advice.contains("roll") }
+
 // She brings up just one fault. A snapped tie comes first, since it tends to cause the others.
 fn remark(verdict: Verdict) -> Str {
+  claim not (verdict.was_smooth and says_to_roll(result))
+
   if verdict.ties_out < verdict.ties_in {
     "You lost a tie in the pot. Rice needs room to swell, child."
   } else if not verdict.earns(:sealed) {
@@ -46,6 +50,12 @@ pub view Judgment(verdict: Verdict) {
   </ul>
 }
 
+fn way_to_even_out(verdict: Verdict) -> Str {
+  claim says_to_roll(result) == not verdict.was_smooth
+
+  "Roll out the lumps"
+}
+
 // What can be told of a roll before it's cooked.
 pub view Checklist(parcel: Parcel) {
   live so_far = Verdict.of(parcel, parcel)
@@ -65,7 +75,7 @@ pub view Checklist(parcel: Parcel) {
       is_met={0 < @snug_count and @snug_count == @tie_count}
     />
     <Check
-      title="Roll out the lumps"
+      title={way_to_even_out(@so_far)}
       detail="Bulges differ by {@so_far.unevenness} mm (aim for {most_raw_unevenness})"
       is_met={@so_far.unevenness <= most_raw_unevenness}
     />

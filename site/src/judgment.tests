@@ -91,9 +91,15 @@ test "a tie that snaps in the pot is counted, and Undo after the knife and Retie
   expect tensions(tab).size == 2 and tab.texts(css(".tally dd"))[0] == "0%"
 }
 
-fn remark_on(ties_out: Int, gap: Int, unevenness: Int, center: Int) -> Text {
+fn remark_on(
+  ties_out: Int,
+  gap: Int,
+  unevenness: Int,
+  center: Int,
+  was_smooth: Bool = false,
+) -> Text {
   stretches = [Stretch { from: 0, to: gap }]
-  remark(Verdict { stretches, ties_in: 5, ties_out, center, unevenness })
+  remark(Verdict { stretches, ties_in: 5, ties_out, center, unevenness, was_smooth })
 }
 
 test "grandmother brings up a lost tie first, then water, then lumps, then a pinch" {

@@ -9,6 +9,9 @@ const full_radius = 40.0
 const shoulder_length = 27.0
 const deepest_dent = 4.0
 
+// A roll is smooth if no lump or dent is larger than this.
+const largest_smooth_lump = 0.5
+
 // How far each section stands out from a perfect roll. A dent is negative.
 pub type Packing { lumps: List<F64> }
 
@@ -28,6 +31,12 @@ pub fn Packing.by_hand(seed: Int) -> Packing {
 
 pub fn Packing.radius(self, section: Int) -> F64 {
   full_radius * (0.45 + 0.55 * fullness(section, shoulder_length)) + @lumps[section]
+}
+
+pub fn Packing.is_smooth(self) -> Bool {
+  claim result == every lump in @lumps { -0.5 <= lump <= 0.5 }
+
+  @lumps.all(lump => lump.abs() <= largest_smooth_lump)
 }
 
 // This is 1 along the middle of the roll, and falls in a quarter ellipse to 0 at each end.

@@ -32,6 +32,8 @@ pub data Verdict {
   ties_out: Int,
   center: Int,
   unevenness: Int,
+  // Whether the roll went in smooth. That earns no mark, but decides what she advises.
+  was_smooth: Bool,
 }
 
 // A tie seals the leaf where it ended up, if it had 25 newtons in it when it went into the pot.
@@ -50,6 +52,7 @@ pub fn Verdict.of(raw: Parcel, cooked: Parcel) -> Verdict {
   claim result.stretches.map(stretch => stretch.from) == [0] + seals(raw, cooked)
   claim result.stretches.map(stretch => stretch.to) == seals(raw, cooked) + [300]
   claim result.ties_in == raw.ties.all.size and result.ties_out == cooked.ties.all.size
+  claim result.was_smooth == raw.packing.is_smooth()
 
   Verdict {
     stretches: stretches_between(sealing_places(raw, cooked)),
@@ -59,6 +62,7 @@ pub fn Verdict.of(raw: Parcel, cooked: Parcel) -> Verdict {
       cooked.bean_radii()[tapered_sections..section_count - tapered_sections]
     ),
     unevenness: unevenness_of(cooked.outline().radii),
+    was_smooth: raw.packing.is_smooth(),
   }
 }
 

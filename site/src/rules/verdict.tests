@@ -83,6 +83,7 @@ test "a mark is earned at its limit, and not past it" {
     ties_out: 4,
     center: 55,
     unevenness: 3,
+    was_smooth: false,
   }
 
   expect at_limit.score() == 4 and at_limit.soggy_stretches().is_empty()
@@ -92,6 +93,7 @@ test "a mark is earned at its limit, and not past it" {
     ties_out: 3,
     center: 54,
     unevenness: 4,
+    was_smooth: true,
   }
 
   expect past.score() == 0 and past.soggy_stretches() == [Stretch { from: 239, to: 300 }]
