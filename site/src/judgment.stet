@@ -32,9 +32,17 @@ fn remark(verdict: Verdict) -> Str {
   } else if not verdict.earns(:sealed) {
     "See the gray rice? Water got in. Put snug ties closer together."
   } else if not verdict.earns(:even) {
-    "It's lumpy. Roll it back and forth before it goes in the pot."
+    if verdict.was_smooth {
+      "The ties are uneven. Space them alike, and pull them alike."
+    } else {
+      "It's lumpy. Roll it back and forth before it goes in the pot."
+    }
   } else if not verdict.earns(:whole_center) {
-    "You've pinched the bean. Roll it smooth, and pull more gently."
+    if verdict.was_smooth {
+      "You've pinched the bean. Pull more gently, and keep the ties apart."
+    } else {
+      "You've pinched the bean. Roll it smooth, and pull more gently."
+    }
   } else {
     "This one goes on the altar. Happy new year!"
   }
@@ -53,7 +61,7 @@ pub view Judgment(verdict: Verdict) {
 fn way_to_even_out(verdict: Verdict) -> Str {
   claim says_to_roll(result) == not verdict.was_smooth
 
-  "Roll out the lumps"
+  if verdict.was_smooth { "Even out the ties" } else { "Roll out the lumps" }
 }
 
 // What can be told of a roll before it's cooked.

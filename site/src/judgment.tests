@@ -106,8 +106,16 @@ test "grandmother brings up a lost tie first, then water, then lumps, then a pin
   expect remark_on(4, 61, 4, 54).starts_with("You lost a tie")
   expect remark_on(5, 61, 4, 54).starts_with("See the gray rice?")
   expect remark_on(5, 60, 4, 54).starts_with("It's lumpy.")
-  expect remark_on(5, 60, 3, 54).starts_with("You've pinched the bean.")
+  expect remark_on(5, 60, 3, 54) == "You've pinched the bean. Roll it smooth, and pull more gently."
   expect remark_on(5, 60, 3, 55).starts_with("This one goes on the altar.")
+}
+
+test "she keeps that order for a smooth roll" {
+  expect remark_on(4, 61, 4, 54, was_smooth: true).starts_with("You lost a tie")
+  expect remark_on(5, 61, 4, 54, was_smooth: true).starts_with("See the gray rice?")
+  expect remark_on(5, 60, 4, 54, was_smooth: true).starts_with("The ties are uneven.")
+  expect remark_on(5, 60, 3, 54, was_smooth: true).starts_with("You've pinched the bean. Pull")
+  expect remark_on(5, 60, 3, 55, was_smooth: true).starts_with("This one goes on the altar.")
 }
 
 // The first New roll, after twenty full strokes. A small window is quicker to paint.
