@@ -1,5 +1,5 @@
 import test_tabs { BrowserTab, css, wait }
-import ./helpers { color, hold, is_leaf, open_kitchen, point, roll, tensions }
+import ./helpers { color, hold, is_leaf, open_kitchen, point, roll, simmer, slice, tensions }
 
 with test_tabs
 
@@ -117,4 +117,23 @@ test "the keys can be looked up in a narrow window" {
   tab.resize(512, 320)
   tab.press_in("Keys", "enter")
   expect tab.is_visible("Let go")
+}
+
+// The tool that's chosen, and Peek inside if that's on.
+fn pressed_buttons(tab: BrowserTab) -> List<Text> { tab.texts(css(".toolbar [aria-pressed=true]")) }
+
+test "S doesn't drop the knife in mid-cut, and P does nothing once the cake is sliced" {
+  set_time_limit(120s)
+  tab = open_kitchen()
+  simmer(tab)
+  hold(tab, 0.0, 0.0)
+  point(tab, 100.0, 0.0)
+  tab.press("s")
+  point(tab, 300.0, 0.0)
+  tab.pointer_up()
+  wait(2s)
+  expect tab.is_visible("Retie this one")
+  tab.press("p")
+  tab.click("Retie this one")
+  expect pressed_buttons(tab) == ["Tie"]
 }
