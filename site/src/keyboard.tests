@@ -137,3 +137,27 @@ test "S doesn't drop the knife in mid-cut, and P does nothing once the cake is s
   tab.click("Retie this one")
   expect pressed_buttons(tab) == ["Tie"]
 }
+
+// Each of the page's keys has the same label as its button.
+fn try_every_key(tab: BrowserTab) {
+  for command in page_commands {
+    (before, is_disabled) = (tab.screen(), tab.is_disabled(command.label))
+    tab.press(command.keys.replace("mod", "ctrl"))
+    expect (tab.screen() == before) == is_disabled
+  }
+}
+
+test "at every stage, a key does something just if its button is enabled" {
+  set_time_limit(120s)
+  tab = open_kitchen()
+  hold(tab, 150.0, 30.0)
+  tab.pointer_up()
+  tab.click("Roll")
+  try_every_key(tab)
+  tab.click("Simmer it")
+  try_every_key(tab)
+  wait(12500ms)
+  try_every_key(tab)
+  slice(tab)
+  try_every_key(tab)
+}
