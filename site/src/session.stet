@@ -21,6 +21,8 @@ pub var shows_inside = false
 pub var is_first_roll = true
 var rolls_made = 1
 pub live outline = @current.parcel.outline()
+pub live can_choose = @current.stage == :tying
+pub live can_peek = @current.stage is not :sliced(_)
 
 // The hint that shows how to pull stays until the player has taken hold of something.
 pub var has_begun = false
@@ -42,11 +44,14 @@ fn snapshot() -> Snapshot {
 }
 
 pub fn choose(chosen: Tool) {
+  if not @can_choose { return }
   stop()
   @tool = chosen
 }
 
-pub fn toggle_inside() { @shows_inside = not @shows_inside }
+pub fn toggle_inside() {
+  if @can_peek { @shows_inside = not @shows_inside }
+}
 
 // A second finger doesn't take over from one that has hold of something.
 pub fn press_pointer(id: Int, point: Point) {

@@ -18,7 +18,7 @@ pub view Toolbar() {
     </div>
     <button
       class="ghost"
-      disabled={session.current.stage is :sliced(_)}
+      disabled={not session.can_peek}
       aria-pressed={session.shows_inside}
       on.click={session.toggle_inside()}
     >
@@ -38,7 +38,7 @@ pub view Toolbar() {
 
 view ToolButton(tool: Tool, children: view()) {
   <button
-    disabled={session.current.stage != :tying}
+    disabled={not session.can_choose}
     aria-pressed={session.tool == tool}
     on.click={session.choose(tool)}
   >
