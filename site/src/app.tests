@@ -237,3 +237,16 @@ test "Undo brings back all that the page said of the roll, whatever was done to 
 
   expect tab.is_disabled("Undo")
 }
+
+test "the card says what a pull does to the other ties, near and far" {
+  tab = open_kitchen()
+  before = tensions(tab)
+  pull(tab, 82.0, 45.0)
+  wait(1s)
+  after = tensions(tab)
+  expect after[0] < before[0] and after[2] > before[1]
+  expect tab.has_text(
+    css(".panel p"),
+    "Each one you tighten loads those farther off, and eases a close neighbor.",
+  )
+}
