@@ -24,7 +24,8 @@ view Tying() {
     } else {
       "This one is all yours. Give it five to seven ties, "
     }
-    "and pull each until its pin is "<em>"snug"</em>". Every one you tighten loads the rest."
+    "and pull each until its pin is "<em>"snug"</em>". "
+    "Each one you tighten loads those farther off, and eases a close neighbor."
   </p>
   <Checklist parcel={session.current.parcel}/>
 
