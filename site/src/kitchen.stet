@@ -420,12 +420,12 @@ fn Pull.loop_at(self, y: F64) -> Int { @tie.loop_radius - from_mm((y - @from_y) 
 // This goes just by the press and where the hand let go, so the speed of a drag can't change it.
 pub fn Pull.ending(self, y: F64) -> Ending {
   asked = @loop_at(y)
-  if asked <= @parcel.outline().radius_at(@tie.at) { return :tied(asked) }
+  if asked <= @parcel.outline().radius_at(@tie.at) + first_slack { return :tied(asked) }
 
-  // A groove takes a second to fill, so the slack is measured on a copy of the roll at rest.
+  // A groove takes a second to fill, so the slack is measured on a copy of the roll, a second on.
   var settled = copy @parcel
   settled.ties.set_loop(@tie.id, asked)
-  settled.settle()
+  for _ in 0..ticks_per_second { _ = settled.tick(:resting) }
   radius = settled.outline().radius_at(settled.ties.get(@tie.id)?.at else @tie.at)
   if y < @from_y and asked >= radius + undone_slack { return :taken_off }
   :tied(min(asked, radius + most_slack))
