@@ -10,24 +10,13 @@ It's written in Stet, whose pages are experimental. It has been tried only in Ch
     stet prove --thorough              # proves the rules
     stet test --thorough --scripts     # needs Node 22.15 or later, and Chromium
 
-## Questions for the owner
+## An open question
 
-1. **Should a tie load its close neighbors too?** SPEC.md has "every tightened loop loading the
-   others", and the page says so too. But it also has rice leaving tight places, so a tie within
-   about 20 mm of a pull sits in the same groove, and is eased: by 8 newtons at 12 mm, for a pull of
-   45. Loading it would take a much narrower groove, or ties that pull on each other directly.
-2. **Should a finished checklist promise full marks?** It doesn't. Of 236 drawn rolls that met all
-   three checks with five to seven ties, 38 lost the mark for the bean and 18 the one for even
-   bulges. Grandmother then blames lumps, even if unevenly spaced ties were the cause. And with eight
-   ties at 60 newtons, which is still snug, one snaps in the pot. The checks could be stricter, or the
-   marks kinder.
-3. **Should a quick pull be finished after it's let go?** A loop tightens at a limited speed, and
-   stops when it's let go. So a drag of 45 mm leaves 42 newtons if it takes 0.4 s, and 5 if it takes
-   0.1 s. Finishing it would let a tie change, and snap, while it's in nobody's hand.
-4. **Should the roll settle before the pot?** A tie counts as firm by its tension at the instant that
-   Simmer it is pressed. Just after a pull or a squeeze, that can be 9 newtons more than at rest.
-5. **Should a roll outlast a reload?** Nothing is saved. Undo goes back 100 presses, including those
-   that changed nothing, and there's no Redo.
+**Should a jerk snap a tie that a slow pull of the same length leaves whole?** It does, since a pull
+that's finishing can snap just as a held one can, and the rice needs time to give way. In the middle of
+the first roll, a drag snaps its tie from 88 mm if it takes 0.1 s, and from 93 mm if it takes 2 s.
+That's an exception to "the same loop, however quickly it was made". To close it, a loop would have to
+slow down as it neared 100 newtons.
 
 ## How to play
 
@@ -40,7 +29,11 @@ It's written in Stet, whose pages are experimental. It has been tried only in Ch
 - **Slice it** by dragging the knife. There's a mark each for keeping the water out, losing no tie in
   the pot, leaving the bean center whole, and having even bulges.
 
-It can also be played by keyboard, and the Keys button lists the keys. Nothing is saved.
+It can also be played by keyboard, and the Keys button lists the keys. A key does nothing while its
+button is disabled.
+
+Nothing is saved, so a reload loses the roll. Undo goes back 100 presses, including those that changed
+nothing, and a whole pull is one step. There's no Redo.
 
 ## The rules
 
@@ -56,7 +49,8 @@ unless another tie touches it on that side. It's also proved that:
   outline follows from the portions in each section and how far they've swollen.
 - A slack tie holds a slope of 0.22 on the table, 0.15 in the pot and 0.09 while the roll is rolling.
   Each newton of tension adds 0.003.
-- No press, drag or release moves a tie, and a pull changes only the loop that's in hand.
+- No press, drag or release moves a tie. No loop changes but the one in hand, and none changes once
+  the roll is in the pot.
 - The roll leaves the pot as soon as it's cooked, and from then on nothing in it moves at all.
 
 How far a tie slips in a tick is only tested.
@@ -65,30 +59,55 @@ How far a tie slips in a tick is only tested.
 slipping, pulling, adding and removing all keep their order.
 
 **No tie goes missing.** It's proved that a tie is lost when it passes 100 newtons or slides off an
-end, and that the tick then reports it and says which. The only other way off is to be let go with at
+end, and that the tick then reports it and says which. The only other way off is to be in hand with at
 least 4 mm of slack, and only a press adds a tie. One that's added at a given place, as the keys do, is
 exactly there. That a press does add one, and that the page announces a loss, is only tested.
 
+**The length of a drag decides its loop, and not its speed.** The player lets go by lifting the
+pointer, pressing Enter or moving the marker. The loop then carries on at its usual speed to where the
+hand left it, whether that tightens it, eases it or takes it off. Until then it's still in hand, and
+can snap or slip, but the pointer no longer affects it. A tie that's dragged up and let go comes off if
+it would still have 4 mm of slack once its groove has had a second to fill.
+
+A new press, choosing a tool, Simmer it, Undo, New roll, a canceled pointer or losing the focus stops
+a pull where it is, held or finishing. A held tie that has already been eased right off then comes off.
+
+It's proved that a pull's ending is worked out from just the press and where the hand let go, and that
+a pull that's left alone can end only with that loop, or with its tie lost. That the ending suits the
+length of the drag, that the loop does get there, and which controls let go and which stop, is only
+tested.
+
 **A tightened tie loads the others, except those that are close to it.** On a roll at rest, a pull of
-10 newtons or more adds tension to each taut tie that's 35 mm or more away, as long as no tie slips
-or comes off. Closer ties share a groove, and so a load: one within 10 mm loses tension, and from
-there to 35 mm it can go either way. A slack tie feels nothing until the roll reaches it. This is
-only tested, on randomly drawn rolls.
+10 newtons or more adds tension to each taut tie that's 35 mm or more away, as long as no tie slips or
+comes off. Ties in one groove share a load: one within 10 mm loses tension, and from there to 35 mm it
+can go either way. A slack tie feels nothing until the roll reaches it. This is only tested, on
+randomly drawn rolls.
 
 **Water gets in where the roll goes more than 60 mm without a firm tie.** It's proved that the gaps
 are measured, in whole millimeters, between the ends and the places where the ties ended up, and that
 a tie counts just if it came through the pot and had 25 newtons going in. It's also proved that
 the kitchen remembers the roll as it went in. That the verdict is given that roll and the cooked one
-is only tested, and so are the other three marks.
+is only tested, and so are the other three marks. The roll doesn't settle before the pot, so a tie is
+firm by what its pin shows when Simmer it is pressed.
+
+**The checklist is advice, and promises no marks.** A roll that meets all three checks can still lose
+some.
+
+**A roll is smooth if no lump or dent stands more than half a millimeter from a perfect roll's
+radius,** whatever the ties do to its outline. Bà goes by the roll as it went in. If a smooth roll is
+uneven or pinched, its ties get the blame. It's proved that smoothness is judged by this rule, and that
+neither the third check's title nor Bà's remark has the word "roll" when the roll is smooth. The rest
+of their words, and that the page shows them, are only tested.
 
 ### Where the proofs stop
 
 The rules about ties are proved of `Kitchen`'s methods, which are what the page calls, and the
-compiler checks that nothing else on the page adds, pulls or removes a tie. But Undo, Retie and New
-roll replace the whole roll, so a tie may then be back where it was earlier. The compiler checks that
-only they and the first screen call `Kitchen.new`. It wouldn't stop later code from putting back a
-copy of a kitchen, or a plain function in kitchen.stet from replacing its roll. That Undo and Retie
-bring back the right roll, and that the page keeps the result of each tick, is only tested.
+compiler checks that nothing else on the page adds, pulls or removes a tie, apart from `Pull.ending`,
+which tries a loop on a copy of the roll. But Undo, Retie and New roll replace the whole roll, so a
+tie may then be back where it was earlier. The compiler checks that only they and the first screen
+call `Kitchen.new`. It wouldn't stop later code from putting back a copy of a kitchen, or a plain
+function in kitchen.stet from replacing its roll. That Undo and Retie bring back the right roll, and
+that the page keeps the result of each tick, is only tested.
 
 The proofs are about calls that return. It isn't proved that a tick never panics, and sums and
 indexes that the compiler can't prove safe are checked as the page runs.
