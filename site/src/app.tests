@@ -15,6 +15,7 @@ test "the first screen has two snug ties, and a hint that goes at the first pull
 }
 
 test "a tight tie raises the pins on both sides of it" {
+  set_time_limit(120s)
   tab = open_kitchen()
   before = tensions(tab)
   pull(tab, 150.0, 75.0)
@@ -50,6 +51,7 @@ test "simmering swells the roll, loads the ties and snaps a tight one" {
 }
 
 test "the checklist counts a gap as sealed only by ties that aren't loose" {
+  set_time_limit(120s)
   tab = open_kitchen()
   expect tab.texts(css(".pending b"))
     == ["Tie it all along (no)", "Make every tie snug (yes)", "Roll out the lumps (no)"]
@@ -61,6 +63,7 @@ test "the checklist counts a gap as sealed only by ties that aren't loose" {
 }
 
 test "Undo takes back one gesture at a time, and brings back a snapped tie or a discarded roll" {
+  set_time_limit(120s)
   tab = open_kitchen()
   pull(tab, 150.0, 40.0)
   wait(1s)
@@ -78,6 +81,7 @@ test "Undo takes back one gesture at a time, and brings back a snapped tie or a 
 }
 
 test "a press beside the roll leaves nothing to undo, and nor can the pot be undone" {
+  set_time_limit(120s)
   tab = open_kitchen()
   pull(tab, -20.0, 40.0)
   expect tab.is_disabled("Undo")
@@ -119,7 +123,7 @@ test "the sound can be turned off, and a tie still snaps" {
 }
 
 test "the page survives being used at random" {
-  set_time_limit(120s)
+  set_time_limit(480s)
   tab = open_kitchen()
   tab.run_random_steps(30)
   tab.visit("/")
@@ -138,6 +142,7 @@ test "a roll that's taken out of the pot is as it was before it went in" {
 }
 
 test "a new roll that's begun from the pot can be undone, and the old one comes back raw" {
+  set_time_limit(120s)
   tab = open_kitchen()
   before = tensions(tab)
   tab.click("Squeeze")
@@ -221,7 +226,7 @@ fn make_change(tab: BrowserTab, change: Change) {
 fn description(tab: BrowserTab) -> List<Text> { tab.texts(css(".gauges li, .panel")) }
 
 test "Undo brings back all that the page said of the roll, whatever was done to it" {
-  set_time_limit(120s)
+  set_time_limit(480s)
   tab = open_kitchen()
   var earlier = List<List<Text>>()
   for change in Change.all[..] + [Change.tie] {

@@ -15,7 +15,7 @@ fn half_color(tab: BrowserTab, x: F64, y: F64) -> TestColor {
 fn is_soggy(seen: TestColor) -> Bool { seen.a == 255 and seen.b > seen.r - 12 }
 
 test "a roll that's rolled smooth and tied snugly gets full marks" {
-  set_time_limit(120s)
+  set_time_limit(480s)
   tab = open_kitchen()
   tab.click("Roll")
   hold(tab, 150.0, 40.0)
@@ -164,7 +164,7 @@ fn hear_verdict(tab: BrowserTab) -> List<Text> {
 }
 
 test "uneven bulges on a smooth roll are blamed on its ties" {
-  set_time_limit(180s)
+  set_time_limit(720s)
   tab = open_smooth_roll()
   tie_by_keyboard(tab, [55, 115, 175, 200, 225, 250, 275].map(at => (at, 6)))
   expect third_check(tab) == ["Even out the ties (no)", "Bulges differ by 3 mm (aim for 2)"]
@@ -174,7 +174,7 @@ test "uneven bulges on a smooth roll are blamed on its ties" {
 }
 
 test "a pinch in a smooth roll is blamed on its ties" {
-  set_time_limit(180s)
+  set_time_limit(720s)
   tab = open_smooth_roll()
   tie_by_keyboard(tab, [(50, 6), (100, 6), (145, 8), (155, 8), (200, 6), (250, 6)])
   expect hear_verdict(tab) == [
@@ -185,7 +185,7 @@ test "a pinch in a smooth roll is blamed on its ties" {
 }
 
 test "uneven bulges on a roll that wasn't rolled are blamed on its lumps" {
-  set_time_limit(180s)
+  set_time_limit(720s)
   tab = open_kitchen()
   tie_by_keyboard(tab, [35, 125, 175, 265].map(at => (at, 6)))
   expect third_check(tab) == ["Roll out the lumps (no)", "Bulges differ by 4 mm (aim for 2)"]

@@ -9,6 +9,7 @@ fn press_times(tab: BrowserTab, key: Str, times: Int) {
 }
 
 test "the arrows put a tie at the marker, pull it snug, and ease it off" {
+  set_time_limit(120s)
   tab = open_kitchen()
   tab.focus(roll)
   press_times(tab, "left", 6)
@@ -85,6 +86,7 @@ test "ties that are put 60 mm apart by the marker seal the roll" {
 
 // The page never hears that the button was let go in the other window.
 test "a mouse that was let go in another window doesn't snap a tie that the keys are pulling" {
+  set_time_limit(120s)
   tab = open_kitchen()
   hold(tab, 110.0, 35.0)
   tab.hide()

@@ -30,6 +30,7 @@ test "a pull of 45 mm is snug however quick it is, and is one step of Undo" {
 }
 
 test "too long a pull snaps its tie after it's let go" {
+  set_time_limit(120s)
   tab = open_kitchen()
   swipe(tab, 110.0)
   tab.pointer_up()
@@ -49,6 +50,7 @@ test "a quick pull by keyboard is finished after Enter, or after the marker move
 }
 
 test "a quick flick upward takes a tie off after it's let go, and isn't reported as a loss" {
+  set_time_limit(120s)
   tab = open_kitchen()
   pull(tab, 150.0, 45.0)
   swipe(tab, -90.0, time: 0ms)
@@ -113,6 +115,7 @@ test "an interruption stops a pull where it is, whether it's held or finishing" 
 }
 
 test "a new press stops a pull that's finishing, even a press beside the roll" {
+  set_time_limit(120s)
   tab = open_kitchen()
   swipe(tab, 45.0)
   tab.pointer_up()
@@ -122,6 +125,7 @@ test "a new press stops a pull that's finishing, even a press beside the roll" {
 }
 
 test "a canceled touch stops its pull, even after Enter has let go of it" {
+  set_time_limit(120s)
   tab = open_kitchen()
   tab.focus(roll)
   (x, y) = to_pixels(tab, 150.2, 0.0)
@@ -133,6 +137,7 @@ test "a canceled touch stops its pull, even after Enter has let go of it" {
 }
 
 test "Undo takes back the whole of a pull that's still finishing" {
+  set_time_limit(120s)
   tab = open_kitchen()
   pull(tab, 150.0, 20.0)
   wait(1s)
@@ -145,6 +150,7 @@ test "Undo takes back the whole of a pull that's still finishing" {
 }
 
 test "Down is a new press while a pull is finishing, unless it was never let up" {
+  set_time_limit(120s)
   tab = open_kitchen()
   tab.focus(roll)
   for _ in 0..6 { tab.press("down") }

@@ -27,6 +27,7 @@ fn canvas_size(tab: BrowserTab, side: Str) -> F64 {
 }
 
 test "the canvas has the table's shape and the screen's pixels, whatever window it opens in" {
+  set_time_limit(120s)
   tab = open_blank_tab()
   pixel_ratio = each(1.0, 2.0)
   tab.resize(each(174, 323, 324, 1280), 800, pixel_ratio: pixel_ratio)
@@ -133,6 +134,7 @@ test "rolling moves the roll, and evens it out" {
 }
 
 test "a peek shows the bean center, which is pinched beside a tight tie" {
+  set_time_limit(120s)
   tab = open_kitchen()
   tab.click("Peek inside")
   wait(200ms)
