@@ -10,18 +10,11 @@ It's written in Stet, whose pages are experimental. It has been tried only in Ch
     stet prove --thorough              # proves the rules
     stet test --thorough --scripts     # needs Node 22.15 or later, and Chromium
 
-## An open question
-
-**Should a jerk snap a tie that a slow pull of the same length leaves whole?** It does, since a pull
-that's finishing can snap just as a held one can, and the rice needs time to give way. In the middle of
-the first roll, a drag snaps its tie from 88 mm if it takes 0.1 s, and from 93 mm if it takes 2 s.
-That's an exception to "the same loop, however quickly it was made". To close it, a loop would have to
-slow down as it neared 100 newtons.
-
 ## How to play
 
 - **Tie.** Press on the roll and drag down. The pin above a tie shows its tension, which is snug from
-  25 to 60 newtons. Past 100 it snaps. Drag a tie up to ease it, or to take it off.
+  25 to 60 newtons. Past 100 it snaps. Drag a tie up to ease it, or to take it off. Each gap that
+  would let water in is marked below the roll, with its length.
 - **Squeeze** by pressing and holding, and **Roll** by dragging up and down. A squeeze leaves a dent,
   and rolling evens out dents and lumps. **Peek inside** shows the grains moving.
 - **Simmer it.** The filling swells by 21%, which adds 30 to 40 newtons to each tie, and more in a
@@ -32,8 +25,26 @@ slow down as it neared 100 newtons.
 It can also be played by keyboard, and the Keys button lists the keys. A key does nothing while its
 button is disabled.
 
-Nothing is saved, so a reload loses the roll. Undo goes back 100 presses, including those that changed
-nothing, and a whole pull is one step. There's no Redo.
+A reload loses the roll. Undo goes back 100 presses, including those that changed nothing, and a whole
+pull is one step. There's no Redo.
+
+### Orders
+
+The first roll and New roll are free play, with unlimited string and no kept marks. The Orders button
+lists Bà's five orders, at any stage, with the best marks so far for each.
+
+| Order | Strings | What's different |
+|-|-|-|
+| Last year's string | 6 | A tie snaps past 75 newtons, on the table or in the pot. Snug is 25 to 35. |
+| A split leaf | 8 | Water gets in where the roll goes more than 40 mm without a firm tie. |
+| A brittle leaf | 6 | It can't be rolled, so Roll is disabled, and the advice is to squeeze it. |
+| Tied in a hurry | 5 | All five come already tied and snug, at 100, 125, 150, 175 and 200 mm. |
+| For the altar | 8 | Last year's string and a split leaf together. It's locked until the other four each have 4 of 4. |
+
+Choosing an order replaces the roll as New roll does, in one step of Undo. Every order starts with the
+lumps of the first New roll, and doesn't change which roll New roll gives next. Undo and Retie bring a
+roll back with its order and its strings. If Roll is the tool when a brittle leaf comes back, Tie
+becomes the tool.
 
 ## The rules
 
@@ -58,10 +69,18 @@ How far a tie slips in a tick is only tested.
 **Two ties never trade places.** It's proved that the ties stay at least 5 mm apart, and that
 slipping, pulling, adding and removing all keep their order.
 
-**No tie goes missing.** It's proved that a tie is lost when it passes 100 newtons or slides off an
-end, and that the tick then reports it and says which. The only other way off is to be in hand with at
+**No tie goes missing.** It's proved that a tie is lost when it passes 100 newtons (75 with last
+year's string) or slides off an end, and that the tick then reports it and says which. The only other way off is to be in hand with at
 least 4 mm of slack, and only a press adds a tie. One that's added at a given place, as the keys do, is
 exactly there. That a press does add one, and that the page announces a loss, is only tested.
+
+**In an order, the spare, tied and lost strings add up to the number given, and none is negative.** A
+new tie takes a spare string, one that's taken off goes back, and one that snaps or slides off is lost.
+With none spare, a press adds no tie, and the page says "No string left."
+
+**An order's best never goes down, and rises only by slicing a cake of that order.** The best marks are
+kept in the browser. If what was kept can't be read, there are no marks, and if nothing can be kept,
+they last until the page closes.
 
 **The length of a drag decides its loop, and not its speed.** The player lets go by lifting the
 pointer, pressing Enter or moving the marker. The loop then carries on at its usual speed to where the
@@ -69,8 +88,13 @@ hand left it, whether that tightens it, eases it or takes it off. Until then it'
 can snap or slip, but the pointer no longer affects it. A tie that's dragged up and let go comes off if
 it would still have 4 mm of slack once its groove has had a second to fill.
 
-A new press, choosing a tool, Simmer it, Undo, New roll, a canceled pointer or losing the focus stops
-a pull where it is, held or finishing. A held tie that has already been eased right off then comes off.
+A jerk may still snap a tie, or make it slip, where a slow pull wouldn't, since the rice needs time to
+give way. In the middle of the first roll, a drag snaps its tie from 88 mm if it takes 0.1 s, and from
+93 mm if it takes 2 s.
+
+A new press, choosing a tool or an order, Simmer it, Undo, New roll, a canceled pointer or losing the
+focus stops a pull where it is, held or finishing. A held tie that has already been eased right off then
+comes off.
 
 It's proved that a pull's ending is worked out from just the press and where the hand let go, and that
 a pull that's left alone can end only with that loop, or with its tie lost. That the ending suits the
@@ -83,7 +107,7 @@ comes off. Ties in one groove share a load: one within 10 mm loses tension, and 
 can go either way. A slack tie feels nothing until the roll reaches it. This is only tested, on
 randomly drawn rolls.
 
-**Water gets in where the roll goes more than 60 mm without a firm tie.** It's proved that the gaps
+**Water gets in where the roll goes more than 60 mm without a firm tie,** or 40 with a split leaf. It's proved that the gaps
 are measured, in whole millimeters, between the ends and the places where the ties ended up, and that
 a tie counts just if it came through the pot and had 25 newtons going in. It's also proved that
 the kitchen remembers the roll as it went in. That the verdict is given that roll and the cooked one
