@@ -4,20 +4,21 @@ import ./rules/ties { Tie, breaking_tension, newton, snug_limit, snug_tension }
 import ./scene
 import ./session
 
-fn percent_of_breaking(tension: Int) -> F64 { 100.0 * F64(tension) / F64(breaking_tension) }
+live breaking = breaking_tension(session.order)
+live most_snug = snug_limit(session.order)
+
+fn percent_of_breaking(tension: Int) -> F64 { 100.0 * F64(tension) / F64(@breaking) }
 
 pub view Gauges() {
   <div class="gauges">
     <div class="bands" aria-hidden="true">
-      <div class="tight" style.height="{percent_of_breaking(breaking_tension - snug_limit)}%">
-        "tight"
-      </div>
-      <div class="snug" style.height="{percent_of_breaking(snug_limit - snug_tension)}%">
+      <div class="tight" style.height="{percent_of_breaking(@breaking - @most_snug)}%">"tight"</div>
+      <div class="snug" style.height="{percent_of_breaking(@most_snug - snug_tension)}%">
         "snug"
       </div>
       <div class="loose" style.height="{percent_of_breaking(snug_tension)}%">"loose"</div>
     </div>
-    <p class="limit">"snaps past {breaking_tension / newton} newtons"</p>
+    <p class="limit">"snaps past {@breaking / newton} newtons"</p>
     <ol aria-label="Tension in each tie">
       for tie in session.current.parcel.ties.all { <Pin tie={tie}/> }
     </ol>
@@ -26,7 +27,7 @@ pub view Gauges() {
 
 view Pin(tie: Tie) {
   live tension = tie.tension(session.outline)
-  live fit = tie.fit(session.outline)
+  live fit = tie.fit(session.outline, session.order)
 
   <li
     data-fit={@fit.name}

@@ -14,7 +14,8 @@ table title(mark: Mark) -> Str {
 
 fn measure(verdict: Verdict, mark: Mark) -> Text {
   match mark {
-    :sealed => "Longest unsealed gap: {verdict.longest_stretch()} mm (limit {longest_sealed})"
+    :sealed =>
+      "Longest unsealed gap: {verdict.longest_stretch()} mm (limit {longest_sealed(verdict.order)})"
     :held => "{verdict.ties_out} of {verdict.ties_in} came through the pot"
     :whole_center => "Pinched to {verdict.center}% (needs {least_center}%)"
     :even => "Bulges differ by {verdict.unevenness} mm (limit {most_unevenness})"
@@ -69,7 +70,7 @@ pub view Checklist(parcel: Parcel) {
   live so_far = Verdict.of(parcel, parcel)
   live outline = parcel.outline()
   live tie_count = parcel.ties.all.size
-  live snug_count = parcel.ties.all.count(tie => tie.fit(@outline) == :snug)
+  live snug_count = parcel.ties.all.count(tie => tie.fit(@outline, parcel.order()) == :snug)
 
   <ul class="pending" aria-label="Before the pot">
     <Check

@@ -99,7 +99,7 @@ fn remark_on(
   was_smooth: Bool = false,
 ) -> Text {
   stretches = [Stretch { from: 0, to: gap }]
-  remark(Verdict { stretches, ties_in: 5, ties_out, center, unevenness, was_smooth })
+  remark(Verdict { order: none, stretches, ties_in: 5, ties_out, center, unevenness, was_smooth })
 }
 
 test "grandmother brings up a lost tie first, then water, then lumps, then a pinch" {

@@ -76,6 +76,9 @@ pub type Kitchen {
       }
   }
 
+  // A roll stays the order that it began as.
+  claim every pub method { @parcel.order() == old @parcel.order() }
+
   // Only a press can add a tie.
   claim every pub method except [press, press_at, tick] {
     every tie in @parcel.ties.all { (old @parcel.ties.all).has(tie) }
@@ -312,7 +315,7 @@ spec fn is_fair_tick(before: Kitchen, ties_before: [Tie], after: Kitchen, lost: 
   are_the_same_ties(ties_before, ties_after)
     and keep_their_order(ties_before, ties_after)
     and obey_the_slope(ties_before, ties_after, outline, bare_grip_between(before, after))
-    and only_lose_what_fails(after.parcel.ties.all, lost, outline)
+    and only_lose_what_fails(after.parcel.ties.all, lost, outline, before.parcel.order())
     and every was in ties_before {
       every now in ties_after {
         if now.id == was.id {

@@ -2,6 +2,7 @@
 import icons { Icon }
 import ./judgment { Checklist, Judgment }
 import ./rules/parcel { simmer_hours, simmer_ticks }
+import ./rules/ties { breaking_tension, newton }
 import ./session
 
 pub view Panel() {
@@ -36,7 +37,10 @@ view Simmering() {
   live ticks = session.current.parcel.ticks_simmered
 
   <h2>"Watch the pot"</h2>
-  <p>"The rice drinks and swells against the ties. Any that passes 100 newtons will snap."</p>
+  <p>
+    "The rice drinks and swells against the ties. "
+    "Any that passes {breaking_tension(session.order) / newton} newtons will snap."
+  </p>
   <label>
     "Hour {@ticks * simmer_hours / simmer_ticks + 1} of {simmer_hours}"
     <progress max={simmer_ticks} value={@ticks}></progress>

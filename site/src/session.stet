@@ -4,6 +4,7 @@ import widgets/toasts
 import ./kitchen { Kitchen, Loss, Tool, first_parcel }
 import ./rules/packing { Packing }
 import ./rules/parcel { Parcel, ticks_per_second }
+import ./rules/ties { breaking_tension }
 import ./scene { Point }
 import ./sounds
 
@@ -21,6 +22,7 @@ pub var shows_inside = false
 pub var is_first_roll = true
 var rolls_made = 1
 pub live outline = @current.parcel.outline()
+pub live order = @current.parcel.order()
 pub live can_choose = @current.stage == :tying
 pub live can_peek = @current.stage is not :sliced(_)
 
@@ -141,7 +143,7 @@ fn advance(ticks: Int) {
   }
 
   if has_creaked(@current, next) and next.held_tie() is some(tie) {
-    sounds.creak(tie.tension(@outline))
+    sounds.creak(100 * tie.tension(@outline) / breaking_tension(@order))
   }
 
   if next != @current { @current = next }

@@ -1,6 +1,5 @@
 // A tie creaks higher as it tightens, so that the player can hear how near it is to snapping.
 import browser
-import ./rules/ties { newton }
 
 pub var is_on = true
 
@@ -9,8 +8,8 @@ var audio: AudioContext? = none
 
 pub fn toggle() { @is_on = not @is_on }
 
-pub fn creak(tension: Int) {
-  pitch = 130.0 + 4.5 * F64(tension / newton)
+pub fn creak(percent_of_breaking: Int) {
+  pitch = 130.0 + 4.5 * F64(percent_of_breaking)
   play(pitch, pitch * 0.85, 0.05, 0.06)
 }
 

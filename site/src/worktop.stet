@@ -38,7 +38,9 @@ view Marker() {
   <div class="marker" style.left="{scene.percent_across(to_mm(keyboard.marker))}%">
     <span role="status">
       "{keyboard.marker / mm} mm"
-      if session.current.held_tie() is some(tie) { ", {tie.fit(session.outline).name}" }
+      if session.current.held_tie() is some(tie) {
+        ", {tie.fit(session.outline, session.order).name}"
+      }
     </span>
   </div>
 }

@@ -61,7 +61,7 @@ fn paint_ties(pen: Pen, kitchen: Kitchen, spin: F64, opacity: F64) {
   for tie in kitchen.parcel.ties.all {
     hand = if kitchen.held_tie()?.id == tie.id { some(held) } else { none }
     pen.global_alpha = if kitchen.is_undone(tie) { 0.45 * opacity } else { opacity }
-    strips.paint(pen, tie, outline, spin, hand)
+    strips.paint(pen, tie, outline, kitchen.parcel.order(), spin, hand)
   }
 
   pen.global_alpha = 1

@@ -2,6 +2,7 @@
 import browser
 import math { pi }
 import ../kitchen { Loss, loss_ticks }
+import ../rules/orders { Order }
 import ../rules/outline { Outline, to_mm }
 import ../rules/ties { Tie, breaking_tension, snug_limit }
 import ../scene
@@ -13,11 +14,11 @@ const strained = rgb(255.0, 112.0, 74.0)
 const strip_width = 2.0
 
 // `hand` is where the tie's loose end is held, if it is.
-pub fn paint(pen: Pen, tie: Tie, outline: Outline, spin: F64, hand: Point?) {
+pub fn paint(pen: Pen, tie: Tie, outline: Outline, order: Order?, spin: F64, hand: Point?) {
   x = to_mm(tie.at)
   radius = to_mm(max(tie.loop_radius, outline.radius_at(tie.at))) + 0.3
   tension = tie.tension(outline)
-  strain = F64(tension - snug_limit) / F64(breaking_tension - snug_limit)
+  strain = F64(tension - snug_limit(order)) / F64(breaking_tension(order) - snug_limit(order))
   color = straw.toward(strained, strain.powi(3))
   paint_loop(pen, x, radius, color)
 

@@ -1,5 +1,6 @@
 // The rules of slipping, in the words that the claims use. None of this is built into the page. Its
 // numbers are written out on purpose, so that a slip in the code's own tables can't change them.
+import ./orders { Order }
 import ./outline { Outline }
 import ./ties { Tie }
 
@@ -32,16 +33,35 @@ pub spec fn just_downhill_of(tie: Tie, outline: Outline) -> Int {
   if slope_beneath(outline, tie.at) > 0 { tie.at - 5000 } else { tie.at + 5000 }
 }
 
+// Each limit that an order can change. With no order, it's free play.
+
+pub spec fn snaps_past(order: Order?) -> Int {
+  if order is some(:old_string | :altar) { 75_000 } else { 100_000 }
+}
+
+pub spec fn tight_from(order: Order?) -> Int {
+  if order is some(:old_string | :altar) { 36_000 } else { 61_000 }
+}
+
+pub spec fn leaks_past(order: Order?) -> Int {
+  if order is some(:split_leaf | :altar) { 40 } else { 60 }
+}
+
 pub spec fn is_off_the_roll(tie: Tie) -> Bool { tie.at < 0 or tie.at > 300_000 }
 
-pub spec fn snaps_or_slides_off(tie: Tie, outline: Outline) -> Bool {
-  tension_in(tie, outline) > 100_000 or is_off_the_roll(tie)
+pub spec fn snaps_or_slides_off(tie: Tie, outline: Outline, order: Order?) -> Bool {
+  tension_in(tie, outline) > snaps_past(order) or is_off_the_roll(tie)
 }
 
 // A tie is lost when it snaps or slides off, and only then.
-pub spec fn only_lose_what_fails(kept: [Tie], lost: [Tie], outline: Outline) -> Bool {
-  (every tie in kept { not snaps_or_slides_off(tie, outline) })
-    and every tie in lost { snaps_or_slides_off(tie, outline) }
+pub spec fn only_lose_what_fails(
+  kept: [Tie],
+  lost: [Tie],
+  outline: Outline,
+  order: Order?,
+) -> Bool {
+  (every tie in kept { not snaps_or_slides_off(tie, outline, order) })
+    and every tie in lost { snaps_or_slides_off(tie, outline, order) }
 }
 
 // The rest compare the ties before a tick with those after it, including any that it lost.

@@ -4,6 +4,7 @@ import ./flow
 import ./laws {
   are_the_same_ties, keep_their_loops, keep_their_order, obey_the_slope, only_lose_what_fails,
 }
+import ./orders { Order }
 import ./outline { Outline, middle_of, radius_around, to_mm }
 import ./packing { Packing }
 import ./ties { Surface, Tie, Ties }
@@ -30,11 +31,13 @@ pub type Handling = resting | squeezed(at: Int) | rolled(distance: F64) | simmer
 pub data Parcel { filling: Filling, packing: Packing, ties: Ties, ticks_simmered: Int = 0 }
   where 0 <= ticks_simmered <= simmer_ticks
 
-pub fn Parcel.new(packing: Packing) -> Parcel {
-  var parcel = Parcel { filling: Filling(), packing, ties: Ties() }
+pub fn Parcel.new(packing: Packing, order: Order? = none) -> Parcel {
+  var parcel = Parcel { filling: Filling(), packing, ties: Ties(order: order) }
   parcel.settle()
   parcel
 }
+
+pub fn Parcel.order(self) -> Order? { @ties.order }
 
 // The rice swells quickly at first, and hardly at all by the end.
 pub fn Parcel.swell(self) -> Int {
@@ -100,7 +103,8 @@ pub fn Parcel.tick(edit self, handling: Handling) -> List<Tie> {
   claim keep_their_loops(old @ties.all, @ties.all + result)
   claim keep_their_order(old @ties.all, @ties.all + result)
   claim obey_the_slope(old @ties.all, @ties.all + result, @outline(), bare_grip(handling))
-  claim only_lose_what_fails(@ties.all, result, @outline())
+  claim only_lose_what_fails(@ties.all, result, @outline(), @order())
+  claim @order() == old @order()
 
   @work(handling)
   @shift_filling(handling)

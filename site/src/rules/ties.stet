@@ -3,7 +3,9 @@
 import ./laws {
   are_the_same_ties, just_downhill_of, keep_their_order, keep_their_loops, obey_the_slope,
   only_lose_what_fails, slope_beats_grip, slope_beneath, snaps_or_slides_off, tension_in,
+  tight_from,
 }
+import ./orders { Order }
 import ./outline { Outline, mm, roll_length }
 
 // The least distance between the middles of two ties, which is when they touch.
@@ -11,11 +13,17 @@ pub const tie_width = 5 * mm
 
 // Tension is in millinewtons.
 pub const newton = 1000
-pub const breaking_tension = 100 * newton
+
+pub fn breaking_tension(order: Order?) -> Int {
+  if order?.has_old_string == true { 75 * newton } else { 100 * newton }
+}
 
 // A snug tie holds the leaf shut, and unless it's in a crowd, has enough to spare for the swelling.
 pub const snug_tension = 25 * newton
-pub const snug_limit = 60 * newton
+
+pub fn snug_limit(order: Order?) -> Int {
+  if order?.has_old_string == true { 35 * newton } else { 60 * newton }
+}
 
 // The tension that a tie gains for each micrometer that its loop is stretched.
 pub const stiffness = 25
@@ -39,12 +47,12 @@ pub fn Tie.tension(self, outline: Outline) -> Int {
 pub type Fit = loose | snug | tight
 
 // This goes by whole newtons, so that it agrees with the number that the player is shown.
-pub fn Tie.fit(self, outline: Outline) -> Fit {
+pub fn Tie.fit(self, outline: Outline, order: Order?) -> Fit {
   claim (result == :loose) == (tension_in(self, outline) < 25_000)
-  claim (result == :tight) == (tension_in(self, outline) >= 61_000)
+  claim (result == :tight) == (tension_in(self, outline) >= tight_from(order))
 
   shown = @tension(outline) / newton * newton
-  if shown < snug_tension { :loose } else if shown <= snug_limit { :snug } else { :tight }
+  if shown < snug_tension { :loose } else if shown <= snug_limit(order) { :snug } else { :tight }
 }
 
 // The steepest slope that the tie can hold on to. A tight one bites into the leaf, and holds more.
@@ -55,13 +63,14 @@ pub fn Tie.grip(self, outline: Outline, surface: Surface) -> Int {
 }
 
 // A tie is lost when it snaps, or slides off an end.
-pub fn Tie.is_lost(self, outline: Outline) -> Bool {
-  claim result == snaps_or_slides_off(self, outline)
+pub fn Tie.is_lost(self, outline: Outline, order: Order?) -> Bool {
+  claim result == snaps_or_slides_off(self, outline, order)
 
-  @tension(outline) > breaking_tension or not (0 <= @at <= roll_length)
+  @tension(outline) > breaking_tension(order) or not (0 <= @at <= roll_length)
 }
 
-pub type Ties { pub readonly all: List<Tie>, next_id: Int }
+// The order is kept with the ties, since it decides what string they're made of.
+pub type Ties { pub readonly order: Order?, pub readonly all: List<Tie>, next_id: Int }
   // The list goes from left to right, and no two ties overlap or share an id.
   claim every right in 0..@all.size {
     every left in 0..right {
@@ -69,8 +78,9 @@ pub type Ties { pub readonly all: List<Tie>, next_id: Int }
     }
   }
   claim every tie in @all { tie.id < @next_id }
+  claim every method { @order == old @order }
 
-pub fn Ties.new() -> Ties { Ties { all: [], next_id: 1 } }
+pub fn Ties.new(order: Order? = none) -> Ties { Ties { order, all: [], next_id: 1 } }
 
 pub fn Ties.get(self, id: Int) -> Tie? { @all.first_where(tie => tie.id == id) }
 
@@ -121,15 +131,15 @@ pub fn Ties.tick(edit self, outline: Outline, surface: Surface) -> List<Tie> {
   claim keep_their_loops(old @all, @all + result)
   claim keep_their_order(old @all, @all + result)
   claim obey_the_slope(old @all, @all + result, outline, surface.grip)
-  claim only_lose_what_fails(@all, result, outline)
+  claim only_lose_what_fails(@all, result, outline, @order)
 
   @slip(outline, surface)
 
   // Shedding deals each tie into just one of the two lists.
   proof permutation_partition(
     @all,
-    tie => not snaps_or_slides_off(tie, outline),
-    tie => snaps_or_slides_off(tie, outline),
+    tie => not snaps_or_slides_off(tie, outline, @order),
+    tie => snaps_or_slides_off(tie, outline, @order),
   )
 
   @shed(outline)
@@ -137,11 +147,11 @@ pub fn Ties.tick(edit self, outline: Outline, surface: Surface) -> List<Tie> {
 
 // Takes off the ties that are lost, and returns them.
 fn Ties.shed(edit self, outline: Outline) -> List<Tie> {
-  claim @all == (old @all).filter(tie => not snaps_or_slides_off(tie, outline))
-  claim result == (old @all).filter(tie => snaps_or_slides_off(tie, outline))
+  claim @all == (old @all).filter(tie => not snaps_or_slides_off(tie, outline, @order))
+  claim result == (old @all).filter(tie => snaps_or_slides_off(tie, outline, @order))
 
-  lost = @all.filter(tie => tie.is_lost(outline))
-  @all.retain(tie => not tie.is_lost(outline))
+  lost = @all.filter(tie => tie.is_lost(outline, @order))
+  @all.retain(tie => not tie.is_lost(outline, @order))
   lost
 }
 

@@ -8,8 +8,8 @@ fn outline_by(radius: fn(Int) -> Int) -> Outline {
 // It's 100 mm in radius at its middle.
 fn cone(slope: Int) -> Outline { outline_by(at => 100 * mm + (at - 150 * mm) * slope / 1000) }
 
-fn loose_ties(places: [Int]) -> Ties {
-  var ties = Ties()
+fn loose_ties(places: [Int], order: Order? = none) -> Ties {
+  var ties = Ties(order: order)
   for at in places { _ = ties.add(at * mm, 500 * mm) }
   ties
 }
@@ -33,7 +33,7 @@ test "a loop that's stretched 2 mm has 50 newtons in it, and a loose one has non
 
 test "a tie is snug from 25 newtons to 60" {
   fits = [999, 1000, 2439, 2440].map(stretch => {
-    Tie { id: 1, at: 150 * mm, loop_radius: 100 * mm - stretch }.fit(cone(0)).name
+    Tie { id: 1, at: 150 * mm, loop_radius: 100 * mm - stretch }.fit(cone(0), none).name
   })
 
   expect fits == ["loose", "snug", "snug", "tight"]
@@ -72,4 +72,28 @@ test "a tie snaps above 100 newtons, and not at it" {
   ties.set_loop(2, 96 * mm - 1)
   expect ties.shed(cone(0)).map(tie => tie.id) == [2]
   expect ties.all.map(tie => tie.id) == [1]
+}
+
+test "last year's string is snug from 25 newtons to 35" {
+  order = each(Order.old_string, Order.altar)
+  fits = [999, 1000, 1439, 1440].map(stretch => {
+    Tie { id: 1, at: 150 * mm, loop_radius: 100 * mm - stretch }.fit(cone(0), order).name
+  })
+
+  expect fits == ["loose", "snug", "snug", "tight"]
+}
+
+// Those ties have 75 newtons, a little more, 100, and a little more.
+fn ties_that_snap(order: Order) -> List<Int> {
+  var ties = loose_ties([50, 100, 150, 200], order: order)
+  for i, stretch in [3000, 3001, 4000, 4001] { ties.set_loop(i + 1, 100 * mm - stretch) }
+  ties.shed(cone(0)).map(tie => tie.id)
+}
+
+test ties_that_snap {
+  :old_string   => [2, 3, 4]
+  :split_leaf   => [4]
+  :brittle_leaf => [4]
+  :hurried      => [4]
+  :altar        => [2, 3, 4]
 }

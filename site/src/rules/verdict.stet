@@ -1,12 +1,15 @@
 // What grandmother looks for in a sliced cake. Lengths are in whole millimeters, as they're shown.
 import ./filling { section_count }
-import ./laws { tension_in }
+import ./laws { leaks_past, tension_in }
+import ./orders { Order }
 import ./outline { Outline, mm, roll_length }
 import ./parcel { Parcel }
 import ./ties { Tie }
 
 // Water gets under the leaf where it goes farther than this without a tie.
-pub const longest_sealed = 60
+pub fn longest_sealed(order: Order?) -> Int {
+  if order?.leaf == :split { 40 } else { 60 }
+}
 
 // The bean center's narrowest place, as a percentage of its widest.
 pub const least_center = 55
@@ -27,6 +30,7 @@ pub fn Stretch.length(self) -> Int { @to - @from }
 pub type Mark = sealed | held | whole_center | even
 
 pub data Verdict {
+  order: Order?,
   stretches: List<Stretch>,
   ties_in: Int,
   ties_out: Int,
@@ -53,8 +57,10 @@ pub fn Verdict.of(raw: Parcel, cooked: Parcel) -> Verdict {
   claim result.stretches.map(stretch => stretch.to) == seals(raw, cooked) + [300]
   claim result.ties_in == raw.ties.all.size and result.ties_out == cooked.ties.all.size
   claim result.was_smooth == raw.packing.is_smooth()
+  claim result.order == raw.order()
 
   Verdict {
+    order: raw.order(),
     stretches: stretches_between(sealing_places(raw, cooked)),
     ties_in: raw.ties.all.size,
     ties_out: cooked.ties.all.size,
@@ -71,18 +77,18 @@ pub fn Verdict.longest_stretch(self) -> Int {
 }
 
 pub fn Verdict.soggy_stretches(self) -> List<Stretch> {
-  claim result == @stretches.filter(stretch => stretch.to - stretch.from > 60)
+  claim result == @stretches.filter(stretch => stretch.to - stretch.from > leaks_past(@order))
 
-  @stretches.filter(stretch => stretch.length() > longest_sealed)
+  @stretches.filter(stretch => stretch.length() > longest_sealed(@order))
 }
 
 pub fn Verdict.earns(self, mark: Mark) -> Bool {
   claim if mark == :sealed {
-    result == every stretch in @stretches { stretch.to - stretch.from <= 60 }
+    result == every stretch in @stretches { stretch.to - stretch.from <= leaks_past(@order) }
   }
 
   match mark {
-    :sealed => @longest_stretch() <= longest_sealed
+    :sealed => @longest_stretch() <= longest_sealed(@order)
     :held => @ties_in > 0 and @ties_out == @ties_in
     :whole_center => @center >= least_center
     :even => @unevenness <= most_unevenness
@@ -97,7 +103,9 @@ fn sealing_places(raw: Parcel, cooked: Parcel) -> List<Int> {
 
   raw_outline = raw.outline()
   cooked.ties.all
-    .filter(tie => raw.ties.get(tie.id) is some(before) and before.fit(raw_outline) != :loose)
+    .filter(
+      tie => raw.ties.get(tie.id) is some(before) and before.fit(raw_outline, raw.order()) != :loose
+    )
     .map(tie => tie.at / mm)
 }
 

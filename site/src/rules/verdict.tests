@@ -78,6 +78,7 @@ test "a pinch in the bean center counts unless it's in the last 36 mm of either 
 
 test "a mark is earned at its limit, and not past it" {
   at_limit = Verdict {
+    order: none,
     stretches: stretches_between([60, 120, 180, 240]),
     ties_in: 4,
     ties_out: 4,
@@ -88,6 +89,7 @@ test "a mark is earned at its limit, and not past it" {
 
   expect at_limit.score() == 4 and at_limit.soggy_stretches().is_empty()
   past = Verdict {
+    order: none,
     stretches: stretches_between([60, 120, 180, 239]),
     ties_in: 4,
     ties_out: 3,
@@ -97,6 +99,21 @@ test "a mark is earned at its limit, and not past it" {
   }
 
   expect past.score() == 0 and past.soggy_stretches() == [Stretch { from: 239, to: 300 }]
+}
+
+// The gaps are 40, 41, 60, 61, 40 and 58 mm.
+fn gaps_that_leak(order: Order) -> List<Int> {
+  var parcel = Parcel(Packing.even(), order: order)
+  for at in [40, 81, 141, 202, 242] { _ = parcel.ties.add(at * mm, 30 * mm) }
+  Verdict.of(parcel, parcel).soggy_stretches().map(stretch => stretch.length())
+}
+
+test gaps_that_leak {
+  :old_string   => [61]
+  :split_leaf   => [41, 60, 61, 58]
+  :brittle_leaf => [61]
+  :hurried      => [61]
+  :altar        => [41, 60, 61, 58]
 }
 
 expect narrowest_percent([20 * mm, 9 * mm, 25 * mm]) == 36
