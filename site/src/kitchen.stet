@@ -79,6 +79,9 @@ pub type Kitchen {
   // A roll stays the order that it began as.
   claim every pub method { @parcel.order() == old @parcel.order() }
 
+  // A tie that's taken off isn't lost, so its string is spare again.
+  claim every pub method except [tick] { @parcel.ties.lost_count == old @parcel.ties.lost_count }
+
   // Only a press can add a tie.
   claim every pub method except [press, press_at, tick] {
     every tie in @parcel.ties.all { (old @parcel.ties.all).has(tie) }
@@ -329,6 +332,7 @@ spec fn is_fair_tick(before: Kitchen, ties_before: [Tie], after: Kitchen, lost: 
 pub fn Kitchen.tick(edit self) -> List<Loss> {
   claim is_fair_tick(old self, ties_left_on(old self), self, result.map(loss => loss.tie))
   claim every loss in result { loss.has_snapped == not is_off_the_roll(loss.tie) }
+  claim @parcel.ties.lost_count == old @parcel.ties.lost_count + result.size
 
   // The roll comes out of the pot in the tick that cooks it through.
   claim if old @stage == :simmering { has_set(@stage) == @parcel.is_cooked() }
@@ -345,6 +349,7 @@ pub fn Kitchen.tick(edit self) -> List<Loss> {
 
 fn Kitchen.tick_parcel(edit self) -> List<Tie> {
   claim is_fair_tick(old self, old @parcel.ties.all, self, result)
+  claim @parcel.ties.lost_count == old @parcel.ties.lost_count + result.size
 
   handling = @follow_hand()
   match @stage {

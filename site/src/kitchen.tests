@@ -1,4 +1,5 @@
-import ./rules/ties { newton }
+import ./rules/orders { Order }
+import ./rules/ties { Strings, newton }
 
 fn bare_kitchen() -> Kitchen { Kitchen(Parcel(Packing.even())) }
 
@@ -375,5 +376,59 @@ test "whatever the hand does, no portion is lost, and ties keep their order and 
     for _ in 0..60 { kitchen.checked_tick() }
     filling = kitchen.parcel.filling
     expect (filling.rice.sum(), filling.bean.sum()) == (900_000, 300_000)
+  }
+}
+
+fn Kitchen.strings(self) -> Strings? { @parcel.ties.strings() }
+
+test "a string that's taken off is spare again, and one that snaps or slides off is lost" {
+  var kitchen = Kitchen(Parcel(Packing.even(), order: :old_string))
+  kitchen.pull(100.0, 30.0)
+  kitchen.pull(150.0, 30.0)
+  expect kitchen.strings() == Strings { spare: 4, tied: 2, lost: 0 }
+  kitchen.pull(150.0, -90.0)
+  kitchen.release()
+  expect kitchen.strings() == Strings { spare: 5, tied: 1, lost: 0 }
+  kitchen.pull(200.0, 85.0)
+  expect kitchen.strings() == Strings { spare: 4, tied: 1, lost: 1 }
+  kitchen.pull(3.0, 10.0)
+  expect kitchen.strings() == Strings { spare: 3, tied: 1, lost: 2 }
+}
+
+test "with no string spare a press adds no tie, but can still pull one or take it off" {
+  var kitchen = Kitchen(Parcel(Packing.even(), order: :hurried))
+  for at in 50..=250 by 50 { expect kitchen.press_at(at * mm, :tie) }
+  expect not kitchen.press_at(75 * mm, :tie) and not kitchen.press(Point { x: 75.0 }, :tie)
+  expect kitchen.strings() == Strings { spare: 0, tied: 5, lost: 0 }
+  kitchen.pull(150.0, 40.0)
+  expect kitchen.tensions()[2] > 25
+  kitchen.pull(150.0, -90.0)
+  expect kitchen.press_at(75 * mm, :tie)
+  expect kitchen.parcel.ties.all.map(tie => tie.at / mm) == [50, 75, 100, 200, 250]
+}
+
+// The bundle is counted here by what happens to each tie, and not by subtraction.
+test "whatever the hand does, each of an order's strings is accounted for" (
+  order: Order,
+  swipes: [(Place, Down); 12],
+) {
+  set_time_limit(120s)
+  var kitchen = Kitchen(Parcel(Packing.even(), order: order))
+  var spare = order.strings, lost = 0
+  for (at, distance) in swipes {
+    is_new = kitchen.tie_near(at) is none
+    expect kitchen.press_at(at, :tie) == (spare > 0 or not is_new)
+    if is_new and spare > 0 { spare -= 1 }
+    held = copy kitchen.held_tie()
+    kitchen.move_hand(Point { x: to_mm(at), y: F64(distance) })
+    kitchen.release()
+    var losses = List<Loss>()
+    while kitchen.gesture is not none { losses.extend(kitchen.tick()) }
+    lost += losses.size
+    if held is some(tie) and kitchen.parcel.ties.get(tie.id) is none {
+      if not losses.any(loss => loss.tie.id == tie.id) { spare += 1 }
+    }
+
+    expect kitchen.strings() == Strings { spare, tied: kitchen.parcel.ties.all.size, lost }
   }
 }

@@ -47,6 +47,14 @@ pub spec fn leaks_past(order: Order?) -> Int {
   if order is some(:split_leaf | :altar) { 40 } else { 60 }
 }
 
+pub spec fn strings_given(order: Order) -> Int {
+  match order {
+    :hurried => 5
+    :old_string | :brittle_leaf => 6
+    :split_leaf | :altar => 8
+  }
+}
+
 pub spec fn is_off_the_roll(tie: Tie) -> Bool { tie.at < 0 or tie.at > 300_000 }
 
 pub spec fn snaps_or_slides_off(tie: Tie, outline: Outline, order: Order?) -> Bool {

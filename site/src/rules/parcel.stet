@@ -105,6 +105,7 @@ pub fn Parcel.tick(edit self, handling: Handling) -> List<Tie> {
   claim obey_the_slope(old @ties.all, @ties.all + result, @outline(), bare_grip(handling))
   claim only_lose_what_fails(@ties.all, result, @outline(), @order())
   claim @order() == old @order()
+  claim @ties.lost_count == old @ties.lost_count + result.size
 
   @work(handling)
   @shift_filling(handling)

@@ -2,8 +2,8 @@
 // that can happen to one: it's added, pulled, slips or comes off.
 import ./laws {
   are_the_same_ties, just_downhill_of, keep_their_order, keep_their_loops, obey_the_slope,
-  only_lose_what_fails, slope_beats_grip, slope_beneath, snaps_or_slides_off, tension_in,
-  tight_from,
+  only_lose_what_fails, slope_beats_grip, slope_beneath, snaps_or_slides_off, strings_given,
+  tension_in, tight_from,
 }
 import ./orders { Order }
 import ./outline { Outline, mm, roll_length }
@@ -69,8 +69,14 @@ pub fn Tie.is_lost(self, outline: Outline, order: Order?) -> Bool {
   @tension(outline) > breaking_tension(order) or not (0 <= @at <= roll_length)
 }
 
-// The order is kept with the ties, since it decides what string they're made of.
-pub type Ties { pub readonly order: Order?, pub readonly all: List<Tie>, next_id: Int }
+// The order is kept with the ties, since it decides what string they're made of, and how much
+// of it there is.
+pub type Ties {
+  pub readonly order: Order?,
+  pub readonly all: List<Tie>,
+  pub readonly lost_count: Int,
+  next_id: Int,
+}
   // The list goes from left to right, and no two ties overlap or share an id.
   claim every right in 0..@all.size {
     every left in 0..right {
@@ -80,9 +86,37 @@ pub type Ties { pub readonly order: Order?, pub readonly all: List<Tie>, next_id
   claim every tie in @all { tie.id < @next_id }
   claim every method { @order == old @order }
 
-pub fn Ties.new(order: Order? = none) -> Ties { Ties { order, all: [], next_id: 1 } }
+  // No string is used that wasn't given, and only a tick can lose one.
+  claim @lost_count >= 0
+  claim if @order is some(order) { @all.size + @lost_count <= strings_given(order) }
+  claim every pub method except [tick] { @lost_count == old @lost_count }
+
+pub data Strings { spare: Int, tied: Int, lost: Int }
+
+pub fn Ties.new(order: Order? = none) -> Ties { Ties { order, all: [], lost_count: 0, next_id: 1 } }
 
 pub fn Ties.get(self, id: Int) -> Tie? { @all.first_where(tie => tie.id == id) }
+
+// Free play has no end of string, and isn't counted.
+pub fn Ties.strings(self) -> Strings? {
+  claim (result is none) == (@order is none)
+  claim if result is some(strings) and @order is some(order) {
+    strings.spare + strings.tied + strings.lost == strings_given(order)
+      and strings.spare >= 0
+      and strings.lost >= 0
+      and strings.tied == @all.size
+      and strings.lost == @lost_count
+  }
+
+  order = try @order
+  Strings { spare: order.strings - @all.size - @lost_count, tied: @all.size, lost: @lost_count }
+}
+
+pub fn Ties.is_out_of_string(self) -> Bool {
+  claim result == (@order is some(order) and @all.size + @lost_count == strings_given(order))
+
+  @strings()?.spare == 0
+}
 
 pub fn Ties.has_room_at(self, at: Int) -> Bool {
   claim result == (0 <= at <= 300_000 and every tie in @all { (tie.at - at).abs() >= 5000 })
@@ -90,9 +124,9 @@ pub fn Ties.has_room_at(self, at: Int) -> Bool {
   0 <= at <= roll_length and @all.all(tie => (tie.at - at).abs() >= tie_width)
 }
 
-// Returns the new tie's id, or none if there's no room for it.
+// Returns the new tie's id, or none if there's no room or no string for it.
 pub fn Ties.add(edit self, at: Int, loop_radius: Int) -> Int? {
-  claim (result is not none) == old @has_room_at(at)
+  claim (result is not none) == (old @has_room_at(at) and not old @is_out_of_string())
   claim match result {
     some(id) => any place in 0..=old @all.size {
       @all == (old @all)[..place] + [Tie { id, at, loop_radius }] + (old @all)[place..]
@@ -100,7 +134,7 @@ pub fn Ties.add(edit self, at: Int, loop_radius: Int) -> Int? {
     none => identical(self, old self)
   }
 
-  if not @has_room_at(at) { return none }
+  if not @has_room_at(at) or @is_out_of_string() { return none }
   id = @next_id
   place = @all.find_where(tie => tie.at > at) else @all.size
   @all.insert(place, Tie { id, at, loop_radius })
@@ -132,6 +166,7 @@ pub fn Ties.tick(edit self, outline: Outline, surface: Surface) -> List<Tie> {
   claim keep_their_order(old @all, @all + result)
   claim obey_the_slope(old @all, @all + result, outline, surface.grip)
   claim only_lose_what_fails(@all, result, outline, @order)
+  claim @lost_count == old @lost_count + result.size
 
   @slip(outline, surface)
 
@@ -149,9 +184,11 @@ pub fn Ties.tick(edit self, outline: Outline, surface: Surface) -> List<Tie> {
 fn Ties.shed(edit self, outline: Outline) -> List<Tie> {
   claim @all == (old @all).filter(tie => not snaps_or_slides_off(tie, outline, @order))
   claim result == (old @all).filter(tie => snaps_or_slides_off(tie, outline, @order))
+  claim @lost_count == old @lost_count + result.size
 
   lost = @all.filter(tie => tie.is_lost(outline, @order))
   @all.retain(tie => not tie.is_lost(outline, @order))
+  @lost_count += lost.size
   lost
 }
 
