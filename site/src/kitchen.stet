@@ -4,6 +4,7 @@ import ./rules/laws {
   are_the_same_ties, is_off_the_roll, keep_their_order, obey_the_slope, only_lose_what_fails,
   radius_beneath, tension_in,
 }
+import ./rules/orders { Order, can_roll }
 import ./rules/outline { from_mm, mm, roll_length, to_mm }
 import ./rules/packing { Packing }
 import ./rules/parcel { Handling, Parcel, bare_grip, ticks_per_second }
@@ -66,6 +67,11 @@ pub type Kitchen {
 }
   // Once the roll has gone into the pot, the hand can hold nothing but the knife.
   claim @stage == :tying or @gesture is none | some(:cutting)
+
+  // A brittle leaf is never rolled.
+  claim if @parcel.order() == :brittle_leaf {
+    @gesture is not some(:rolling(_)) and @rolled_by == 0.0
+  }
 
   // Only a tick can move a tie or the filling. Nothing else can even take a tie off and put it back
   // somewhere else, unless the player has eased that tie right off.
@@ -144,6 +150,23 @@ pub fn first_parcel() -> Parcel {
     for _ in 0..2 * ticks_per_second { _ = kitchen.tick() }
   }
 
+  kitchen.parcel
+}
+
+// Every order has the lumps of the first New roll.
+pub fn parcel_for(order: Order) -> Parcel {
+  claim result.order() == order
+
+  var kitchen = Kitchen(Parcel(Packing.by_hand(2), order: order))
+  if order != :hurried { return kitchen.parcel }
+  for at in 100..=200 by 25 {
+    _ = kitchen.press_at(at * mm, :tie)
+    kitchen.move_hand(Point { x: F64(at), y: 42.0 })
+    for _ in 0..ticks_per_second / 2 { _ = kitchen.tick() }
+  }
+
+  // The pins come to rest before the player sees them.
+  for _ in 0..2 * ticks_per_second { _ = kitchen.tick() }
   kitchen.parcel
 }
 
@@ -227,7 +250,7 @@ fn Kitchen.take_hold(edit self, place: Int?, tool: Tool) -> Gesture? {
   match tool {
     :tie => @take_tie(at)
     :squeeze => some(:squeezing)
-    :roll => some(:rolling(@hand.y))
+    :roll => if can_roll(@parcel.order()) { some(:rolling(@hand.y)) } else { none }
   }
 }
 

@@ -432,3 +432,27 @@ test "whatever the hand does, each of an order's strings is accounted for" (
     expect kitchen.strings() == Strings { spare, tied: kitchen.parcel.ties.all.size, lost }
   }
 }
+
+test "every order has the first New roll's lumps, and all but one come bare" {
+  order = each(Order.all)
+  kitchen = Kitchen(parcel_for(order))
+  expect kitchen.parcel.packing == Packing.by_hand(2)
+  expect kitchen.parcel.ties.all.is_empty() == (order != :hurried)
+}
+
+test "the roll that was tied in a hurry has five snug ties, which stay where they are" {
+  var kitchen = Kitchen(parcel_for(:hurried))
+  before = kitchen.tensions()
+  kitchen.run(10)
+  expect kitchen.parcel.ties.all.map(tie => tie.at) == [100, 125, 150, 175, 200].map(at => at * mm)
+  expect kitchen.tensions() == before and before.all(tension => 30 < tension < 55)
+}
+
+test "a brittle leaf can't be rolled, and every other can" {
+  order = each(Order.all)
+  var kitchen = Kitchen(Parcel(Packing.even(), order: order))
+  expect kitchen.press_at(150 * mm, :roll) == (order != :brittle_leaf)
+  kitchen.move_hand(Point { x: 150.0, y: 30.0 })
+  kitchen.run(1)
+  expect (kitchen.rolled_by == 0.0) == (order == :brittle_leaf)
+}

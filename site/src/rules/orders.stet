@@ -9,3 +9,5 @@ pub table Order | strings: Int | has_old_string: Bool | leaf: Leaf {
   hurried       | 5            | false                | :sound
   altar         | 8            | true                 | :split
 }
+
+pub fn can_roll(order: Order?) -> Bool { order?.leaf != :brittle }
