@@ -5,6 +5,7 @@ import widgets/toasts
 import ./gauges { Gauges }
 import ./keyboard
 import ./kitchen { Kitchen, Pull }
+import ./order_list { OrderList }
 import ./panel { Panel }
 import ./rules/parcel { Parcel }
 import ./rules/ties { Ties }
@@ -21,12 +22,13 @@ claim never uses Ties.set_loop except [Kitchen.tick, Pull.ending]
 claim never uses Ties.tick except [Kitchen.tick, Parcel.new, Pull.ending]
 claim never uses Ties.new except [Parcel.new]
 
-// Only Undo, Retie and New roll start another kitchen, which could have its ties anywhere.
+// Only Undo, Retie, New roll and an order start another kitchen, whose ties could be anywhere.
 claim never uses Kitchen.new except [
   session.first_kitchen,
   session.undo,
   session.retie,
   session.start_new_roll,
+  session.start_order,
 ]
 
 view Page() {
@@ -52,6 +54,7 @@ view Page() {
       <Toolbar/>
     </section>
     <Panel/>
+    <OrderList/>
     <toasts.ToastList/>
   </main>
 }

@@ -65,6 +65,14 @@ pub fn tensions(tab: BrowserTab) -> List<Int> {
   tab.texts(css(".gauges b")).map(shown => shown.to_int() else panic("a pin has a number"))
 }
 
+// The owner's figures are to within a newton, since no two hands roll a roll quite alike.
+pub fn expect_pins_at_rest(tab: BrowserTab, expected: [Int]) {
+  wait(2s)
+  shown = tensions(tab)
+  expect shown.size == expected.size
+  for i, newtons in expected { expect (shown[i] - newtons).abs() <= 1 }
+}
+
 pub fn is_skin(seen: TestColor) -> Bool { seen.a > 200 and seen.r > seen.g + 30 > seen.b + 40 }
 
 pub fn is_bean(seen: TestColor) -> Bool {
@@ -82,3 +90,70 @@ pub fn slice(tab: BrowserTab) {
   tab.click("Slice it for me")
   wait(2500ms)
 }
+
+pub fn hear_verdict(tab: BrowserTab) -> List<Text> {
+  simmer(tab)
+  slice(tab)
+  tab.texts(css("h2, blockquote"))
+}
+
+// The lower half's axis is 47 mm down, and it's drawn at 92% of its size about the middle.
+pub fn half_color(tab: BrowserTab, x: F64, y: F64) -> TestColor {
+  color(tab, 150.0 + (x - 150.0) * 0.92, 47.0 + y * 0.92)
+}
+
+pub fn is_soggy(seen: TestColor) -> Bool { seen.a == 255 and seen.b > seen.r - 12 }
+
+// Twenty full strokes.
+pub fn roll_smooth(tab: BrowserTab) {
+  tab.press("r")
+  point(tab, 150.0, 0.0)
+  tab.pointer_down()
+  for stroke in 0..20 {
+    point(tab, 150.0, if stroke % 2 == 0 { 40.0 } else { -40.0 })
+    wait(300ms)
+  }
+
+  tab.pointer_up()
+  tab.press("t")
+  wait(1s)
+}
+
+pub fn move_marker(tab: BrowserTab, to: Int) {
+  tab.focus(roll)
+  from = tab.texts(css(".marker"))[0].cut(' ').0.to_int() else panic("the marker has a number")
+  for _ in 0..(to - from).abs() / 5 { tab.press(if to < from { "left" } else { "right" }) }
+}
+
+// Presses a key at a place, waits two seconds, and lets go.
+pub fn work_at(tab: BrowserTab, at: Int, key: Str, presses: Int) {
+  move_marker(tab, at)
+  for _ in 0..presses { tab.press(key) }
+  wait(2s)
+  tab.press("enter")
+}
+
+// Takes each place in millimeters, and how many times to press Down there.
+pub fn tie_by_keyboard(tab: BrowserTab, pulls: [(Int, Int)]) {
+  for (at, presses) in pulls { work_at(tab, at, "down", presses) }
+}
+
+pub fn tie_usual_five(tab: BrowserTab, presses: Int = 6) {
+  tie_by_keyboard(tab, [50, 100, 150, 200, 250].map(at => (at, presses)))
+}
+
+// A small window is quicker to paint.
+pub fn open_on_phone() -> BrowserTab {
+  tab = open_kitchen()
+  tab.resize(390, 800)
+  tab
+}
+
+pub fn open_orders(tab: BrowserTab) { tab.click(css(".toolbar button", text: "Orders")) }
+
+pub fn choose_order(tab: BrowserTab, title: Str) {
+  open_orders(tab)
+  tab.click(title)
+}
+
+pub fn strings(tab: BrowserTab) -> Text { tab.texts(css(".strings")).join("") }

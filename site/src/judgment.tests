@@ -1,18 +1,11 @@
-import test_tabs { BrowserTab, TestColor, css, wait }
+import test_tabs { BrowserTab, css, wait }
 import ./helpers {
-  color, drawn_radius, hold, is_bean, is_leaf, is_rice, open_kitchen, point, pull, roll, simmer,
-  slice, tensions,
+  color, drawn_radius, half_color, hear_verdict, hold, is_bean, is_leaf, is_rice, is_soggy,
+  open_kitchen, open_on_phone, point, pull, roll_smooth, simmer, slice, tensions, tie_by_keyboard,
 }
 import ./rules/verdict { Stretch }
 
 with test_tabs
-
-// The lower half's axis is 47 mm down, and it's drawn at 92% of its size about the middle.
-fn half_color(tab: BrowserTab, x: F64, y: F64) -> TestColor {
-  color(tab, 150.0 + (x - 150.0) * 0.92, 47.0 + y * 0.92)
-}
-
-fn is_soggy(seen: TestColor) -> Bool { seen.a == 255 and seen.b > seen.r - 12 }
 
 test "a roll that's rolled smooth and tied snugly gets full marks" {
   set_time_limit(480s)
@@ -118,49 +111,16 @@ test "she keeps that order for a smooth roll" {
   expect remark_on(5, 60, 3, 55, was_smooth: true).starts_with("This one goes on the altar.")
 }
 
-// The first New roll, after twenty full strokes. A small window is quicker to paint.
+// The first New roll, after twenty full strokes.
 fn open_smooth_roll() -> BrowserTab {
-  tab = open_kitchen()
-  tab.resize(390, 800)
+  tab = open_on_phone()
   tab.click("New roll")
-  tab.press("r")
-  point(tab, 150.0, 0.0)
-  tab.pointer_down()
-  for stroke in 0..20 {
-    point(tab, 150.0, if stroke % 2 == 0 { 40.0 } else { -40.0 })
-    wait(300ms)
-  }
-
-  tab.pointer_up()
-  tab.press("t")
-  wait(1s)
+  roll_smooth(tab)
   tab
-}
-
-// Takes each place in millimeters, and how many times to press Down there.
-fn tie_by_keyboard(tab: BrowserTab, pulls: [(Int, Int)]) {
-  tab.focus(roll)
-  var marker = 150
-  for (at, presses) in pulls {
-    for _ in 0..(at - marker).abs() / 5 {
-      tab.press(if at < marker { "left" } else { "right" })
-    }
-
-    marker = at
-    for _ in 0..presses { tab.press("down") }
-    wait(2s)
-    tab.press("enter")
-  }
 }
 
 fn third_check(tab: BrowserTab) -> List<Text> {
   tab.texts(css(".pending li:last-child :is(b, small)"))
-}
-
-fn hear_verdict(tab: BrowserTab) -> List<Text> {
-  simmer(tab)
-  slice(tab)
-  tab.texts(css("h2, blockquote"))
 }
 
 test "uneven bulges on a smooth roll are blamed on its ties" {

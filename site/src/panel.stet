@@ -1,12 +1,14 @@
 // The card beside the table, which says what to do next and how the roll stands.
 import icons { Icon }
 import ./judgment { Checklist, Judgment }
+import ./order_list { OrderNote, OrdersButton }
 import ./rules/parcel { simmer_hours, simmer_ticks }
 import ./rules/ties { breaking_tension, newton }
 import ./session
 
 pub view Panel() {
   <aside class="panel" tabindex="-1">
+    if session.order is some(order) { <OrderNote order={order}/> }
     match session.current.stage {
       :tying => <Tying/>
       :simmering => <Simmering/>
@@ -22,6 +24,8 @@ view Tying() {
   <p>
     if session.is_first_roll {
       "Bà, your grandmother, has tied the first two. Add four or five more, "
+    } else if session.order is not none {
+      "Space the ties along it, "
     } else {
       "This one is all yours. Give it five to seven ties, "
     }
@@ -62,7 +66,11 @@ view Sliced() {
   if session.current.verdict() is some(verdict) { <Judgment verdict={verdict}/> }
   <div class="row">
     <button on.click={session.retie()}>"Retie this one"</button>
-    <button class="primary" on.click={session.start_new_roll()}>"Wrap another"</button>
+    if session.order is none {
+      <button class="primary" on.click={session.start_new_roll()}>"Wrap another"</button>
+    } else {
+      <OrdersButton class="primary"/>
+    }
   </div>
 }
 

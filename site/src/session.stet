@@ -1,7 +1,8 @@
 // The page's state, and the things that its controls can do to it.
 import extra/undo { History }
 import widgets/toasts
-import ./kitchen { Kitchen, Loss, Tool, first_parcel }
+import ./kitchen { Kitchen, Loss, Tool, first_parcel, parcel_for }
+import ./rules/orders { Order }
 import ./rules/packing { Packing }
 import ./rules/parcel { Parcel, ticks_per_second }
 import ./rules/ties { breaking_tension }
@@ -117,10 +118,16 @@ pub fn retie() {
 
 // Each new roll is packed with different lumps.
 pub fn start_new_roll() {
+  @rolls_made += 1
+  replace_roll(Parcel(Packing.by_hand(@rolls_made)))
+}
+
+pub fn start_order(chosen: Order) { replace_roll(parcel_for(chosen)) }
+
+fn replace_roll(take parcel: Parcel) {
   @history.record(snapshot())
   @is_first_roll = false
-  @rolls_made += 1
-  @current = Kitchen(Parcel(Packing.by_hand(@rolls_made)))
+  @current = Kitchen(parcel)
   @tool = :tie
 }
 

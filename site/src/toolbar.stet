@@ -1,6 +1,7 @@
 // The controls under the table.
 import icons { Icon }
 import ./kitchen { Tool }
+import ./order_list { OrdersButton }
 import ./session
 
 table advice(tool: Tool) -> Str {
@@ -30,6 +31,7 @@ pub view Toolbar() {
     <button class="ghost" on.click={session.start_new_roll()}>
       <Icon name={icons.leaf}/>"New roll"
     </button>
+    <OrdersButton class="ghost"/>
   </div>
   <p class="advice">
     if session.current.stage == :tying { {advice(session.tool)} }

@@ -1,0 +1,65 @@
+// The list that an order is chosen from, and the note of it on the card.
+import icons { Icon }
+import widgets/dialog
+import ./rules/orders { Order }
+import ./session
+
+table title(order: Order) -> Str {
+  :old_string   => "Last year's string"
+  :split_leaf   => "A split leaf"
+  :brittle_leaf => "A brittle leaf"
+  :hurried      => "Tied in a hurry"
+  :altar        => "For the altar"
+}
+
+table difference(order: Order) -> Str {
+  :old_string   => "A tie snaps past 75 newtons, on the table or in the pot. Snug is 25 to 35."
+  :split_leaf   => "Water gets in where the roll goes more than 40 mm without a firm tie."
+  :brittle_leaf => "It can't be rolled, so Roll is disabled."
+  :hurried      => "All five come already tied and snug, at 100, 125, 150, 175 and 200 mm."
+  :altar        => "Last year's string and a split leaf together."
+}
+
+var is_open = false
+
+pub view OrdersButton(...button) {
+  <button ... on.click={@is_open = true}><Icon name={icons.scroll_text}/>"Orders"</button>
+}
+
+pub view OrderList() {
+  if @is_open {
+    <dialog.Dialog aria-label="Bà's orders" on.close={@is_open = false}>
+      <h2>"Bà's orders"</h2>
+      <ul class="orders">
+        for order in Order.all { <OrderRow order={order}/> }
+      </ul>
+      <footer><button on.click={@is_open = false}>"Close"</button></footer>
+    </dialog.Dialog>
+  }
+}
+
+view OrderRow(order: Order) {
+  <li>
+    <button
+      on.click={
+        session.start_order(order)
+        @is_open = false
+      }
+    >
+      {title(order)}
+    </button>
+    <p>{difference(order)}" "<span class="muted">"{order.strings} strings."</span></p>
+  </li>
+}
+
+pub view OrderNote(order: Order) {
+  <div class="order">
+    <b>{title(order)}</b>
+    <p>{difference(order)}</p>
+    if session.current.parcel.ties.strings() is some(strings) {
+      <p class="strings" role="status">
+        "Strings: {strings.spare} spare, {strings.tied} tied, {strings.lost} lost"
+      </p>
+    }
+  </div>
+}

@@ -1,0 +1,120 @@
+import test_tabs { BrowserTab, css, wait }
+import ./helpers {
+  choose_order, expect_pins_at_rest, half_color, hear_verdict, is_soggy, open_kitchen,
+  open_on_phone, open_orders, pull, roll_smooth, simmer, slice, strings, tensions, tie_by_keyboard,
+  tie_usual_five,
+}
+
+with test_tabs
+
+test "the list says what's different about each order" {
+  tab = open_kitchen()
+  open_orders(tab)
+  expect tab.texts(css(".orders :is(button, p)")) == [
+    "Last year's string",
+    "A tie snaps past 75 newtons, on the table or in the pot. Snug is 25 to 35. 6 strings.",
+    "A split leaf",
+    "Water gets in where the roll goes more than 40 mm without a firm tie. 8 strings.",
+    "A brittle leaf",
+    "It can't be rolled, so Roll is disabled. 6 strings.",
+    "Tied in a hurry",
+    "All five come already tied and snug, at 100, 125, 150, 175 and 200 mm. 5 strings.",
+    "For the altar",
+    "Last year's string and a split leaf together. 8 strings.",
+  ]
+}
+
+test "last year's string snaps in the pot where fresh string holds" {
+  set_time_limit(720s)
+  tab = open_on_phone()
+  choose_order(tab, "Last year's string")
+  expect tab.texts(css(".limit")) == ["snaps past 75 newtons"]
+  roll_smooth(tab)
+  tie_usual_five(tab, presses: 7)
+  expect_pins_at_rest(tab, [45, 43, 44, 39, 37])
+  expect tab.is_visible("0 of 5 snug")
+  tab.click("Simmer it")
+  expect tab.has_text(css(".panel"), "Any that passes 75 newtons will snap.")
+  wait(12500ms)
+  expect strings(tab) == "Strings: 1 spare, 3 tied, 2 lost"
+  slice(tab)
+  expect tab.texts(css("h2")) == ["Bà gives it 2 of 4"]
+  expect strings(tab) == "Strings: 1 spare, 3 tied, 2 lost"
+  expect tab.texts(css(".panel button")) == ["Retie this one", "Orders"]
+  tab.click("Retie this one")
+  expect strings(tab) == "Strings: 1 spare, 5 tied, 0 lost"
+
+  tab.click("New roll")
+  expect tab.texts(css(".limit")) == ["snaps past 100 newtons"]
+  roll_smooth(tab)
+  tie_usual_five(tab, presses: 7)
+  expect_pins_at_rest(tab, [45, 43, 44, 39, 37])
+  expect tab.is_visible("5 of 5 snug")
+  expect hear_verdict(tab)[0] == "Bà gives it 4 of 4"
+  expect tab.texts(css(".panel button")) == ["Retie this one", "Wrap another"]
+}
+
+fn percent_of_gauges(tab: BrowserTab, part: Str) -> F64 {
+  100.0 * tab.bounding_box(css(part)).height / tab.bounding_box(css(".gauges")).height
+}
+
+test "with last year's string, the bands and the pins are drawn against 75 newtons" {
+  tab = open_kitchen()
+  choose_order(tab, "Last year's string")
+  pull(tab, 150.0, 40.0)
+  for (part, newtons) in [(".loose", 25), (".snug", 10), (".tight", 40), ("li", tensions(tab)[0])] {
+    expect percent_of_gauges(tab, ".gauges {part}").is_near(F64(newtons) / 0.75 + 0.5, 1.0)
+  }
+}
+
+test "a split leaf lets water into gaps of 50 mm, and needs seven ties" {
+  set_time_limit(720s)
+  tab = open_on_phone()
+  choose_order(tab, "A split leaf")
+  roll_smooth(tab)
+  tie_usual_five(tab)
+  expect tab.is_visible("Longest unsealed gap: 50 mm (limit 40)")
+  expect hear_verdict(tab)[0] == "Bà gives it 3 of 4"
+  for x in 25..300 by 50 { expect is_soggy(half_color(tab, F64(x), 34.0)) }
+
+  tab.click(css(".panel button", text: "Orders"))
+  tab.click("A split leaf")
+  roll_smooth(tab)
+  tie_by_keyboard(tab, [40, 75, 110, 150, 190, 225, 260].map(at => (at, 6)))
+  expect strings(tab) == "Strings: 1 spare, 7 tied, 0 lost"
+  expect hear_verdict(tab)[0] == "Bà gives it 4 of 4"
+  for x in 25..300 by 50 { expect not is_soggy(half_color(tab, F64(x), 34.0)) }
+}
+
+test "an order can be chosen at every stage, in one step of Undo, and the card names it" {
+  set_time_limit(240s)
+  tab = open_on_phone()
+  choose_order(tab, "A split leaf")
+  pull(tab, 150.0, 40.0)
+  tab.click("Squeeze")
+  stages_on = each(0..4)
+  if stages_on == 1 { tab.click("Simmer it") }
+  if stages_on >= 2 { simmer(tab) }
+  if stages_on == 3 { slice(tab) }
+  expect tab.texts(css(".order > *")) == [
+    "A split leaf",
+    "Water gets in where the roll goes more than 40 mm without a firm tie.",
+    "Strings: 7 spare, 1 tied, 0 lost",
+  ]
+
+  choose_order(tab, "A split leaf")
+  expect strings(tab) == "Strings: 8 spare, 0 tied, 0 lost" and tab.count(css("dialog")) == 0
+  expect tab.attribute("Tie", "aria-pressed") == "true"
+  tab.click("Undo")
+  expect strings(tab) == "Strings: 7 spare, 1 tied, 0 lost" and tab.is_visible("Tie the roll")
+}
+
+test "every order has the first New roll's lumps, and New roll goes on from where it was" {
+  tab = open_kitchen()
+  for difference in [4, 3, 1] {
+    choose_order(tab, "A split leaf")
+    expect tab.is_visible("Bulges differ by 4 mm (aim for 2)")
+    tab.click("New roll")
+    expect tab.is_visible("Bulges differ by {difference} mm (aim for 2)") and strings(tab) == ""
+  }
+}
