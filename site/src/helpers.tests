@@ -122,7 +122,9 @@ pub fn roll_smooth(tab: BrowserTab) {
 pub fn move_marker(tab: BrowserTab, to: Int) {
   tab.focus(roll)
   from = tab.texts(css(".marker"))[0].cut(' ').0.to_int() else panic("the marker has a number")
-  for _ in 0..(to - from).abs() / 5 { tab.press(if to < from { "left" } else { "right" }) }
+  for _ in 0..(to - from).abs() / 5 {
+    tab.press(if to < from { "left" } else { "right" })
+  }
 }
 
 // Presses a key at a place, waits two seconds, and lets go.

@@ -1,5 +1,6 @@
 // Grandmother's verdict in words, and the checklist that leads up to it.
 import icons { Icon }
+import ./rules/orders { can_roll }
 import ./rules/parcel { Parcel }
 import ./rules/verdict {
   Mark, Verdict, least_center, longest_sealed, most_raw_unevenness, most_unevenness,
@@ -24,9 +25,13 @@ fn measure(verdict: Verdict, mark: Mark) -> Text {
 
 spec fn says_to_roll(advice: Str) -> Bool { advice.contains("Roll") or advice.contains("roll") }
 
+spec fn would_rolling_help(verdict: Verdict) -> Bool {
+  not verdict.was_smooth and verdict.order != :brittle_leaf
+}
+
 // She brings up just one fault. A snapped tie comes first, since it tends to cause the others.
 fn remark(verdict: Verdict) -> Str {
-  claim not (verdict.was_smooth and says_to_roll(result))
+  claim would_rolling_help(verdict) or not says_to_roll(result)
 
   if verdict.ties_out < verdict.ties_in {
     "You lost a tie in the pot. Rice needs room to swell, child."
@@ -35,14 +40,18 @@ fn remark(verdict: Verdict) -> Str {
   } else if not verdict.earns(:even) {
     if verdict.was_smooth {
       "The ties are uneven. Space them alike, and pull them alike."
-    } else {
+    } else if can_roll(verdict.order) {
       "It's lumpy. Roll it back and forth before it goes in the pot."
+    } else {
+      "It's lumpy. Squeeze the fat places before it goes in the pot."
     }
   } else if not verdict.earns(:whole_center) {
     if verdict.was_smooth {
       "You've pinched the bean. Pull more gently, and keep the ties apart."
-    } else {
+    } else if can_roll(verdict.order) {
       "You've pinched the bean. Roll it smooth, and pull more gently."
+    } else {
+      "You've pinched the bean. Squeeze the fat places, and pull more gently."
     }
   } else {
     "This one goes on the altar. Happy new year!"
@@ -60,8 +69,9 @@ pub view Judgment(verdict: Verdict) {
 }
 
 fn way_to_even_out(verdict: Verdict) -> Str {
-  claim says_to_roll(result) == not verdict.was_smooth
+  claim says_to_roll(result) == would_rolling_help(verdict)
 
+  if not can_roll(verdict.order) { return "Squeeze out the lumps" }
   if verdict.was_smooth { "Even out the ties" } else { "Roll out the lumps" }
 }
 

@@ -3,6 +3,7 @@ import ./helpers {
   color, drawn_radius, half_color, hear_verdict, hold, is_bean, is_leaf, is_rice, is_soggy,
   open_kitchen, open_on_phone, point, pull, roll_smooth, simmer, slice, tensions, tie_by_keyboard,
 }
+import ./rules/orders { Order }
 import ./rules/verdict { Stretch }
 
 with test_tabs
@@ -90,9 +91,10 @@ fn remark_on(
   unevenness: Int,
   center: Int,
   was_smooth: Bool = false,
+  order: Order? = none,
 ) -> Text {
   stretches = [Stretch { from: 0, to: gap }]
-  remark(Verdict { order: none, stretches, ties_in: 5, ties_out, center, unevenness, was_smooth })
+  remark(Verdict { order, stretches, ties_in: 5, ties_out, center, unevenness, was_smooth })
 }
 
 test "grandmother brings up a lost tie first, then water, then lumps, then a pinch" {
@@ -109,6 +111,13 @@ test "she keeps that order for a smooth roll" {
   expect remark_on(5, 60, 4, 54, was_smooth: true).starts_with("The ties are uneven.")
   expect remark_on(5, 60, 3, 54, was_smooth: true).starts_with("You've pinched the bean. Pull")
   expect remark_on(5, 60, 3, 55, was_smooth: true).starts_with("This one goes on the altar.")
+}
+
+test "on a brittle leaf, she says to squeeze where she'd have said to roll" {
+  expect remark_on(5, 60, 4, 54, order: :brittle_leaf)
+    == "It's lumpy. Squeeze the fat places before it goes in the pot."
+  expect remark_on(5, 60, 3, 54, order: :brittle_leaf)
+    == "You've pinched the bean. Squeeze the fat places, and pull more gently."
 }
 
 // The first New roll, after twenty full strokes.

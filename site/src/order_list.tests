@@ -2,7 +2,7 @@ import test_tabs { BrowserTab, css, wait }
 import ./helpers {
   choose_order, expect_pins_at_rest, half_color, hear_verdict, is_soggy, open_kitchen,
   open_on_phone, open_orders, pull, roll_smooth, simmer, slice, strings, tensions, tie_by_keyboard,
-  tie_usual_five,
+  tie_usual_five, work_at,
 }
 
 with test_tabs
@@ -117,4 +117,46 @@ test "every order has the first New roll's lumps, and New roll goes on from wher
     tab.click("New roll")
     expect tab.is_visible("Bulges differ by {difference} mm (aim for 2)") and strings(tab) == ""
   }
+}
+
+fn tool_in_use(tab: BrowserTab) -> List<Text> { tab.texts(css(".segmented [aria-pressed=true]")) }
+
+test "a brittle leaf can't be rolled, and needs squeezing" {
+  set_time_limit(720s)
+  tab = open_on_phone()
+  choose_order(tab, "A brittle leaf")
+  tab.press("r")
+  expect tab.is_disabled("Roll") and tool_in_use(tab) == ["Tie"]
+  expect tab.texts(css(".pending b"))[2] == "Squeeze out the lumps (no)"
+  tie_usual_five(tab)
+  expect hear_verdict(tab) == [
+    "Bà gives it 3 of 4",
+    "“You've pinched the bean. Squeeze the fat places, and pull more gently.”",
+  ]
+  expect tab.is_visible("Pinched to 53% (needs 55%)")
+
+  choose_order(tab, "A brittle leaf")
+  tab.click("Squeeze")
+  for at in [35, 60, 180, 240, 260] { work_at(tab, at, "down", 1) }
+  tab.click("Tie")
+  tie_usual_five(tab)
+  expect hear_verdict(tab)[0] == "Bà gives it 4 of 4"
+}
+
+test "Undo brings back a brittle leaf with its strings, and puts Roll down" {
+  set_time_limit(120s)
+  tab = open_on_phone()
+  choose_order(tab, "A brittle leaf")
+  tie_by_keyboard(tab, [(150, 6)])
+  tab.click("New roll")
+  expect tab.is_visible("Bulges differ by 4 mm (aim for 2)") and tab.count(css(".order")) == 0
+  tool = each("Roll", "Squeeze")
+  tab.click(tool)
+  tab.click("Undo")
+  expect tab.texts(css(".order b")) == ["A brittle leaf"] and tensions(tab).size == 1
+  expect strings(tab) == "Strings: 5 spare, 1 tied, 0 lost" and tab.is_disabled("Roll")
+  expect tool_in_use(tab) == [if tool == "Roll" { "Tie" } else { "Squeeze" }]
+  for _ in 0..2 { tab.click("Undo") }
+  expect tab.has_text(css(".panel"), "has tied the first two") and tab.count(css(".order")) == 0
+  expect tensions(tab).size == 2 and not tab.is_disabled("Roll") and tab.is_disabled("Undo")
 }

@@ -2,7 +2,7 @@
 import extra/undo { History }
 import widgets/toasts
 import ./kitchen { Kitchen, Loss, Tool, first_parcel, parcel_for }
-import ./rules/orders { Order }
+import ./rules/orders { Order, can_roll }
 import ./rules/packing { Packing }
 import ./rules/parcel { Parcel, ticks_per_second }
 import ./rules/ties { breaking_tension }
@@ -24,7 +24,6 @@ pub var is_first_roll = true
 var rolls_made = 1
 pub live outline = @current.parcel.outline()
 pub live order = @current.parcel.order()
-pub live can_choose = @current.stage == :tying
 pub live can_peek = @current.stage is not :sliced(_)
 
 // The hint that shows how to pull stays until the player has taken hold of something.
@@ -46,8 +45,12 @@ fn snapshot() -> Snapshot {
   Snapshot { parcel: @current.raw else @current.parcel, is_first_roll: @is_first_roll }
 }
 
+pub fn can_choose(chosen: Tool) -> Bool {
+  @current.stage == :tying and (chosen != :roll or can_roll(@order))
+}
+
 pub fn choose(chosen: Tool) {
-  if not @can_choose { return }
+  if not can_choose(chosen) { return }
   stop()
   @tool = chosen
 }
@@ -102,6 +105,7 @@ pub fn undo() {
   @history.undo(edit restored)
   @current = Kitchen(restored.parcel)
   @is_first_roll = restored.is_first_roll
+  if not can_choose(@tool) { @tool = :tie }
 }
 
 pub fn simmer() {

@@ -40,7 +40,7 @@ pub view Toolbar() {
 
 view ToolButton(tool: Tool, children: view()) {
   <button
-    disabled={not session.can_choose}
+    disabled={not session.can_choose(tool)}
     aria-pressed={session.tool == tool}
     on.click={session.choose(tool)}
   >
