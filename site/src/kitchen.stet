@@ -184,6 +184,11 @@ pub fn Kitchen.tie_near(self, at: Int) -> Tie? {
   if (nearest.at - at).abs() <= tie_reach { nearest } else { none }
 }
 
+// Whether a press there would add a tie, but for want of string.
+pub fn Kitchen.lacks_string_for(self, at: Int, tool: Tool) -> Bool {
+  @stage == :tying and tool == :tie and @tie_near(at) is none and @parcel.ties.is_out_of_string()
+}
+
 pub fn Kitchen.held_tie(self) -> Tie? {
   match @gesture {
     some(:pulling(pull)) => @parcel.ties.get(pull.tie.id)

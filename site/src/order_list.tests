@@ -2,7 +2,7 @@ import test_tabs { BrowserTab, css, wait }
 import ./helpers {
   choose_order, expect_pins_at_rest, half_color, hear_verdict, is_soggy, open_kitchen,
   open_on_phone, open_orders, pull, roll_smooth, simmer, slice, strings, tensions, tie_by_keyboard,
-  tie_usual_five, work_at,
+  tie_usual_five, work_at, move_marker,
 }
 
 with test_tabs
@@ -159,4 +159,42 @@ test "Undo brings back a brittle leaf with its strings, and puts Roll down" {
   for _ in 0..2 { tab.click("Undo") }
   expect tab.has_text(css(".panel"), "has tied the first two") and tab.count(css(".order")) == 0
   expect tensions(tab).size == 2 and not tab.is_disabled("Roll") and tab.is_disabled("Undo")
+}
+
+test "the roll that was tied in a hurry has no string to spare, until its ties come off" {
+  set_time_limit(720s)
+  tab = open_on_phone()
+  choose_order(tab, "Tied in a hurry")
+  expect strings(tab) == "Strings: 0 spare, 5 tied, 0 lost" and tab.is_visible("5 of 5 snug")
+  work_at(tab, 50, "down", 6)
+  expect tensions(tab).size == 5 and tab.texts(css(".toast")) == ["No string left. ×"]
+  work_at(tab, 150, "up", 20)
+  expect strings(tab) == "Strings: 1 spare, 4 tied, 0 lost"
+  move_marker(tab, 50)
+  for _ in 0..20 { tab.press("down") }
+  wait(2s)
+  expect strings(tab) == "Strings: 0 spare, 4 tied, 1 lost"
+  tab.click("Undo")
+  expect strings(tab) == "Strings: 1 spare, 4 tied, 0 lost"
+  for at in [100, 125, 175, 200] { work_at(tab, at, "up", 20) }
+  expect strings(tab) == "Strings: 5 spare, 0 tied, 0 lost"
+  roll_smooth(tab)
+  tie_usual_five(tab)
+  expect hear_verdict(tab)[0] == "Bà gives it 4 of 4"
+}
+
+test "only a press that would add a tie is told that there's no string, and it's no step of Undo" {
+  set_time_limit(120s)
+  tab = open_on_phone()
+  choose_order(tab, "Tied in a hurry")
+  pull(tab, -20.0, 20.0)
+  pull(tab, 150.0, 10.0)
+  tab.click("Squeeze")
+  pull(tab, 50.0, 0.0)
+  tab.click("Tie")
+  expect not tab.is_visible("No string left.")
+  pull(tab, 50.0, 30.0)
+  expect tab.is_visible("No string left.") and tensions(tab).size == 5
+  for _ in 0..3 { tab.click("Undo") }
+  expect tab.is_disabled("Undo")
 }

@@ -62,7 +62,7 @@ pub fn toggle_inside() {
 // A second finger doesn't take over from one that has hold of something.
 pub fn press_pointer(id: Int, point: Point) {
   if @pointer_id is not none and @current.is_pressed() { return }
-  begin_gesture(id, () => @current.press(point, @tool))
+  begin_gesture(id, @current.place_under(point), () => @current.press(point, @tool))
 }
 
 pub fn move_pointer(id: Int, point: Point) {
@@ -79,13 +79,17 @@ pub fn cancel_pointer(id: Int) {
   if @pointer_id == id { stop() }
 }
 
-pub fn press_at(at: Int) { begin_gesture(none, () => @current.press_at(at, @tool)) }
+pub fn press_at(at: Int) { begin_gesture(none, at, () => @current.press_at(at, @tool)) }
 
-fn begin_gesture(pointer: Int?, take_hold: fn() -> Bool) {
+fn begin_gesture(pointer: Int?, place: Int?, take_hold: fn() -> Bool) {
   stop()
   @pointer_id = pointer
   before = snapshot()
-  if not take_hold() { return }
+  if not take_hold() {
+    if place is some(at) and @current.lacks_string_for(at, @tool) { report_no_string() }
+    return
+  }
+
   if @current.stage == :tying { @history.record(before) }
   @has_begun = true
 }
@@ -172,6 +176,14 @@ fn report(loss: Loss) {
     kind: :warning,
     duration: 3s,
   )
+}
+
+// A pull by keyboard is several presses, and a toast for each would bury a phone's controls.
+action report_no_string() {
+  skip if running
+
+  toasts.show("No string left.", kind: :warning, duration: 3s)
+  await sleep(2s)
 }
 
 // A button that's let go while another window has the focus is never reported.

@@ -8,5 +8,6 @@
 
 @container (max-width: 33rem) {
   .segmented { width: 100% }
-  .toolbar button { flex: 1 }
+  .toolbar { column-gap: 0 }
+  .toolbar button { flex: 1; padding-inline: 0.35rem }
 }
