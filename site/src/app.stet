@@ -2,9 +2,11 @@ import icons { Icon }
 import widgets/dialog
 import widgets/shortcuts
 import widgets/toasts
+import ./bests { Bests }
 import ./gauges { Gauges }
 import ./keyboard
 import ./kitchen { Kitchen, Pull }
+import ./marks
 import ./order_list { OrderList }
 import ./panel { Panel }
 import ./rules/parcel { Parcel }
@@ -30,6 +32,11 @@ claim never uses Kitchen.new except [
   session.start_new_roll,
   session.start_order,
 ]
+
+// Marks are earned only as time passes in the kitchen, and nothing else is ever saved.
+claim never uses Bests.record except [marks.record]
+claim never uses marks.record except [session.advance]
+claim never uses Storage.set except [marks.record]
 
 view Page() {
   <main class="dark" on.keydown={keyboard.press_on_page(event)}>

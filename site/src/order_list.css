@@ -1,3 +1,4 @@
+.order-list { width: 36rem }
 .orders { margin: 0; padding: 0; list-style: none }
 
 li {
@@ -13,6 +14,10 @@ li {
 li button { min-width: 10rem; min-height: 2.6rem }
 li p { grid-column: 1 / -1 }
 p { margin: 0 }
+
+.best { justify-self: end; font-weight: 400 }
+.best.full { color: var(--gold); font-weight: 600 }
+.locked { color: #ffb09a }
 
 .order { padding-bottom: 0.7rem; border-bottom: 1px solid rgb(246 201 76 / 0.14); line-height: 1.35 }
 .order b { color: var(--gold) }

@@ -1,6 +1,8 @@
 // The list that an order is chosen from, and the note of it on the card.
 import icons { Icon }
 import widgets/dialog
+import ./bests { full_marks }
+import ./marks
 import ./rules/orders { Order }
 import ./session
 
@@ -28,7 +30,7 @@ pub view OrdersButton(...button) {
 
 pub view OrderList() {
   if @is_open {
-    <dialog.Dialog aria-label="Bà's orders" on.close={@is_open = false}>
+    <dialog.Dialog class="order-list" aria-label="Bà's orders" on.close={@is_open = false}>
       <h2>"Bà's orders"</h2>
       <ul class="orders">
         for order in Order.all { <OrderRow order={order}/> }
@@ -39,16 +41,25 @@ pub view OrderList() {
 }
 
 view OrderRow(order: Order) {
+  live is_locked = marks.best.is_locked(order)
+  live best = marks.best.get(order)
+
   <li>
     <button
+      disabled={@is_locked}
       on.click={
         session.start_order(order)
         @is_open = false
       }
     >
+      if @is_locked { <Icon name={icons.lock}/> }
       {title(order)}
     </button>
+    <b class="best" class.full={@best == full_marks}>
+      if @best is some(score) { "{score} of {full_marks}" } else { "No marks yet" }
+    </b>
     <p>{difference(order)}" "<span class="muted">"{order.strings} strings."</span></p>
+    if @is_locked { <p class="locked">"Locked until the other four each have 4 of 4."</p> }
   </li>
 }
 

@@ -21,6 +21,7 @@ test "the list says what's different about each order" {
     "All five come already tied and snug, at 100, 125, 150, 175 and 200 mm. 5 strings.",
     "For the altar",
     "Last year's string and a split leaf together. 8 strings.",
+    "Locked until the other four each have 4 of 4.",
   ]
 }
 

@@ -2,6 +2,7 @@
 import extra/undo { History }
 import widgets/toasts
 import ./kitchen { Kitchen, Loss, Tool, first_parcel, parcel_for }
+import ./marks
 import ./rules/orders { Order, can_roll }
 import ./rules/packing { Packing }
 import ./rules/parcel { Parcel, ticks_per_second }
@@ -130,7 +131,9 @@ pub fn start_new_roll() {
   replace_roll(Parcel(Packing.by_hand(@rolls_made)))
 }
 
-pub fn start_order(chosen: Order) { replace_roll(parcel_for(chosen)) }
+pub fn start_order(chosen: Order) {
+  if not marks.best.is_locked(chosen) { replace_roll(parcel_for(chosen)) }
+}
 
 fn replace_roll(take parcel: Parcel) {
   @history.record(snapshot())
@@ -161,6 +164,8 @@ fn advance(ticks: Int) {
     sounds.creak(100 * tie.tension(@outline) / breaking_tension(@order))
   }
 
+  is_just_sliced = @current.stage is :cooked(_) and next.stage is :sliced(_)
+  if is_just_sliced and @order is not none { marks.record(next) }
   if next != @current { @current = next }
 }
 
