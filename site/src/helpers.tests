@@ -159,3 +159,5 @@ pub fn choose_order(tab: BrowserTab, title: Str) {
 }
 
 pub fn strings(tab: BrowserTab) -> Text { tab.texts(css(".strings")).join("") }
+
+pub fn marked_gaps(tab: BrowserTab) -> List<Text> { tab.texts(css(".gaps b")) }

@@ -59,7 +59,9 @@ view OrderRow(order: Order) {
       if @best is some(score) { "{score} of {full_marks}" } else { "No marks yet" }
     </b>
     <p>{difference(order)}" "<span class="muted">"{order.strings} strings."</span></p>
-    if @is_locked { <p class="locked">"Locked until the other four each have 4 of 4."</p> }
+    if @is_locked {
+      <p class="locked">"Locked until the other four each have 4 of 4."</p>
+    }
   </li>
 }
 

@@ -2,7 +2,7 @@ import test_tabs { BrowserTab, css, wait }
 import ./helpers {
   choose_order, expect_pins_at_rest, half_color, hear_verdict, is_soggy, open_kitchen,
   open_on_phone, open_orders, pull, roll_smooth, simmer, slice, strings, tensions, tie_by_keyboard,
-  tie_usual_five, work_at, move_marker,
+  tie_usual_five, work_at, move_marker, marked_gaps,
 }
 
 with test_tabs
@@ -75,6 +75,7 @@ test "a split leaf lets water into gaps of 50 mm, and needs seven ties" {
   roll_smooth(tab)
   tie_usual_five(tab)
   expect tab.is_visible("Longest unsealed gap: 50 mm (limit 40)")
+  expect marked_gaps(tab) == List.filled(6, "50 mm")
   expect hear_verdict(tab)[0] == "Bà gives it 3 of 4"
   for x in 25..300 by 50 { expect is_soggy(half_color(tab, F64(x), 34.0)) }
 
@@ -82,7 +83,7 @@ test "a split leaf lets water into gaps of 50 mm, and needs seven ties" {
   tab.click("A split leaf")
   roll_smooth(tab)
   tie_by_keyboard(tab, [40, 75, 110, 150, 190, 225, 260].map(at => (at, 6)))
-  expect strings(tab) == "Strings: 1 spare, 7 tied, 0 lost"
+  expect strings(tab) == "Strings: 1 spare, 7 tied, 0 lost" and marked_gaps(tab).is_empty()
   expect hear_verdict(tab)[0] == "Bà gives it 4 of 4"
   for x in 25..300 by 50 { expect not is_soggy(half_color(tab, F64(x), 34.0)) }
 }
@@ -167,6 +168,7 @@ test "the roll that was tied in a hurry has no string to spare, until its ties c
   tab = open_on_phone()
   choose_order(tab, "Tied in a hurry")
   expect strings(tab) == "Strings: 0 spare, 5 tied, 0 lost" and tab.is_visible("5 of 5 snug")
+  expect marked_gaps(tab) == ["100 mm", "100 mm"]
   work_at(tab, 50, "down", 6)
   expect tensions(tab).size == 5 and tab.texts(css(".toast")) == ["No string left. ×"]
   work_at(tab, 150, "up", 20)

@@ -29,3 +29,5 @@ pub fn on_ring(x: F64, radius: F64, angle: F64) -> Point {
 
 // How far across the picture a place is, as a percentage.
 pub fn percent_across(x: F64) -> F64 { (x - left) / width * 100.0 }
+
+pub fn percent_down(y: F64) -> F64 { (y - top) / height * 100.0 }

@@ -13,9 +13,33 @@
 
 #roll:focus-visible { border-radius: inherit; outline: 2px solid var(--gold); outline-offset: -2px }
 
+.gaps { position: absolute; inset-inline: 0; margin: 0; padding: 0; list-style: none; pointer-events: none }
+
+.gaps li {
+  position: absolute;
+  display: flex;
+  justify-content: center;
+  height: 0.75em;
+  margin: 0 1px;
+  border: 2px solid #a9dcf0;
+  border-top: 0;
+  font-size: clamp(0.6rem, 1.6cqw, 0.9rem);
+}
+
+.gaps b {
+  height: fit-content;
+  padding: 0 0.3em;
+  border-radius: 1em;
+  background: #a9dcf0;
+  color: #10222b;
+  font-variant-numeric: tabular-nums;
+  line-height: 1.35;
+  white-space: nowrap;
+}
+
 .marker {
   position: absolute;
-  inset-block: 26% 22%;
+  inset-block: 26% 19%;
   border-left: 2px dashed rgb(255 255 255 / 0.75);
   margin-left: -1px;
   opacity: 0;
@@ -36,7 +60,7 @@
 
 .hint {
   position: absolute;
-  top: 76%;
+  top: 78%;
   left: 50%;
   margin: 0;
   padding: 0.35em 0.9em;
@@ -58,13 +82,13 @@
   border: 2px solid #fff;
   border-radius: 50%;
   background: rgb(255 255 255 / 0.4);
-  translate: 0 -18.5cqw;
+  translate: 0 -19.7cqw;
   animation: pull 2.2s ease-in-out infinite;
 }
 
 @keyframes pull {
   0% { scale: 1.5 }
-  20% { scale: 1; translate: 0 -18.5cqw }
+  20% { scale: 1; translate: 0 -19.7cqw }
   75% { opacity: 1; translate: 0 -2cqw }
   100% { opacity: 0; translate: 0 -2cqw }
 }

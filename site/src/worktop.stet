@@ -4,11 +4,13 @@ import ./keyboard
 import ./paint/picture { Picture }
 import ./paint/tabletop
 import ./rules/outline { mm, to_mm }
+import ./rules/verdict { Verdict }
 import ./scene
 import ./scene { Point }
 import ./session
 
 const most_pixels_across = 2000
+const below_the_roll = 46.0
 
 pub view Worktop() {
   <div class="worktop">
@@ -26,11 +28,36 @@ pub view Worktop() {
       on.pointerup={session.lift_pointer(event.id)}
       on.pointercancel={session.cancel_pointer(event.id)}
     ></canvas>
-    if session.current.stage == :tying { <Marker/> }
+    if session.current.stage == :tying {
+      <Gaps/>
+      <Marker/>
+    }
     if not session.has_begun and session.tool == :tie {
       <p class="hint"><span class="fingertip"></span>"Press on the roll and pull down"</p>
     }
   </div>
+}
+
+// The gaps that would let water in. They keep below the roll as it's rolled.
+view Gaps() {
+  live parcel = session.current.parcel
+  live gaps = Verdict.of(@parcel, @parcel).soggy_stretches()
+
+  <ol
+    class="gaps"
+    aria-label="Gaps that would let water in"
+    style.top="{scene.percent_down(session.current.rolled_by + below_the_roll)}%"
+  >
+    for i, gap in @gaps key i {
+      <li
+        style.left="{scene.percent_across(F64(gap.from))}%"
+        style.right="{100.0 - scene.percent_across(F64(gap.to))}%"
+      >
+        <b>"{gap.length()} mm"</b>
+        <span class="sr-only">", from {gap.from} to {gap.to} mm"</span>
+      </li>
+    }
+  </ol>
 }
 
 // It shows only while the keyboard is in use.

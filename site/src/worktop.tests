@@ -1,7 +1,7 @@
 import test_tabs { BrowserTab, css, open_blank_tab, wait }
 import ./helpers {
-  color, drawn_radius, hold, is_bean, is_leaf, is_rice, is_skin, is_straw, open_kitchen, point,
-  pull, roll, tensions, to_pixels,
+  color, drawn_radius, hold, is_bean, is_leaf, is_rice, is_skin, is_straw, marked_gaps,
+  open_kitchen, point, pull, roll, tensions, to_pixels, work_at,
 }
 
 with test_tabs
@@ -146,4 +146,33 @@ test "a peek shows the bean center, which is pinched beside a tight tie" {
   tab.click("Peek inside")
   wait(200ms)
   expect is_leaf(color(tab, 146.0, -18.0))
+}
+
+test "gaps that are too long are marked until a firm tie splits them, and not in the pot" {
+  set_time_limit(120s)
+  tab = open_kitchen()
+  expect marked_gaps(tab) == ["75 mm", "150 mm", "75 mm"]
+  work_at(tab, 150, "down", 2)
+  expect tensions(tab).size == 3 and marked_gaps(tab) == ["75 mm", "150 mm", "75 mm"]
+  work_at(tab, 150, "down", 4)
+  expect marked_gaps(tab) == ["75 mm", "75 mm", "75 mm", "75 mm"]
+  work_at(tab, 135, "down", 7)
+  expect tab.texts(css(".gaps .sr-only"))
+    == ["0 to 75", "150 to 225", "225 to 300"].map(span => ", from {span} mm")
+  tab.click("Simmer it")
+  expect marked_gaps(tab).is_empty()
+}
+
+test "a gap's mark spans it just below the roll, on a phone too, and moves as the roll is rolled" {
+  set_time_limit(120s)
+  tab = open_kitchen()
+  tab.resize(each(320, 1280), 800)
+  (table, middle) = (tab.bounding_box(roll), css(".gaps li:nth-child(2)"))
+  (left, top) = to_pixels(tab, 75.0, 46.0)
+  mark = tab.bounding_box(middle)
+  expect mark.x.is_near(table.x + left, 2.0) and mark.y.is_near(table.y + top, 2.0)
+  expect mark.width.is_near(table.width * 150.0 / 360.0, 3.0)
+  tab.click("Roll")
+  hold(tab, 150.0, 30.0)
+  expect tab.bounding_box(middle).y.is_near(table.y + to_pixels(tab, 0.0, 61.0).1, 2.0)
 }
