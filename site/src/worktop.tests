@@ -1,7 +1,7 @@
 import test_tabs { BrowserTab, css, open_blank_tab, wait }
 import ./helpers {
-  color, drawn_radius, hold, is_bean, is_leaf, is_rice, is_skin, is_straw, marked_gaps,
-  open_kitchen, point, pull, roll, tensions, to_pixels, work_at,
+  choose_order, color, drawn_radius, hold, is_bean, is_leaf, is_rice, is_skin, is_straw,
+  marked_gaps, open_kitchen, point, pull, roll, tensions, to_pixels, work_at,
 }
 
 with test_tabs
@@ -175,4 +175,24 @@ test "a gap's mark spans it just below the roll, on a phone too, and moves as th
   tab.click("Roll")
   hold(tab, 150.0, 30.0)
   expect tab.bounding_box(middle).y.is_near(table.y + to_pixels(tab, 0.0, 61.0).1, 2.0)
+}
+
+// Each coil is looked for along a line through its middle.
+fn drawn_spares(tab: BrowserTab) -> Int {
+  List.filled_by(9, spare => 62.0 - 16.0 * F64(spare)).count(y => {
+    [2.5, 3.5, 4.5].any(out => color(tab, 319.0 + out, y).a == 255)
+  })
+}
+
+test "an order's spare strings lie on the table, and free play has none" {
+  set_time_limit(120s)
+  tab = open_kitchen()
+  expect drawn_spares(tab) == 0
+  choose_order(tab, "A split leaf")
+  wait(200ms)
+  expect drawn_spares(tab) == 8
+  pull(tab, 150.0, 40.0)
+  expect drawn_spares(tab) == 7
+  pull(tab, 150.0, -90.0)
+  expect drawn_spares(tab) == 8
 }

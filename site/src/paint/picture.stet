@@ -19,6 +19,7 @@ pub data Picture { kitchen: Kitchen, shows_inside: Bool }
 
 pub fn Picture.paint(self, pen: Pen) {
   brush.begin_scene(pen)
+  if @kitchen.parcel.ties.strings() is some(strings) { strips.paint_spares(pen, strings.spare) }
   match @kitchen.stage {
     :tying => @paint_roll(pen)
     :simmering => {

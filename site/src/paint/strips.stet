@@ -84,6 +84,19 @@ fn paint_strip(pen: Pen, points: [Point], color: Color) {
   stroke(pen, color.css(), strip_width - 0.5)
 }
 
+// The spare strings lie coiled in a column past the roll's right end, where nothing covers them.
+pub fn paint_spares(pen: Pen, count: Int) {
+  for spare in 0..count {
+    center = Point { x: 319.0, y: 62.0 - 16.0 * F64(spare) }
+    coil = curve(40, t => {
+      angle = F64(spare) * 2.4 + t * 3.6 * pi
+      center + Point { x: angle.cos(), y: angle.sin() } * (2.6 + 4.0 * t)
+    })
+
+    paint_strip(pen, coil, straw)
+  }
+}
+
 // A snapped tie's two halves whip outward, and one that has slid off drops away from the end.
 pub fn paint_loss(pen: Pen, loss: Loss) {
   age = F64(loss.age) / F64(loss_ticks)
