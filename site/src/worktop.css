@@ -39,7 +39,7 @@
 
 .marker {
   position: absolute;
-  inset-block: 26% 19%;
+  inset-block: 31% 28%;
   border-left: 2px dashed rgb(255 255 255 / 0.75);
   margin-left: -1px;
   opacity: 0;
@@ -50,7 +50,7 @@
 
 .marker span {
   position: absolute;
-  top: 100%;
+  bottom: 100%;
   padding: 0 0.5em;
   border-radius: 1em;
   background: rgb(24 10 4 / 0.72);
@@ -60,7 +60,7 @@
 
 .hint {
   position: absolute;
-  top: 78%;
+  top: 76%;
   left: 50%;
   margin: 0;
   padding: 0.35em 0.9em;
@@ -82,13 +82,13 @@
   border: 2px solid #fff;
   border-radius: 50%;
   background: rgb(255 255 255 / 0.4);
-  translate: 0 -19.7cqw;
+  translate: 0 -18.5cqw;
   animation: pull 2.2s ease-in-out infinite;
 }
 
 @keyframes pull {
   0% { scale: 1.5 }
-  20% { scale: 1; translate: 0 -19.7cqw }
+  20% { scale: 1; translate: 0 -18.5cqw }
   75% { opacity: 1; translate: 0 -2cqw }
   100% { opacity: 0; translate: 0 -2cqw }
 }

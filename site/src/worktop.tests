@@ -196,3 +196,13 @@ test "an order's spare strings lie on the table, and free play has none" {
   pull(tab, 150.0, -90.0)
   expect drawn_spares(tab) == 8
 }
+
+test "the gaps' marks keep clear of the marker's place and of the hint, which fits the table" {
+  set_time_limit(120s)
+  tab = open_kitchen()
+  tab.resize(each(360, 1280), 800)
+  (table, mark) = (tab.bounding_box(roll), tab.bounding_box(css(".gaps li:nth-child(2) b")))
+  (place, hint) = (tab.bounding_box(css(".marker span")), tab.bounding_box(css(".hint")))
+  expect place.y + place.height < mark.y and mark.y + mark.height < hint.y
+  expect hint.y + hint.height <= table.y + table.height
+}
