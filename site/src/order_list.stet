@@ -24,6 +24,23 @@ table difference(order: Order) -> Str {
 
 var is_open = false
 
+data Click { x: F64, y: F64, time_stamp: F64 }
+
+var last_choice: Click? = none
+
+fn choose(order: Order, event: PointerEvent) {
+  session.start_order(order)
+  @is_open = false
+  @last_choice = Click { x: event.client_x, y: event.client_y, time_stamp: event.time_stamp }
+}
+
+// The list lies over the roll, which would take the rest of a double click as a press.
+pub fn is_rest_of_choice(event: PointerEvent) -> Bool {
+  click = @last_choice else return false
+  pixels_away = (event.client_x - click.x).hypot(event.client_y - click.y)
+  event.time_stamp - click.time_stamp < 500.0 and pixels_away < 12.0
+}
+
 pub view OrdersButton(...button) {
   <button ... on.click={@is_open = true}><Icon name={icons.scroll_text}/>"Orders"</button>
 }
@@ -45,13 +62,7 @@ view OrderRow(order: Order) {
   live best = marks.best.get(order)
 
   <li>
-    <button
-      disabled={@is_locked}
-      on.click={
-        session.start_order(order)
-        @is_open = false
-      }
-    >
+    <button disabled={@is_locked} on.click={choose(order, event)}>
       if @is_locked { <Icon name={icons.lock}/> }
       {title(order)}
     </button>

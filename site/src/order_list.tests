@@ -1,4 +1,4 @@
-import test_tabs { BrowserTab, css, wait }
+import test_tabs { BrowserTab, css, open_blank_tab, wait }
 import ./helpers {
   choose_order, expect_pins_at_rest, half_color, hear_verdict, is_soggy, open_kitchen,
   open_on_phone, open_orders, pull, roll_smooth, simmer, slice, strings, tensions, tie_by_keyboard,
@@ -200,4 +200,45 @@ test "only a press that would add a tie is told that there's no string, and it's
   expect tab.is_visible("No string left.") and tensions(tab).size == 5
   for _ in 0..3 { tab.click("Undo") }
   expect tab.is_disabled("Undo")
+}
+
+test "an order can be chosen by keyboard, and the focus comes back to the page" {
+  set_time_limit(240s)
+  tab = open_on_phone()
+  choose_order(tab, "Tied in a hurry")
+  _ = hear_verdict(tab)
+  opener = each(".toolbar", ".panel")
+  tab.press_in(css("{opener} button", text: "Orders"), "enter")
+  expect tab.is_focused("Last year's string")
+  tab.press("tab")
+  tab.press("enter")
+  expect tab.texts(css(".order b")) == ["A split leaf"]
+  expect tab.count(css("{opener}:focus-within")) == 1
+}
+
+test "an order can be chosen by touch, and the list fits a phone either way up" {
+  set_time_limit(120s)
+  tab = open_blank_tab()
+  tab.add_touch_screen()
+  (width, height) = each((320, 640), (844, 390))
+  tab.resize(width, height)
+  tab.visit("/")
+  tab.tap("Orders")
+  list = tab.bounding_box(css("dialog"))
+  expect list.x >= 0.0 and list.x + list.width <= F64(width) and list.height <= F64(height)
+  expect not tab.overflows_horizontally(css("dialog"))
+  tab.tap("Tied in a hurry")
+  expect strings(tab) == "Strings: 0 spare, 5 tied, 0 lost"
+}
+
+// The roll is under that order's button, and gets the second half of the click.
+test "a double click on an order spends none of its string, but a later press there does" {
+  tab = open_kitchen()
+  tab.resize(1280, 720)
+  open_orders(tab)
+  tab.double_click("A brittle leaf")
+  wait(600ms)
+  expect strings(tab) == "Strings: 6 spare, 0 tied, 0 lost"
+  tab.pointer_down()
+  expect strings(tab) == "Strings: 5 spare, 1 tied, 0 lost"
 }

@@ -1,6 +1,7 @@
 // The canvas, and the pointer on it.
 import browser
 import ./keyboard
+import ./order_list
 import ./paint/picture { Picture }
 import ./paint/tabletop
 import ./rules/outline { mm, to_mm }
@@ -23,7 +24,7 @@ pub view Worktop() {
       on.keydown={keyboard.press_on_roll(event)}
       on.blur={session.stop()}
       on.mount={await keep_painted(element)}
-      on.pointerdown={if event.button == 0 { session.press_pointer(event.id, point_of(event)) }}
+      on.pointerdown={press(event)}
       on.pointermove={session.move_pointer(event.id, point_of(event))}
       on.pointerup={session.lift_pointer(event.id)}
       on.pointercancel={session.cancel_pointer(event.id)}
@@ -70,6 +71,11 @@ view Marker() {
       }
     </span>
   </div>
+}
+
+fn press(event: PointerEvent) {
+  if event.button != 0 or order_list.is_rest_of_choice(event) { return }
+  session.press_pointer(event.id, point_of(event))
 }
 
 fn point_of(event: PointerEvent) -> Point {
