@@ -436,6 +436,8 @@ fn Kitchen.follow_hand(edit self) -> Handling {
 pub fn Kitchen.place_of_hand(self) -> Int { from_mm(@hand.x).clamp(0, roll_length) }
 
 fn Kitchen.roll_toward(edit self, y: F64) -> Handling {
+  proved require y == 0.0 or @gesture is some(:rolling(_))
+
   gap = y.clamp(-farthest_roll, farthest_roll) - @rolled_by
   from = @rolled_by
   if gap.abs() >= 0.05 { @rolled_by += gap * 0.07 }
