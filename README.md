@@ -48,6 +48,8 @@ becomes the tool.
 
 ## The rules
 
+These hold in free play and in every order, and so do their proofs.
+
 **The portions of rice and bean stay the same in number.** It's proved that the roll always holds
 900,000 portions of rice and 300,000 of bean, and that no part of it holds fewer than none.
 Simmering makes the portions larger, and adds none.
@@ -70,17 +72,30 @@ How far a tie slips in a tick is only tested.
 slipping, pulling, adding and removing all keep their order.
 
 **No tie goes missing.** It's proved that a tie is lost when it passes 100 newtons (75 with last
-year's string) or slides off an end, and that the tick then reports it and says which. The only other way off is to be in hand with at
-least 4 mm of slack, and only a press adds a tie. One that's added at a given place, as the keys do, is
-exactly there. That a press does add one, and that the page announces a loss, is only tested.
+year's string) or slides off an end, and that the tick then reports it and says which. The only other
+way off is to be in hand with at least 4 mm of slack, and only a press adds a tie. One that's added at a
+given place, as the keys do, is exactly there. That a press does add one, and that the page announces a
+loss, is only tested.
 
 **In an order, the spare, tied and lost strings add up to the number given, and none is negative.** A
 new tie takes a spare string, one that's taken off goes back, and one that snaps or slides off is lost.
-With none spare, a press adds no tie, and the page says "No string left."
+With none spare, a press adds no tie, and the page says "No string left." That's no step of Undo.
+
+It's proved that the three counts add up and that none is negative, that "tied" is the number of ties
+on the roll, and that "lost" goes up by just the ties that a tick loses. It's also proved that a roll
+keeps its order, and that a brittle leaf is never rolled. That the card and the table show those
+counts, and where the hurried roll's ties come, is only tested.
 
 **An order's best never goes down, and rises only by slicing a cake of that order.** The best marks are
-kept in the browser. If what was kept can't be read, there are no marks, and if nothing can be kept,
-they last until the page closes.
+kept in the browser, and its tabs share them. If what was kept can't be read, the page starts with no
+marks. If nothing can be kept, it says so, and they last until it closes.
+
+It's proved that recording a cake changes only its own order's best, only if it's sliced, and to the
+better of that best and its marks. The one other change is to take in what's kept, which is proved to
+leave the better of the two. It's also proved that For the altar counts as locked just while one of the
+other four is short of 4 of 4, and that no other order ever does. That the page records each cake as
+it's sliced, saves the marks and obeys the lock is only tested. It trusts any kept marks that it can
+read, even if they were written by hand.
 
 **The length of a drag decides its loop, and not its speed.** The player lets go by lifting the
 pointer, pressing Enter or moving the marker. The loop then carries on at its usual speed to where the
@@ -107,12 +122,13 @@ comes off. Ties in one groove share a load: one within 10 mm loses tension, and 
 can go either way. A slack tie feels nothing until the roll reaches it. This is only tested, on
 randomly drawn rolls.
 
-**Water gets in where the roll goes more than 60 mm without a firm tie,** or 40 with a split leaf. It's proved that the gaps
-are measured, in whole millimeters, between the ends and the places where the ties ended up, and that
-a tie counts just if it came through the pot and had 25 newtons going in. It's also proved that
-the kitchen remembers the roll as it went in. That the verdict is given that roll and the cooked one
-is only tested, and so are the other three marks. The roll doesn't settle before the pot, so a tie is
-firm by what its pin shows when Simmer it is pressed.
+**Water gets in where the roll goes more than 60 mm without a firm tie,** or 40 with a split leaf. It's
+proved that the gaps are measured, in whole millimeters, between the ends and the places where the ties
+ended up, and that a tie counts just if it came through the pot and had 25 newtons going in. It's also
+proved that the kitchen remembers the roll as it went in. That the verdict is given that roll and the
+cooked one is only tested, and so are the other three marks, and the gaps that are marked below the
+roll. The roll doesn't settle before the pot, so a tie is firm by what its pin shows when Simmer it is
+pressed.
 
 **The checklist is advice, and promises no marks.** A roll that meets all three checks can still lose
 some.
@@ -120,18 +136,19 @@ some.
 **A roll is smooth if no lump or dent stands more than half a millimeter from a perfect roll's
 radius,** whatever the ties do to its outline. Bà goes by the roll as it went in. If a smooth roll is
 uneven or pinched, its ties get the blame. It's proved that smoothness is judged by this rule, and that
-neither the third check's title nor Bà's remark has the word "roll" when the roll is smooth. The rest
-of their words, and that the page shows them, are only tested.
+neither the third check's title nor Bà's remark has the word "roll" when the roll is smooth or its leaf
+is brittle. The rest of their words, and that the page shows them, are only tested.
 
 ### Where the proofs stop
 
 The rules about ties are proved of `Kitchen`'s methods, which are what the page calls, and the
 compiler checks that nothing else on the page adds, pulls or removes a tie, apart from `Pull.ending`,
-which tries a loop on a copy of the roll. But Undo, Retie and New roll replace the whole roll, so a
-tie may then be back where it was earlier. The compiler checks that only they and the first screen
-call `Kitchen.new`. It wouldn't stop later code from putting back a copy of a kitchen, or a plain
-function in kitchen.stet from replacing its roll. That Undo and Retie bring back the right roll, and
-that the page keeps the result of each tick, is only tested.
+which tries a loop on a copy of the roll. But Undo, Retie, New roll and choosing an order replace the
+whole roll, so a tie may then be back where it was earlier. The compiler checks that only they and the
+first screen call `Kitchen.new`. It wouldn't stop later code from putting back a copy of a kitchen, a
+plain function in kitchen.stet from replacing its roll, or one in marks.stet from replacing the best
+marks. That Undo and Retie bring back the right roll, and that the page keeps the result of each tick,
+is only tested.
 
 The proofs are about calls that return. It isn't proved that a tick never panics, and sums and
 indexes that the compiler can't prove safe are checked as the page runs.
@@ -148,14 +165,17 @@ All of it is in site/src.
 | Where | What |
 |-|-|
 | rules/filling, ties, parcel | The proved rules, in whole numbers. The roll is 100 sections of 3 mm |
+| rules/orders | What each order changes |
 | rules/laws | The words that the claims about ties use, with their own copy of each number |
 | rules/outline, packing, flow | The roll's shape, and the pressures that propose where the portions go |
 | rules/verdict | The four marks |
 | kitchen, knife, scene | Gestures and stages, which know nothing of the page |
-| session, keyboard, sounds | The page's state and input |
-| app, worktop, gauges, toolbar, panel, judgment | The views |
+| bests | The best marks, and what they unlock. Their saved layout is recorded in saved/ |
+| session, marks, keyboard, sounds | The page's state, storage and input |
+| app, worktop, gauges, toolbar, panel, judgment, order_list | The views |
 | paint/ | The canvas |
 
-The page uses Stet's look, icons, toasts, dialog, shortcuts and undo. It leaves out extra/gestures,
-which is for panning and zooming. That holds back a press until it knows that it isn't a tap, and
-here a squeeze has to begin as the finger lands.
+The page uses Stet's look, icons, toasts, dialog, shortcuts, storage and undo. It leaves out
+extra/gestures, which is for panning and zooming. That holds back a press until it knows that it isn't a
+tap, and here a squeeze has to begin as the finger lands. It also leaves out extra/data_table, since the
+orders are a list of five buttons, with nothing to sort, filter or compare by column.
