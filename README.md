@@ -10,6 +10,11 @@ It's written in Stet, whose pages are experimental. It has been tried only in Ch
     stet prove --thorough              # proves the rules
     stet test --thorough --scripts     # needs Node 22.15 or later, and Chromium
 
+## Open question
+
+Should a tie that's being moved get past another? The ticket for Move doesn't say, and SPEC.md says that
+two ties never trade places. So it stops against its neighbor, 5 mm away, and doesn't push it along.
+
 ## How to play
 
 - **Tie.** Press on the roll and drag down. The pin above a tie shows its tension, which is snug from
@@ -17,6 +22,8 @@ It's written in Stet, whose pages are experimental. It has been tried only in Ch
   would let water in is marked below the roll, with its length.
 - **Squeeze** by pressing and holding, and **Roll** by dragging up and down. A squeeze leaves a dent,
   and rolling evens out dents and lumps. **Peek inside** shows the grains moving.
+- **Move** a tie by dragging it along the roll. It keeps its loop, so it tightens on a fat place, and
+  can snap there.
 - **Simmer it.** The filling swells by 21%, which adds 30 to 40 newtons to each tie, and more in a
   crowd.
 - **Slice it** by dragging the knife. There's a mark each for keeping the water out, losing no tie in
@@ -26,7 +33,7 @@ It can also be played by keyboard, and the Keys button lists the keys. A key doe
 button is disabled.
 
 A reload loses the roll. Undo goes back 100 presses, including those that changed nothing, and a whole
-pull is one step. There's no Redo.
+pull or move is one step. There's no Redo.
 
 ### Orders
 
@@ -62,8 +69,8 @@ unless another tie touches it on that side. It's also proved that:
   outline follows from the portions in each section and how far they've swollen.
 - A slack tie holds a slope of 0.22 on the table, 0.15 in the pot and 0.09 while the roll is rolling.
   Each newton of tension adds 0.003.
-- No press, drag or release moves a tie. No loop changes but the one in hand, and none changes once
-  the roll is in the pot.
+- No press, drag or release moves a tie, except the one that the player moves with Move. No loop
+  changes but the one that's being pulled, and none changes once the roll is in the pot.
 - The roll leaves the pot as soon as it's cooked, and from then on nothing in it moves at all.
 
 How far a tie slips in a tick is only tested.
@@ -115,6 +122,19 @@ It's proved that a pull's ending is worked out from just the press and where the
 a pull that's left alone can end only with that loop, or with its tie lost. That the ending suits the
 length of the drag, that the loop does get there, and which controls let go and which stop, is only
 tested.
+
+**A tie that's being moved follows the hand sideways, at 40 mm a second.** With Move, a press within
+7 mm of a tie takes hold of it. A press elsewhere takes hold of nothing, and is no step of Undo. The tie
+goes as far as the hand has gone since the press, but stops at an end of the roll, or 5 mm from another
+tie. Dragging up or down does nothing. By keyboard, Down takes hold, Left and Right move the marker and
+the hand together, Enter lets go, and Up does nothing.
+
+Once it's let go, it carries on until it gets to where the hand left it, or meets an end or another tie.
+Whatever stops a pull where it is stops a move too. The tie doesn't slip until the move is over, and no
+other tie goes anywhere unless the slope beneath it beats its grip.
+
+**Moving a tie changes no loop, and costs no string unless the tie is lost.** However slack it gets, it
+doesn't come off in the hand.
 
 **A tightened tie loads the others, except those that are close to it.** On a roll at rest, a pull of
 10 newtons or more adds tension to each taut tie that's 35 mm or more away, as long as no tie slips or
