@@ -7,7 +7,7 @@ import ./laws {
 import ./orders { Order }
 import ./outline { Outline, middle_of, radius_around, to_mm }
 import ./packing { Packing }
-import ./ties { Surface, Tie, Ties }
+import ./ties { Push, Surface, Tie, Ties }
 
 pub const ticks_per_second = 240
 pub const simmer_hours = 8
@@ -92,7 +92,7 @@ pub spec fn bare_grip(handling: Handling) -> Int {
 }
 
 // Returns the ties that snapped or slid off.
-pub fn Parcel.tick(edit self, handling: Handling) -> List<Tie> {
+pub fn Parcel.tick(edit self, handling: Handling, push: Push? = none) -> List<Tie> {
   claim @filling.rice.sum() == 900_000 and @filling.bean.sum() == 300_000
 
   // Only the pot cooks it.
@@ -109,7 +109,7 @@ pub fn Parcel.tick(edit self, handling: Handling) -> List<Tie> {
 
   @work(handling)
   @shift_filling(handling)
-  @ties.tick(@outline(), surface_for(handling))
+  @ties.tick(@outline(), surface_for(handling), push: push)
 }
 
 // The lasting effects of a handling.

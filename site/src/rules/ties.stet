@@ -1,5 +1,5 @@
 // The ties, in their order along the roll. Only this file can change them, so its claims cover all
-// that can happen to one: it's added, pulled, slips or comes off.
+// that can happen to one: it's added, pulled, moved by hand, slips or comes off.
 import ./laws {
   are_the_same_ties, just_downhill_of, keep_their_order, keep_their_loops, obey_the_slope,
   only_lose_what_fails, slope_beats_grip, slope_beneath, snaps_or_slides_off, strings_given,
@@ -7,6 +7,7 @@ import ./laws {
 }
 import ./orders { Order }
 import ./outline { Outline, mm, roll_length }
+import ./parcel { ticks_per_second }
 
 // The least distance between the middles of two ties, which is when they touch.
 pub const tie_width = 5 * mm
@@ -30,6 +31,12 @@ pub const stiffness = 25
 
 // `loop_radius` is the size of the loop when nothing stretches it.
 pub data Tie { key id: Int, at: Int, loop_radius: Int }
+
+// A tie that's being moved by hand, and where the hand wants it, which may be off the roll.
+pub data Push { id: Int, to: Int }
+
+// It goes at 40 mm a second.
+const push_per_tick = (40 * mm).ceil_div(ticks_per_second)
 
 // A loose tie keeps its place on a slope up to `grip`, in thousandths.
 pub table Surface | grip: Int {
@@ -159,8 +166,8 @@ pub fn Ties.remove(edit self, id: Int) {
   @all.retain(tie => tie.id != id)
 }
 
-// Lets the ties slip for one tick, and returns those that snapped or slid off.
-pub fn Ties.tick(edit self, outline: Outline, surface: Surface) -> List<Tie> {
+// Lets the ties slip or be pushed for one tick, and returns those that snapped or slid off.
+pub fn Ties.tick(edit self, outline: Outline, surface: Surface, push: Push? = none) -> List<Tie> {
   claim are_the_same_ties(old @all, @all + result)
   claim keep_their_loops(old @all, @all + result)
   claim keep_their_order(old @all, @all + result)
@@ -168,7 +175,7 @@ pub fn Ties.tick(edit self, outline: Outline, surface: Surface) -> List<Tie> {
   claim only_lose_what_fails(@all, result, outline, @order)
   claim @lost_count == old @lost_count + result.size
 
-  @slip(outline, surface)
+  @slip(outline, surface, push: push)
 
   // Shedding deals each tie into just one of the two lists.
   proof permutation_partition(
@@ -192,8 +199,9 @@ fn Ties.shed(edit self, outline: Outline) -> List<Tie> {
   lost
 }
 
-// Lets each tie slip for one tick. It stops when it meets a neighbor, and never pushes that along.
-fn Ties.slip(edit self, outline: Outline, surface: Surface) {
+// Lets each tie slip for one tick, or follow the hand if it's the one that's pushed. Either way it
+// stops when it meets a neighbor, and never takes that along.
+fn Ties.slip(edit self, outline: Outline, surface: Surface, push: Push? = none) {
   // Each tie keeps its place in the list, which is in order, so no two can trade places.
   claim @all.size == old @all.size
   claim every i, tie in old @all { @all[i] == Tie { ..tie, at: @all[i].at } }
@@ -216,7 +224,11 @@ fn Ties.slip(edit self, outline: Outline, surface: Surface) {
   }
 
   for i in 0..@all.size {
-    var at = @all[i].at + slide(@all[i], outline, surface)
+    var at = @all[i].at + match push {
+      some(Push { id, to }) if id == @all[i].id => step_toward(@all[i], to)
+      else => slide(@all[i], outline, surface)
+    }
+
     if i > 0 { at = max(at, @all[i - 1].at + tie_width) }
     if i + 1 < @all.size { at = min(at, @all[i + 1].at - tie_width) }
     @all[i].at = at
@@ -228,4 +240,9 @@ fn slide(tie: Tie, outline: Outline, surface: Surface) -> Int {
   slope = outline.slope_at(tie.at)
   excess = slope.abs() - tie.grip(outline, surface)
   if excess <= 0 { 0 } else if slope > 0 { -excess } else { excess }
+}
+
+// How far the hand would take a tie in one tick if no other were in its way.
+fn step_toward(tie: Tie, to: Int) -> Int {
+  (to.clamp(0, roll_length) - tie.at).clamp(-push_per_tick, push_per_tick)
 }
