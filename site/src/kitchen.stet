@@ -8,7 +8,7 @@ import ./rules/orders { Order, can_roll }
 import ./rules/outline { from_mm, mm, roll_length, to_mm }
 import ./rules/packing { Packing }
 import ./rules/parcel { Handling, Parcel, bare_grip, ticks_per_second }
-import ./rules/ties { Tie }
+import ./rules/ties { Push, Tie }
 import ./rules/verdict { Verdict }
 import ./scene
 import ./scene { Point }
@@ -40,15 +40,19 @@ pub data Pull { tie: Tie, from_y: F64, parcel: Parcel }
 // What a pull comes to, once it's been let go.
 pub type Ending = tied(loop_radius: Int) | taken_off
 
-// A pull that's let go is `finishing` until its loop has caught up. Its tie is still in hand.
+// A pull that's let go is `finishing` until its loop has caught up, and a move is `carrying_on`
+// until its tie has. Either tie is still in hand. `offset` is how far the tie was to the right of
+// the hand at the press.
 pub type Gesture =
   | pulling(Pull)
   | finishing(id: Int, ending: Ending)
+  | moving(id: Int, offset: Int)
+  | carrying_on(Push)
   | squeezing
   | rolling(from_y: F64)
   | cutting
 
-pub type Tool = tie | squeeze | roll
+pub type Tool = tie | squeeze | roll | move
 
 pub data Loss { tie: Tie, has_snapped: Bool, age: Int = 0 }
 
@@ -193,12 +197,23 @@ pub fn Kitchen.held_tie(self) -> Tie? {
   match @gesture {
     some(:pulling(pull)) => @parcel.ties.get(pull.tie.id)
     some(:finishing(id, _)) => @parcel.ties.get(id)
+    else => @parcel.ties.get(try @push()?.id)
+  }
+}
+
+// The tie that the player is moving, if there is one, and where it's to go.
+pub fn Kitchen.push(self) -> Push? {
+  match @gesture {
+    some(:moving(id, offset)) => Push { id, to: from_mm(@hand.x) + offset }
+    some(:carrying_on(push)) => push
     else => none
   }
 }
 
 // Whether the player has hold of something, and hasn't let go yet.
-pub fn Kitchen.is_pressed(self) -> Bool { @gesture is not none | some(:finishing(_, _)) }
+pub fn Kitchen.is_pressed(self) -> Bool {
+  @gesture is not none | some(:finishing(_, _) | :carrying_on(_))
+}
 
 // Whether the tie is so loose that it would come off if its pull were stopped now.
 pub fn Kitchen.is_undone(self, tie: Tie) -> Bool {
@@ -256,6 +271,7 @@ fn Kitchen.take_hold(edit self, place: Int?, tool: Tool) -> Gesture? {
     :tie => @take_tie(at)
     :squeeze => some(:squeezing)
     :roll => if can_roll(@parcel.order()) { some(:rolling(@hand.y)) } else { none }
+    :move => @tie_near(at).map(tie => :moving(tie.id, tie.at - from_mm(@hand.x)))
   }
 }
 
@@ -275,7 +291,7 @@ pub fn Kitchen.move_hand(edit self, point: Point) {
   if @gesture == :cutting and edit @stage is :cooked(knife) { knife.draw_to(point.x) }
 }
 
-// Lets go. A pull carries on to where the hand left it, and any other gesture just ends.
+// Lets go. A pull or a move carries on to where the hand left it, and any other gesture just ends.
 pub fn Kitchen.release(edit self) {
   claim if old @gesture is some(:pulling(pull)) {
     ending = pull.ending(old @hand.y)
@@ -284,6 +300,7 @@ pub fn Kitchen.release(edit self) {
   }
 
   if @gesture is some(:pulling(pull)) { @gesture = :finishing(pull.tie.id, pull.ending(@hand.y)) }
+  if @push() is some(push) { @gesture = :carrying_on(push) }
   if @is_pressed() { @stop() } else { @end_finished_pull() }
 }
 
@@ -297,7 +314,7 @@ fn Kitchen.end_finished_pull(edit self) {
   if ending == :tied(tie.loop_radius) or @is_undone(tie) { @stop() }
 }
 
-// Ends the gesture where it is, even a pull whose loop hasn't caught up.
+// Ends the gesture where it is, even a pull or a move that hasn't caught up with the hand.
 pub fn Kitchen.stop(edit self) {
   if @held_tie() is some(tie) and @is_undone(tie) { @parcel.ties.remove(tie.id) }
   @gesture = none
@@ -366,12 +383,16 @@ pub fn Kitchen.tick(edit self) -> List<Loss> {
   claim if old @stage == :simmering { has_set(@stage) == @parcel.is_cooked() }
 
   @end_finished_pull()
+  held = @held_tie()
   lost = @tick_parcel().map(tie => Loss { tie, has_snapped: 0 <= tie.at <= roll_length })
   @tick_slicing()
   for edit loss in @losses { loss.age += 1 }
   @losses.retain(loss => loss.age < loss_ticks)
   @losses.extend(lost)
-  if @gesture is some(:pulling(_) | :finishing(_, _)) and @held_tie() is none { @gesture = none }
+  if held is not none and @held_tie() is none { @gesture = none }
+
+  // A move that was let go is over once its tie gets no farther.
+  if @gesture is some(:carrying_on(_)) and @held_tie() == held { @gesture = none }
   lost
 }
 
@@ -381,7 +402,7 @@ fn Kitchen.tick_parcel(edit self) -> List<Tie> {
 
   handling = @follow_hand()
   match @stage {
-    :tying => @parcel.tick(handling)
+    :tying => @parcel.tick(handling, push: @push())
     :simmering => {
       lost = @parcel.tick(:simmered)
       if @parcel.is_cooked() { @stage = :cooked(Knife()) }
@@ -429,7 +450,7 @@ fn Kitchen.follow_hand(edit self) -> Handling {
     some(:squeezing) => :squeezed(@place_of_hand())
     // A roll under a palm goes half as far as the palm does.
     some(:rolling(from_y)) => @roll_toward((@hand.y - from_y) / 2.0)
-    some(:cutting) | none => @roll_toward(0.0)
+    some(:moving(_, _) | :carrying_on(_) | :cutting) | none => @roll_toward(0.0)
   }
 }
 

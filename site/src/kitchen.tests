@@ -74,7 +74,7 @@ test "a tie that has gone slack doesn't come off at a tap" {
 test "a press off the roll does nothing" {
   var kitchen = bare_kitchen()
   (x, y) = each((150.0, 70.0), (150.0, -70.0), (-15.0, 0.0), (320.0, 0.0))
-  expect not kitchen.press(Point { x, y }, each(Tool.tie, Tool.squeeze, Tool.roll))
+  expect not kitchen.press(Point { x, y }, each(Tool.all))
   expect kitchen.parcel.ties.all.is_empty() and kitchen.gesture is none
 }
 
@@ -326,6 +326,87 @@ test "a roll that's strangled by a band of ties fills out again when they come o
   expect parcel.outline().radii[20..80].all(radius => 38 * mm < radius < 42 * mm)
 }
 
+fn Kitchen.places(self) -> List<Int> { @parcel.ties.all.map(tie => tie.at) }
+
+// Takes hold with Move, and puts the hand that far to the right. Both are in millimeters.
+fn Kitchen.drag_tie(edit self, from: Int, distance: Int) {
+  expect @press_at(from * mm, :move)
+  @move_hand(Point { x: F64(from + distance) })
+}
+
+fn kitchen_tied_at(places: [Int]) -> Kitchen {
+  var kitchen = bare_kitchen()
+  for at in places {
+    kitchen.swipe(at, 40, 0)
+    kitchen.run(1)
+  }
+
+  kitchen
+}
+
+test "Move takes hold within 7 mm of a tie, which then goes only as far sideways as the hand" {
+  var kitchen = kitchen_tied_at([150])
+  side = each(-1, 1)
+  expect not kitchen.press_at(150 * mm + side * 7001, :move)
+  expect kitchen.press_at(150 * mm + side * 7000, :move)
+  loops = kitchen.loops()
+  for (across, down) in [(0, 0), (0, 90), (0, -90), (20, 30), (-10, 0)] {
+    kitchen.move_hand(Point { x: F64(150 + side * 7 + across), y: F64(down) })
+    kitchen.run(1)
+    expect kitchen.places() == [(150 + across) * mm] and kitchen.loops() == loops
+  }
+}
+
+test "a move that's let go carries on just as if it were held, wherever the hand goes" {
+  var held = kitchen_tied_at([150])
+  held.drag_tie(150, each(-60, 60))
+  var let_go = copy held
+  let_go.release()
+  for _ in 0..2 * ticks_per_second {
+    let_go.move_hand(Point { x: 150.0 })
+    let_go.release()
+    expect let_go.tick() == held.tick()
+    expect let_go.parcel == held.parcel
+  }
+
+  expect let_go.gesture is none and held.is_pressed()
+}
+
+test "a move that meets another tie waits there while it's held, and is over once it's let go" {
+  var kitchen = kitchen_tied_at([100, 150])
+  kitchen.drag_tie(100, 100)
+  for _ in 0..2 * ticks_per_second { kitchen.checked_tick() }
+  [left, right] = kitchen.places() else panic("there should be two ties")
+  expect right - left == 5 * mm and left < 150 * mm and kitchen.is_pressed()
+  kitchen.release()
+  kitchen.checked_tick()
+  expect kitchen.gesture is none
+}
+
+test "a tie that's moved to a thin end doesn't slip or come off until its move is over" {
+  var kitchen = kitchen_tied_at([60])
+  kitchen.drag_tie(60, -55)
+  kitchen.run(3)
+  expect kitchen.places() == [5 * mm]
+  expect kitchen.loops()[0] > kitchen.parcel.outline().radius_at(5 * mm) + 4 * mm
+  if each(true, false) { kitchen.stop() } else { kitchen.release() }
+  expect kitchen.places() == [5 * mm]
+  var losses = List<Loss>()
+  for _ in 0..ticks_per_second { losses.extend(kitchen.tick()) }
+  expect losses.map(loss => loss.has_snapped) == [false]
+}
+
+test "a move that's stopped goes no farther, in the pot too" {
+  var kitchen = kitchen_tied_at([100])
+  kitchen.drag_tie(100, 100)
+  if each(true, false) { kitchen.release() }
+  kitchen.run(1)
+  places = kitchen.places()
+  if each(true, false) { kitchen.simmer() } else { kitchen.stop() }
+  kitchen.run(2)
+  expect kitchen.places() == places and places[0] / mm == 140
+}
+
 type Across = Int where -30 <= it <= 330
 type Down = Int where -120 <= it <= 120
 type Move = press(Across, Tool) | drag(Across, Down) | let_go | simmer | slice
@@ -346,7 +427,7 @@ fn shared_ids(parcel: Parcel, other: Parcel) -> List<Int> {
   shared.sorted_by(tie => tie.at).map(tie => tie.id)
 }
 
-// Takes one tick, and checks each tie against the grip that README.md gives it.
+// Takes one tick, and checks each tie against the grip or the speed that README.md gives it.
 fn Kitchen.checked_tick(edit self) {
   before = copy self
   lost = @tick().map(loss => loss.tie)
@@ -360,7 +441,9 @@ fn Kitchen.checked_tick(edit self) {
     was_at = before.parcel.ties.get(tie.id)?.at else panic("a tie came from nowhere")
     slope = outline.slope_at(was_at)
     grip = slack_grip + 3 * Tie { ..tie, at: was_at }.tension(outline) / newton
-    if tie.at != was_at {
+    if before.push()?.id == tie.id {
+      expect (tie.at - was_at).abs() <= 167 and 0 <= tie.at <= 300 * mm
+    } else if tie.at != was_at {
       expect slope.abs() > grip and (tie.at < was_at) == (slope > 0)
     }
   }
@@ -430,6 +513,26 @@ test "whatever the hand does, each of an order's strings is accounted for" (
     }
 
     expect kitchen.strings() == Strings { spare, tied: kitchen.parcel.ties.all.size, lost }
+  }
+}
+
+type Shove = Int where -150 <= it <= 150
+
+test "however a crowd of ties is moved, each keeps its loop, and only a loss costs string" (
+  moves: [(u8, Shove, Bool); 4],
+) {
+  set_time_limit(120s)
+  var kitchen = Kitchen(parcel_for(:hurried))
+  first = copy kitchen.parcel.ties
+  for (which, distance, lets_go) in moves {
+    places = kitchen.places()
+    if places.is_empty() { return }
+    kitchen.drag_tie(places[which % places.size] / mm, distance)
+    if lets_go { kitchen.release() }
+    for _ in 0..ticks_per_second { kitchen.checked_tick() }
+    ties = kitchen.parcel.ties.all
+    expect ties.all(tie => tie.loop_radius == first.get(tie.id)?.loop_radius)
+    expect kitchen.strings() == Strings { spare: 0, tied: ties.size, lost: 5 - ties.size }
   }
 }
 

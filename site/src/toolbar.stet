@@ -8,6 +8,7 @@ table advice(tool: Tool) -> Str {
   :tie     => "Drag down to loop a tie and pull it tight. Drag one up to ease it, or to take it off."
   :squeeze => "Press and hold to squeeze. The rice moves aside, and a dent stays behind."
   :roll    => "Drag up and down to roll out the lumps. A loose tie may wander."
+  :move    => "Drag a tie along the roll. It keeps its loop, so mind the fat places."
 }
 
 pub view Toolbar() {
@@ -16,6 +17,7 @@ pub view Toolbar() {
       <ToolButton tool={:tie}><Icon name={icons.lasso}/>"Tie"</ToolButton>
       <ToolButton tool={:squeeze}><Icon name={icons.fold_vertical}/>"Squeeze"</ToolButton>
       <ToolButton tool={:roll}><Icon name={icons.move_vertical}/>"Roll"</ToolButton>
+      <ToolButton tool={:move}><Icon name={icons.move_horizontal}/>"Move"</ToolButton>
     </div>
     <button
       class="ghost"
