@@ -77,6 +77,10 @@ view KeysHelp() {
       <h2>"Keys"</h2>
       <p>"Press Tab until the roll has the focus, and then:"</p>
       <shortcuts.Sheet commands={keyboard.roll_commands}/>
+      <p>
+        "With Move, Down takes hold of the tie at the marker. "
+        "Left and Right then move it 5 mm at a time, and Enter lets go."
+      </p>
       <p>"Anywhere on the page:"</p>
       <shortcuts.Sheet commands={keyboard.page_commands}/>
       <footer><button on.click={@is_open = false}>"Close"</button></footer>

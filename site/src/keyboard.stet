@@ -1,7 +1,7 @@
 // Keys. The arrows move a marker along the roll and drag from there, just as a pointer would.
 import widgets/shortcuts { Command, Listener }
 import ./kitchen { Tool }
-import ./rules/outline { mm, roll_length }
+import ./rules/outline { mm, roll_length, to_mm }
 import ./scene { Point }
 import ./session
 
@@ -23,6 +23,7 @@ pub const page_commands: List<Command<PageKey>> = [
   Command { id: :choose(:tie), label: "Tie", keys: "t" },
   Command { id: :choose(:squeeze), label: "Squeeze", keys: "s" },
   Command { id: :choose(:roll), label: "Roll", keys: "r" },
+  Command { id: :choose(:move), label: "Move", keys: "m" },
   Command { id: :peek, label: "Peek inside", keys: "p" },
   Command { id: :undo, label: "Undo", keys: "mod+z" },
 ]
@@ -46,15 +47,22 @@ pub fn press_on_roll(event: KeyEvent) {
     :left => move_marker(-marker_step)
     :right => move_marker(marker_step)
     :up if session.tool == :squeeze => session.release()
+    :up if session.tool == :move => {}
     :up => drag(-drag_step, event)
     :down => drag(drag_step, event)
     :let_go => session.release()
   }
 }
 
+// A hand that's moving a tie goes along with the marker, and any other lets go.
 fn move_marker(distance: Int) {
-  session.release()
-  @marker = (@marker + distance).clamp(0, roll_length)
+  from = @marker
+  @marker = (from + distance).clamp(0, roll_length)
+  if session.current.gesture is some(:moving(_, _)) {
+    session.move_hand(session.current.hand + Point { x: to_mm(@marker - from) })
+  } else {
+    session.release()
+  }
 }
 
 fn drag(distance: F64, event: KeyEvent) {

@@ -41,7 +41,8 @@ test "a squeeze by keyboard ends when the focus leaves the roll" {
 test "the help lists the keys" {
   tab = open_kitchen()
   tab.click("Keys")
-  expect tab.is_visible("Let go") and tab.count(css("dialog dl dt")) == 10
+  expect tab.is_visible("Let go") and tab.count(css("dialog dl dt")) == 11
+  expect tab.has_text(css("dialog"), "With Move, Down takes hold of the tie at the marker.")
   tab.press("escape")
   expect not tab.is_visible("Let go")
 }
