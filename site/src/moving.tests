@@ -1,8 +1,9 @@
 // The Move tool, as the player meets it. The figures are the owner's.
-import test_tabs { BrowserTab, css, wait }
+import test_tabs { BrowserTab, css, open_blank_tab, wait }
 import ./helpers {
-  choose_order, expect_pins_at_rest, hear_verdict, marked_gaps, move_marker, open_on_phone, roll,
-  roll_smooth, simmer, slice, strings, tensions, tie_by_keyboard, work_at,
+  color, is_skin, is_straw, open_kitchen, point, to_pixels, choose_order, expect_pins_at_rest,
+  hear_verdict, marked_gaps, move_marker, open_on_phone, roll, roll_smooth, simmer, slice, strings,
+  tensions, tie_by_keyboard, work_at,
 }
 
 with test_tabs
@@ -144,4 +145,187 @@ test "a tie that's sent past another stops against it" {
   [_, moved, other] = places(tab) else panic("there should be three ties")
   expect other - moved == 5 and not is_held(tab)
   expect other == 225
+}
+
+// The top of the roll is nearer the eye, so a tie is drawn a little farther from the middle there.
+fn on_top(at: Int) -> F64 { 150.0 + F64(at - 150) * 1.045 }
+
+// Presses on a tie, drags it along the roll at an even pace, and keeps hold.
+fn drag_tie(tab: BrowserTab, from: Int, to: Int, time: Duration = 100ms) {
+  point(tab, on_top(from), 0.0)
+  tab.pointer_down()
+  for step in 1..=5 {
+    point(tab, on_top(from) + F64((to - from) * step) / 5.0, 0.0)
+    wait(time / 5)
+  }
+}
+
+fn open_with_move() -> BrowserTab {
+  tab = open_kitchen()
+  tab.click("Move")
+  tab
+}
+
+test "Move is the fourth tool, and has its own advice" {
+  tab = open_with_move()
+  expect tab.texts(css(".segmented button")) == ["Tie", "Squeeze", "Roll", "Move"]
+  expect tab.is_visible("Drag a tie along the roll. It keeps its loop, so mind the fat places.")
+}
+
+test "a dragged tie carries on to where the hand left it, however quick the drag was" {
+  set_time_limit(120s)
+  tab = open_with_move()
+  time = each(100ms, 3s)
+  drag_tie(tab, 75, 120, time: time)
+  tab.pointer_up()
+  point(tab, 20.0, 0.0)
+  wait(500ms)
+  if time == 100ms { expect 90 <= places(tab)[0] <= 105 }
+  wait(1s)
+  expect_places(tab, [120, 225])
+  expect not is_held(tab)
+}
+
+test "choosing Squeeze stops a tie that's carrying on" {
+  set_time_limit(120s)
+  tab = open_with_move()
+  drag_tie(tab, 75, 120)
+  tab.pointer_up()
+  wait(500ms)
+  tab.click("Squeeze")
+  stopped = places(tab)
+  wait(1s)
+  expect places(tab) == stopped and 90 <= stopped[0] <= 105
+}
+
+test "dragging down does nothing with Move, and dragging sideways does nothing with Tie" {
+  set_time_limit(120s)
+  tab = open_with_move()
+  before = places(tab)
+  point(tab, on_top(80), 0.0)
+  tab.pointer_down()
+  point(tab, on_top(80), 40.0)
+  wait(1s)
+  expect is_held(tab)
+  tab.pointer_up()
+  expect_pins_at_rest(tab, [35, 34])
+  expect places(tab) == before
+
+  tab.click("Tie")
+  drag_tie(tab, 75, 120)
+  expect is_held(tab)
+  tab.pointer_up()
+  wait(2s)
+  expect places(tab) == before
+}
+
+test "a tie that's dragged past the end stays at the end, and slides off once it's let go" {
+  set_time_limit(120s)
+  tab = open_with_move()
+  drag_tie(tab, 225, 360)
+  wait(3s)
+  for _ in 0..2 {
+    wait(1s)
+    expect places(tab)[1] == 300 and not tab.is_visible("A tie slid off the end.")
+  }
+
+  tab.pointer_up()
+  wait(500ms)
+  expect tab.is_visible("A tie slid off the end.")
+  expect_places(tab, [75])
+}
+
+test "a thumb goes along with a moved tie, in place of a pulled end" {
+  set_time_limit(120s)
+  tab = open_with_move()
+  drag_tie(tab, 75, 150)
+  point(tab, on_top(75) + 75.0, -60.0)
+  wait(2s)
+  expect is_skin(color(tab, 153.0, 35.0)) and not is_straw(color(tab, on_top(75) + 75.0, -60.0))
+  tab.pointer_up()
+  wait(300ms)
+  expect not is_skin(color(tab, 153.0, 35.0)) and is_straw(color(tab, 150.6, -20.0))
+}
+
+test "a finger moves a tie on a phone, and a second finger doesn't disturb it" {
+  set_time_limit(120s)
+  tab = open_blank_tab()
+  tab.add_touch_screen()
+  tab.resize(320, 640)
+  tab.visit("/")
+  tab.set_frame_rate(10)
+  tab.tap("Move")
+  (x, y) = to_pixels(tab, on_top(75), 0.0)
+  tab.finger_down(roll, x, y)
+  tab.finger_down(roll, to_pixels(tab, on_top(225), 0.0).0, y, finger: 2)
+  tab.finger_up(finger: 2)
+  tab.finger_move(roll, to_pixels(tab, on_top(75) + 45.0, 0.0).0, y)
+  tab.finger_up()
+  wait(2s)
+  expect_places(tab, [120, 225])
+}
+
+type Interruption = tool | simmer | order | new_roll | focus_moved | window_left | canceled
+
+// Each of these ends with the same roll on the table. A plain click would move the focus, which
+// stops a move by itself.
+fn interrupt(tab: BrowserTab, interruption: Interruption) {
+  match interruption {
+    :tool => tab.press("m")
+    :simmer => for label in ["Simmer it", "Take it out and retie"] {
+      tab.fire_event(label, "click")
+    }
+    :order => {
+      choose_order(tab, "A split leaf")
+      tab.click("Undo")
+    }
+    :new_roll => {
+      tab.fire_event("New roll", "click")
+      tab.press("ctrl+z")
+    }
+    :focus_moved => tab.press("tab")
+    :window_left => {
+      tab.hide()
+      tab.show()
+    }
+    :canceled => tab.cancel_touch()
+  }
+}
+
+fn expect_stopped_short(tab: BrowserTab) {
+  stopped = places(tab)
+  expect not is_held(tab) and 80 < stopped[0] < 110
+  wait(500ms)
+  expect places(tab) == stopped
+}
+
+test "what stops a pull stops a move where it is, whether it's held or carrying on" {
+  set_time_limit(240s)
+  tab = open_on_phone()
+  tab.click("Move")
+  tab.focus(roll)
+  (x, y) = to_pixels(tab, on_top(75), 0.0)
+  tab.finger_down(roll, x, y)
+  tab.finger_move(roll, to_pixels(tab, 180.0, 0.0).0, y)
+  if each(true, false) { tab.press("enter") }
+  wait(300ms)
+  expect is_held(tab)
+  interrupt(tab, each(Interruption.all))
+  expect_stopped_short(tab)
+}
+
+test "a new press stops a tie that's carrying on, and Undo then takes back the whole move" {
+  set_time_limit(120s)
+  tab = open_with_move()
+  before = places(tab)
+  drag_tie(tab, 75, 180, time: 300ms)
+  tab.pointer_up()
+  if each(true, false) {
+    tab.pointer_down()
+    expect_stopped_short(tab)
+  }
+
+  tab.press("ctrl+z")
+  wait(500ms)
+  expect places(tab) == before and tab.is_disabled("Undo")
 }

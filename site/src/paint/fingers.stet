@@ -1,6 +1,7 @@
 // The player's fingers, which fade out toward the hand so that they hide little.
 import browser
 import math { pi }
+import ../scene
 import ../scene { Point }
 import ./brush { Pen, fill_oval, rgb }
 
@@ -10,6 +11,11 @@ const skin = rgb(226.0, 168.0, 124.0)
 pub fn paint_pinch(pen: Pen, x: F64, radius: F64) {
   paint_finger(pen, Point { x, y: radius - 7.0 }, -0.2, 23.0)
   paint_finger(pen, Point { x, y: 7.0 - radius }, pi + 0.2, 20.0)
+}
+
+// A thumb on the near side of the tie at `x`, just below its knot.
+pub fn paint_thumb(pen: Pen, x: F64, radius: F64) {
+  paint_finger(pen, scene.on_ring(x, radius, 0.45), -0.2, 18.0)
 }
 
 // Four fingers laid on top of the roll.
