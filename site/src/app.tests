@@ -113,6 +113,14 @@ test "no window is too small to have every control" {
   }
 }
 
+test "the toolbar keeps to one row in a laptop's window" {
+  tab = open_kitchen()
+  for height in [625, 650, 680, 690] {
+    tab.resize(1366, height)
+    expect tab.bounding_box(css(".toolbar")).height < 50.0
+  }
+}
+
 test "the sound can be turned off, and a tie still snaps" {
   tab = open_kitchen()
   expect tab.attribute("Sound", "aria-pressed") == "true"

@@ -6,8 +6,13 @@
 
 .advice { min-height: 1.5em; margin: 0.5rem 0 0; color: #d9c6aa }
 
+/* This keeps the buttons on one row under the smaller table of a laptop's window. */
+@container (max-width: 47rem) {
+  .toolbar { column-gap: 0 }
+  .toolbar button { padding-inline: 0.5rem }
+}
+
 @container (max-width: 33rem) {
   .segmented { width: 100% }
-  .toolbar { column-gap: 0 }
   .toolbar button { flex: 1; padding-inline: 0.35rem }
 }
