@@ -1,8 +1,8 @@
 // Turns what the player's hand does into what happens to the parcel. It knows nothing of the page.
 import ./knife { Knife }
 import ./rules/laws {
-  are_the_same_ties, is_off_the_roll, keep_their_order, obey_the_slope, only_lose_what_fails,
-  radius_beneath, tension_in,
+  are_the_same_ties, follow_the_hand, keep_their_loops, is_off_the_roll, keep_their_order,
+  obey_the_slope, only_lose_what_fails, radius_beneath, tension_in,
 }
 import ./rules/orders { Order, can_roll }
 import ./rules/outline { from_mm, mm, roll_length, to_mm }
@@ -107,6 +107,26 @@ pub type Kitchen {
     if old @gesture is some(:finishing(id, ending)) { is_bound_for(self, id, ending) }
   }
 
+  // Only a press can begin a move, or change how the tie lies from the hand.
+  claim every pub method except [press, press_at] {
+    if @gesture is some(:moving(_, _)) { identical(@gesture, old @gesture) }
+  }
+
+  // A move that's carrying on is bound for where the hand was when it let go.
+  claim every pub method {
+    if @gesture is some(:carrying_on(push)) { old @push() == push }
+  }
+
+  // Only these can end a move.
+  claim every pub method except [press, press_at, simmer, stop, tick] {
+    @push()?.id == old @push()?.id
+  }
+
+  // Moving a tie changes no loop, and takes no tie off, however slack it is.
+  claim every pub method except [press, press_at, tick] {
+    if old @push() is not none { identical(@parcel, old @parcel) }
+  }
+
   // A cooked roll stays cooked, and nothing in it moves again.
   claim every pub method {
     if has_set(old @stage) { has_set(@stage) and identical(@parcel, old @parcel) }
@@ -123,7 +143,7 @@ pub type Kitchen {
 
 spec fn has_set(stage: Stage) -> Bool { stage is :cooked(_) | :sliced(_) }
 
-spec fn is_in_hand(kitchen: Kitchen, id: Int) -> Bool {
+spec fn is_being_pulled(kitchen: Kitchen, id: Int) -> Bool {
   match kitchen.gesture {
     some(:pulling(pull)) => pull.tie.id == id
     some(:finishing(held, _)) => held == id
@@ -132,7 +152,7 @@ spec fn is_in_hand(kitchen: Kitchen, id: Int) -> Bool {
 }
 
 spec fn is_eased_off(kitchen: Kitchen, tie: Tie) -> Bool {
-  is_in_hand(kitchen, tie.id)
+  is_being_pulled(kitchen, tie.id)
     and tie.loop_radius >= radius_beneath(kitchen.parcel.outline(), tie.at) + 4000
 }
 
@@ -203,6 +223,12 @@ pub fn Kitchen.held_tie(self) -> Tie? {
 
 // The tie that the player is moving, if there is one, and where it's to go.
 pub fn Kitchen.push(self) -> Push? {
+  claim (result is not none) == (@gesture is some(:moving(_, _) | :carrying_on(_)))
+  claim if @gesture is some(:carrying_on(push)) { result == push }
+  claim if @gesture is some(:moving(id, offset)) {
+    result is some(push) and push.id == id and push.to == from_mm(@hand.x) + offset
+  }
+
   match @gesture {
     some(:moving(id, offset)) => Push { id, to: from_mm(@hand.x) + offset }
     some(:carrying_on(push)) => push
@@ -231,15 +257,25 @@ spec fn is_fair_press(before: Kitchen, after: Kitchen, tool: Tool) -> Bool {
   every tie in after.parcel.ties.all {
     before.parcel.ties.all.has(tie)
       or (tool == :tie
-        and is_in_hand(after, tie.id)
+        and is_being_pulled(after, tie.id)
         and tension_in(tie, after.parcel.outline()) == 0
         and every was in before.parcel.ties.all { was.id != tie.id })
+  }
+}
+
+// Only Move begins a move, and it begins nothing else. The tie is then wanted just where it is.
+spec fn is_fair_hold(after: Kitchen, tool: Tool) -> Bool {
+  match after.push() {
+    some(push) => tool == :move
+      and any tie in after.parcel.ties.all { tie.id == push.id and tie.at == push.to }
+    none => tool != :move or after.gesture is none | some(:cutting)
   }
 }
 
 // Presses at a place along the roll. Returns whether that took hold of anything.
 pub fn Kitchen.press_at(edit self, at: Int, tool: Tool) -> Bool {
   claim is_fair_press(old self, self, tool)
+  claim is_fair_hold(self, tool)
   claim every tie in @parcel.ties.all { (old @parcel.ties.all).has(tie) or tie.at == at }
 
   @put_hand_down(Point { x: to_mm(at) }, at, tool)
@@ -248,6 +284,7 @@ pub fn Kitchen.press_at(edit self, at: Int, tool: Tool) -> Bool {
 // Presses on a point of the picture. Returns whether that took hold of anything.
 pub fn Kitchen.press(edit self, point: Point, tool: Tool) -> Bool {
   claim is_fair_press(old self, self, tool)
+  claim is_fair_hold(self, tool)
 
   @put_hand_down(point, @place_under(point), tool)
 }
@@ -298,6 +335,8 @@ pub fn Kitchen.release(edit self) {
     is_bound_for(self, pull.tie.id, ending)
       and (ending == :taken_off or identical(@parcel, old @parcel))
   }
+
+  claim if old @push() is some(push) { identical(@gesture, some(:carrying_on(push))) }
 
   if @gesture is some(:pulling(pull)) { @gesture = :finishing(pull.tie.id, pull.ending(@hand.y)) }
   if @push() is some(push) { @gesture = :carrying_on(push) }
@@ -362,12 +401,19 @@ spec fn is_fair_tick(before: Kitchen, ties_before: [Tie], after: Kitchen, lost: 
   outline = after.parcel.outline()
   are_the_same_ties(ties_before, ties_after)
     and keep_their_order(ties_before, ties_after)
-    and obey_the_slope(ties_before, ties_after, outline, bare_grip_between(before, after))
+    and obey_the_slope(
+      ties_before,
+      ties_after,
+      outline,
+      bare_grip_between(before, after),
+      before.push(),
+    )
+    and follow_the_hand(ties_before, ties_after, before.push())
     and only_lose_what_fails(after.parcel.ties.all, lost, outline, before.parcel.order())
     and every was in ties_before {
       every now in ties_after {
         if now.id == was.id {
-          now.loop_radius == was.loop_radius or is_in_hand(before, was.id)
+          now.loop_radius == was.loop_radius or is_being_pulled(before, was.id)
         }
       }
     }
@@ -378,6 +424,19 @@ pub fn Kitchen.tick(edit self) -> List<Loss> {
   claim is_fair_tick(old self, ties_left_on(old self), self, result.map(loss => loss.tie))
   claim every loss in result { loss.has_snapped == not is_off_the_roll(loss.tie) }
   claim @parcel.ties.lost_count == old @parcel.ties.lost_count + result.size
+
+  // While a tie is moved, every string is still on the roll with the same loop, or reported lost.
+  claim if old @push() is not none {
+    ties_after = @parcel.ties.all + result.map(loss => loss.tie)
+    are_the_same_ties(old @parcel.ties.all, ties_after)
+      and keep_their_loops(old @parcel.ties.all, ties_after)
+  }
+
+  // A move ends by itself just when its tie is lost, or was let go and gets no farther.
+  claim if old @push() is some(push) and old @parcel.ties.get(push.id) is some(was) {
+    now = @parcel.ties.get(push.id)
+    (@push() is none) == (now is none or (old @gesture is some(:carrying_on(_)) and now == was))
+  }
 
   // The roll comes out of the pot in the tick that cooks it through.
   claim if old @stage == :simmering { has_set(@stage) == @parcel.is_cooked() }
@@ -425,6 +484,7 @@ fn Kitchen.tick_slicing(edit self) {
 
 fn Kitchen.follow_hand(edit self) -> Handling {
   claim identical(@stage, old @stage)
+  claim @push() == old @push()
   claim identical(@parcel, Parcel { ..old @parcel, ties: @parcel.ties })
   claim @stage == :tying or identical(@parcel, old @parcel)
   claim if @stage == :tying { bare_grip(result) == bare_grip_between(old self, self) }
@@ -432,7 +492,7 @@ fn Kitchen.follow_hand(edit self) -> Handling {
   claim every i, tie in old @parcel.ties.all {
     now = @parcel.ties.all[i]
     now == tie
-      or (is_in_hand(old self, tie.id) and now == Tie { ..tie, loop_radius: now.loop_radius })
+      or (is_being_pulled(old self, tie.id) and now == Tie { ..tie, loop_radius: now.loop_radius })
   }
 
   match copy @gesture {

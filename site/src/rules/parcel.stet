@@ -2,7 +2,8 @@
 import ./filling { Filling }
 import ./flow
 import ./laws {
-  are_the_same_ties, keep_their_loops, keep_their_order, obey_the_slope, only_lose_what_fails,
+  are_the_same_ties, follow_the_hand, keep_their_loops, keep_their_order, obey_the_slope,
+  only_lose_what_fails,
 }
 import ./orders { Order }
 import ./outline { Outline, middle_of, radius_around, to_mm }
@@ -102,7 +103,8 @@ pub fn Parcel.tick(edit self, handling: Handling, push: Push? = none) -> List<Ti
   claim are_the_same_ties(old @ties.all, @ties.all + result)
   claim keep_their_loops(old @ties.all, @ties.all + result)
   claim keep_their_order(old @ties.all, @ties.all + result)
-  claim obey_the_slope(old @ties.all, @ties.all + result, @outline(), bare_grip(handling))
+  claim obey_the_slope(old @ties.all, @ties.all + result, @outline(), bare_grip(handling), push)
+  claim follow_the_hand(old @ties.all, @ties.all + result, push)
   claim only_lose_what_fails(@ties.all, result, @outline(), @order())
   claim @order() == old @order()
   claim @ties.lost_count == old @ties.lost_count + result.size

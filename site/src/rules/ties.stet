@@ -1,9 +1,9 @@
 // The ties, in their order along the roll. Only this file can change them, so its claims cover all
 // that can happen to one: it's added, pulled, moved by hand, slips or comes off.
 import ./laws {
-  are_the_same_ties, just_downhill_of, keep_their_order, keep_their_loops, obey_the_slope,
-  only_lose_what_fails, slope_beats_grip, slope_beneath, snaps_or_slides_off, strings_given,
-  tension_in, tight_from,
+  follow_the_hand, is_pushed, one_step_on, are_the_same_ties, just_downhill_of, keep_their_order,
+  keep_their_loops, obey_the_slope, only_lose_what_fails, slope_beats_grip, slope_beneath,
+  snaps_or_slides_off, strings_given, tension_in, tight_from,
 }
 import ./orders { Order }
 import ./outline { Outline, mm, roll_length }
@@ -171,7 +171,8 @@ pub fn Ties.tick(edit self, outline: Outline, surface: Surface, push: Push? = no
   claim are_the_same_ties(old @all, @all + result)
   claim keep_their_loops(old @all, @all + result)
   claim keep_their_order(old @all, @all + result)
-  claim obey_the_slope(old @all, @all + result, outline, surface.grip)
+  claim obey_the_slope(old @all, @all + result, outline, surface.grip, push)
+  claim follow_the_hand(old @all, @all + result, push)
   claim only_lose_what_fails(@all, result, outline, @order)
   claim @lost_count == old @lost_count + result.size
 
@@ -206,20 +207,37 @@ fn Ties.slip(edit self, outline: Outline, surface: Surface, push: Push? = none) 
   claim @all.size == old @all.size
   claim every i, tie in old @all { @all[i] == Tie { ..tie, at: @all[i].at } }
 
-  // A tie moves only if the slope beats its grip, and never uphill.
+  // A tie that isn't pushed moves only if the slope beats its grip, and never uphill.
   claim every i, tie in old @all {
-    @all[i].at == tie.at or slope_beats_grip(tie, outline, surface.grip)
+    is_pushed(tie, push) or @all[i].at == tie.at or slope_beats_grip(tie, outline, surface.grip)
   }
 
   claim every i, tie in old @all {
-    if slope_beneath(outline, tie.at) > 0 { @all[i].at <= tie.at } else { @all[i].at >= tie.at }
+    is_pushed(tie, push)
+      or if slope_beneath(outline, tie.at) > 0 {
+        @all[i].at <= tie.at
+      } else {
+        @all[i].at >= tie.at
+      }
   }
 
   // Then it does move, unless the neighbor on its downhill side is touching it.
   claim every i, tie in old @all {
-    if slope_beats_grip(tie, outline, surface.grip) and @all[i].at == tie.at {
+    if not is_pushed(tie, push)
+        and slope_beats_grip(tie, outline, surface.grip)
+        and @all[i].at == tie.at {
       (i > 0 and @all[i - 1].at == just_downhill_of(tie, outline))
         or (i + 1 < @all.size and (old @all)[i + 1].at == just_downhill_of(tie, outline))
+    }
+  }
+
+  // The pushed tie takes its step, or stops short against the neighbor on that side.
+  claim every i, tie in old @all {
+    if push is some(Push { id, to }) and id == tie.id {
+      (step, at) = (one_step_on(tie, to), @all[i].at)
+      at == step
+        or (step < at <= tie.at and i > 0 and @all[i - 1].at == at - 5000)
+        or (tie.at <= at < step and i + 1 < @all.size and (old @all)[i + 1].at == at + 5000)
     }
   }
 
