@@ -62,8 +62,8 @@ These hold in free play and in every order, and so do their proofs.
 Simmering makes the portions larger, and adds none.
 
 **A tie slips only when the slope beneath it beats its grip.** It's proved that in each tick a tie
-stays where it is unless the slope there is steeper than its grip. Then it does move, and downhill,
-unless another tie touches it on that side. It's also proved that:
+that the player isn't moving stays where it is unless the slope there is steeper than its grip. Then it
+does move, and downhill, unless another tie touches it on that side. It's also proved that:
 
 - The slope is that of the outline, from 3 mm on one side of the tie to 3 mm on the other, and the
   outline follows from the portions in each section and how far they've swollen.
@@ -76,13 +76,13 @@ unless another tie touches it on that side. It's also proved that:
 How far a tie slips in a tick is only tested.
 
 **Two ties never trade places.** It's proved that the ties stay at least 5 mm apart, and that
-slipping, pulling, adding and removing all keep their order.
+slipping, pulling, moving, adding and removing all keep their order.
 
 **No tie goes missing.** It's proved that a tie is lost when it passes 100 newtons (75 with last
 year's string) or slides off an end, and that the tick then reports it and says which. The only other
-way off is to be in hand with at least 4 mm of slack, and only a press adds a tie. One that's added at a
-given place, as the keys do, is exactly there. That a press does add one, and that the page announces a
-loss, is only tested.
+way off is to be in hand, with Tie, with at least 4 mm of slack, and only a press adds a tie. One that's
+added at a given place, as the keys do, is exactly there. That a press does add one, and that the page
+announces a loss, is only tested.
 
 **In an order, the spare, tied and lost strings add up to the number given, and none is negative.** A
 new tie takes a spare string, one that's taken off goes back, and one that snaps or slides off is lost.
@@ -133,8 +133,16 @@ Once it's let go, it carries on until it gets to where the hand left it, or meet
 Whatever stops a pull where it is stops a move too. The tie doesn't slip until the move is over, and no
 other tie goes anywhere unless the slope beneath it beats its grip.
 
+It's proved that only a press with Move begins a move, and that the press itself sends the tie nowhere.
+In each tick the tie then goes 167 micrometers toward its goal whatever the slope, or less if it gets
+there, or meets an end or another tie. The goal keeps its distance from the hand until that lets go, and
+is fixed from then on. A move that's left alone ends just when its tie is lost, or has been let go and
+gets no farther. Which tie a press takes hold of, that the pointer and the keys put the hand in the right
+place, which controls let go and which stop, and the steps of Undo are only tested.
+
 **Moving a tie changes no loop, and costs no string unless the tie is lost.** However slack it gets, it
-doesn't come off in the hand.
+doesn't come off in the hand. It's proved that during a move every tie stays on the roll with the same
+loop, unless it snaps or slides off and is reported lost.
 
 **A tightened tie loads the others, except those that are close to it.** On a roll at rest, a pull of
 10 newtons or more adds tension to each taut tie that's 35 mm or more away, as long as no tie slips or
