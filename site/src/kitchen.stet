@@ -444,6 +444,9 @@ pub fn Kitchen.tick(edit self) -> List<Loss> {
   @end_finished_pull()
   held = @held_tie()
   lost = @tick_parcel().map(tie => Loss { tie, has_snapped: 0 <= tie.at <= roll_length })
+
+  // Nothing below touches the roll, and saying this here keeps the proof quick.
+  prove is_fair_tick(old self, ties_left_on(old self), self, lost.map(loss => loss.tie))
   @tick_slicing()
   for edit loss in @losses { loss.age += 1 }
   @losses.retain(loss => loss.age < loss_ticks)
