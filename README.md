@@ -55,7 +55,8 @@ becomes the tool.
 
 ## The rules
 
-These hold in free play and in every order, and so do their proofs.
+These hold in free play and in every order, and so do their proofs. Time passes in *ticks*, 240 to a
+second. A tie's *loop* is its size when nothing stretches it.
 
 **The portions of rice and bean stay the same in number.** It's proved that the roll always holds
 900,000 portions of rice and 300,000 of bean, and that no part of it holds fewer than none.
@@ -78,11 +79,11 @@ How far a tie slips in a tick is only tested.
 **Two ties never trade places.** It's proved that the ties stay at least 5 mm apart, and that
 slipping, pulling, moving, adding and removing all keep their order.
 
-**No tie goes missing.** It's proved that a tie is lost when it passes 100 newtons (75 with last
-year's string) or slides off an end, and that the tick then reports it and says which. The only other
-way off is to be in hand, with Tie, with at least 4 mm of slack, and only a press adds a tie. One that's
-added at a given place, as the keys do, is exactly there. That a press does add one, and that the page
-announces a loss, is only tested.
+**No tie goes missing.** It's proved that a tie is lost when it passes 100 newtons (75 with last year's
+string) or slides off an end, and that each loss is reported as a snap or a slide. The only other way
+that a tie comes off is while it's in hand with Tie, and has at least 4 mm of slack. Only a press adds a
+tie, and one that's added by keyboard is exactly at the place that was asked for. That a press does add
+one, and that the page announces a loss, is only tested.
 
 **In an order, the spare, tied and lost strings add up to the number given, and none is negative.** A
 new tie takes a spare string, one that's taken off goes back, and one that snaps or slides off is lost.
@@ -97,12 +98,12 @@ counts, and where the hurried roll's ties come, is only tested.
 kept in the browser, and its tabs share them. If what was kept can't be read, the page starts with no
 marks. If nothing can be kept, it says so, and they last until it closes.
 
-It's proved that recording a cake changes only its own order's best, only if it's sliced, and to the
-better of that best and its marks. The one other change is to take in what's kept, which is proved to
-leave the better of the two. It's also proved that For the altar counts as locked just while one of the
-other four is short of 4 of 4, and that no other order ever does. That the page records each cake as
-it's sliced, saves the marks and obeys the lock is only tested. It trusts any kept marks that it can
-read, even if they were written by hand.
+It's proved that a cake counts only once it's sliced, and only toward its own order, which keeps the
+better of its old best and the new marks. When marks come from another tab, it's proved that the better
+ones are kept too. It's also proved that For the altar is the only order that's ever locked, and just
+while one of the other four is short of 4 of 4. That the page records each cake as it's sliced, saves
+the marks and obeys the lock is only tested. It trusts any kept marks that it can read, even if they
+were written by hand.
 
 **The length of a drag decides its loop, and not its speed.** The player lets go by lifting the
 pointer, pressing Enter or moving the marker. The loop then carries on at its usual speed to where the
@@ -118,10 +119,11 @@ A new press, choosing a tool or an order, Simmer it, Undo, New roll, a canceled 
 focus stops a pull where it is, held or finishing. A held tie that has already been eased right off then
 comes off.
 
-It's proved that a pull's ending is worked out from just the press and where the hand let go, and that
-a pull that's left alone can end only with that loop, or with its tie lost. That the ending suits the
-length of the drag, that the loop does get there, and which controls let go and which stop, is only
-tested.
+It's proved that the final loop, or taking the tie off, is decided from just the press and the place on
+the table where the hand let go. A pull that's then left alone can end only that way, or with its tie
+lost. That the loop suits the length of the drag, that it does get there, and which controls let go and
+which stop, is only tested. In a few window sizes the table jumps under the pointer, and a slow drag
+then leaves a looser tie than a quick one (REVIEWS.md).
 
 **A tie that's being moved follows the hand sideways, at 40 mm a second.** With Move, a press within
 7 mm of a tie takes hold of it. A press elsewhere takes hold of nothing, and is no step of Undo. The tie
@@ -134,15 +136,16 @@ Whatever stops a pull where it is stops a move too. The tie doesn't slip until t
 other tie goes anywhere unless the slope beneath it beats its grip.
 
 It's proved that only a press with Move begins a move, and that the press itself sends the tie nowhere.
-In each tick the tie then goes 167 micrometers toward its goal whatever the slope, or less if it gets
-there, or meets an end or another tie. The goal keeps its distance from the hand until that lets go, and
-is fixed from then on. A move that's left alone ends just when its tie is lost, or has been let go and
-gets no farther. Which tie a press takes hold of, that the pointer and the keys put the hand in the right
-place, which controls let go and which stop, and the steps of Undo are only tested.
+In each tick the tie then goes 0.167 mm toward where the hand wants it, whatever the slope, or less if
+it gets there or meets an end or another tie. That place moves with the hand, and is fixed once the hand
+lets go. A move that's left alone ends just when its tie is lost, or has been let go and gets no
+farther. Which tie a press takes hold of, which controls let go and which stop, and the steps of Undo
+are only tested.
 
 **Moving a tie changes no loop, and costs no string unless the tie is lost.** However slack it gets, it
-doesn't come off in the hand. It's proved that during a move every tie stays on the roll with the same
-loop, unless it snaps or slides off and is reported lost.
+doesn't come off in the hand. It's proved that during a move no loop changes, and that a string is lost
+only if its tie snaps or slides off. That needn't be the tie in hand: a move shifts the load, and can
+snap another tie.
 
 **A tightened tie loads the others, except those that are close to it.** On a roll at rest, a pull of
 10 newtons or more adds tension to each taut tie that's 35 mm or more away, as long as no tie slips or
@@ -159,7 +162,7 @@ roll. The roll doesn't settle before the pot, so a tie is firm by what its pin s
 pressed.
 
 **The checklist is advice, and promises no marks.** A roll that meets all three checks can still lose
-some.
+some, or even all four.
 
 **A roll is smooth if no lump or dent stands more than half a millimeter from a perfect roll's
 radius,** whatever the ties do to its outline. Bà goes by the roll as it went in. If a smooth roll is
@@ -169,14 +172,16 @@ is brittle. The rest of their words, and that the page shows them, are only test
 
 ### Where the proofs stop
 
-The rules about ties are proved of `Kitchen`'s methods, which are what the page calls, and the
-compiler checks that nothing else on the page adds, pulls or removes a tie, apart from `Pull.ending`,
-which tries a loop on a copy of the roll. But Undo, Retie, New roll and choosing an order replace the
-whole roll, so a tie may then be back where it was earlier. The compiler checks that only they and the
-first screen call `Kitchen.new`. It wouldn't stop later code from putting back a copy of a kitchen, a
-plain function in kitchen.stet from replacing its roll, or one in marks.stet from replacing the best
-marks. That Undo and Retie bring back the right roll, and that the page keeps the result of each tick,
-is only tested.
+The proofs count in ticks and in places on the table. That the page runs 240 ticks a second, and that
+the pointer and the keys put the hand in the right place, is only tested.
+
+The rules about ties are proved of `Kitchen`'s methods, which are what the page calls, and the compiler
+checks that nothing else on the page adds, pulls or removes a tie, apart from `Pull.ending`, which tries
+a loop on a copy of the roll. But Undo, Retie, New roll and choosing an order replace the whole roll, so
+a tie may then be back where it was earlier. The compiler checks that only they and the first screen
+call `Kitchen.new`. It wouldn't stop code that's added later from replacing the roll or the best marks
+in some other way. That Undo and Retie bring back the right roll, and that the page keeps the result of
+each tick, is only tested.
 
 The proofs are about calls that return. It isn't proved that a tick never panics, and sums and
 indexes that the compiler can't prove safe are checked as the page runs.
