@@ -47,8 +47,8 @@ found none. I didn't play For the altar, listen to the sounds, or try another br
 - **After a long move, the tie isn't under the pointer.** On a smooth roll, press on a tie at 50 mm and
   drag 200 mm to the right. It gets to 250 mm, but is drawn about 9 mm past the pointer, so a second
   press on that spot takes hold of nothing.
-- **A roll that meets all three checks can get 0 of 4.** README.md says only that it can lose some
-  marks. Choose A split leaf, roll it for twenty strokes, and tie 35, 75, 105, 130, 165, 205, 240 and
+- **A roll that meets all three checks can get 0 of 4.** README.md now says so.
+  Choose A split leaf, roll it for twenty strokes, and tie 35, 75, 105, 130, 165, 205, 240 and
   265 mm, with seven presses at 35 and 165 mm and eight at the rest. The tie at 75 mm reads 60, which is
   snug, and snaps in the pot.
 - **One Undo too many loses a roll for good,** as a reload does. Press New roll, add two ties, and
