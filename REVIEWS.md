@@ -53,3 +53,57 @@ found none. I didn't play For the altar, listen to the sounds, or try another br
   snug, and snaps in the pot.
 - **One Undo too many loses a roll for good,** as a reload does. Press New roll, add two ties, and
   Undo three times. The first roll is back, and there's no Redo. README.md says so.
+
+## 2027-01-09, a second review, at cc09ee9
+
+I looked where the review above didn't, in the built page in Chromium. These all worked:
+
+- Earning 4 of 4 on all five orders in one visit, For the altar included, and then reloading.
+- Marks with storage refused, and in a tab that came back by Back after another tab had earned some.
+- Keys with nothing in focus, in capitals, and while a dialog is open.
+- 48 ties on one roll, squeezed for a minute, simmered and sliced. The portions held, and nothing panicked.
+- Forced colors, a 24-pixel default font, and the list of orders in a window of 568 by 320.
+- The sounds' pitches, and muting. I logged the tones, and didn't hear them.
+
+I also ran about 150 layouts, moves and drags on the kitchen alone, and compared the marks with the
+cakes' shapes. I didn't try another browser, a real phone or a screen reader.
+
+"Tie" is as above, with six presses unless a count is given. "A smooth roll" is the first New roll,
+rolled for twenty full strokes.
+
+### Bugs
+
+**1. A cake with a deep waist earns Even bulges, and a more even one doesn't.**
+
+- Input: tie a smooth roll at 60, 120, 135, 150, 165, 180 and 240 mm. Simmer it and slice it.
+- Right: it misses Even bulges, whose limit is 3 mm. Measured on the canvas, its bulges are 92, 92, 78,
+  78, 78, 78, 92 and 92 mm thick, so they differ by 14. The waist is 60 mm long, and plain to see.
+- Seen: "Bulges differ by 1 mm (limit 3)", 4 of 4, and "This one goes on the altar." Before the pot,
+  "Even out the ties" is met, with "Bulges differ by 0 mm".
+- Compare seven ties spaced alike, every 30 mm from 60 to 240. Those bulges are 87 to 93 mm thick, and
+  that cake gets 3 of 4 and "The ties are uneven. Space them alike, and pull them alike."
+
+**2. If the browser's graphics are reset, the roll and the table vanish.** This one is rare.
+
+- Input: in Chromium with an accelerated canvas, open the page and leave it for 15 seconds. Then
+  restart the graphics process, as a driver's reset does. I sent DevTools' `Browser.crashGpuProcess`.
+- Right: the picture comes back, since the browser restores both canvases and tells the page so.
+- Seen: eight seconds later, the pins and the gaps' marks hang over an empty space, under "Press on the
+  roll and pull down". The roll comes back once it's changed. The table doesn't, even after New roll,
+  and a reload would lose the roll.
+
+### For the owner to decide
+
+- **Taking a tie off slowly can cost its string.** Choose A split leaf, roll it for twenty strokes, tie
+  20 mm, and drag that tie up 90 mm. In 0.1 s it comes off, and the card reads "8 spare, 0 tied, 0 lost".
+  In 2 s it slides off the end while it's in hand: "7 spare, 0 tied, 1 lost". README.md allows a tie in
+  hand to slip, but warns only that a jerk is worse than a slow pull.
+- **Move can't part a tight tie from a loose one beside it.** On a smooth roll, tie 140 mm with seven
+  presses and 150 mm with twelve, which draws the first to 145 mm. Move the second to 200 mm. The first
+  rides along in its groove, to 195 mm. That obeys the rule about slopes, but it looks as if Move took both.
+- **On a small phone, the pot is out of sight when it starts.** At 360 by 640, choose Tied in a hurry,
+  scroll just far enough to see Simmer it, and tap it. The whole table is above the window, and stays
+  there while the card says "Watch the pot". At 390 by 664, only its bottom 41 pixels show.
+- **A toast can cover the button that it calls for.** At 390 by 800, tie 150 mm on the first roll with
+  thirteen presses, and simmer it. "A tie snapped." lies over Take it out and retie for its three
+  seconds, and a tap there doesn't reach the button.
