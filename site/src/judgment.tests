@@ -142,6 +142,16 @@ test "uneven bulges on a smooth roll are blamed on its ties" {
   expect tab.is_visible("Bulges differ by 7 mm (limit 3)")
 }
 
+test "a cake with a deep waist misses Even bulges, and the checklist warns of it" {
+  set_time_limit(720s)
+  tab = open_smooth_roll()
+  tie_by_keyboard(tab, [60, 120, 135, 150, 165, 180, 240].map(at => (at, 6)))
+  expect third_check(tab) == ["Even out the ties (no)", "Bulges differ by 8 mm (aim for 3)"]
+  expect hear_verdict(tab)
+    == ["Bà gives it 3 of 4", "“The ties are uneven. Space them alike, and pull them alike.”"]
+  expect tab.is_visible("Bulges differ by 14 mm (limit 5)")
+}
+
 test "a pinch in a smooth roll is blamed on its ties" {
   set_time_limit(720s)
   tab = open_smooth_roll()
