@@ -50,6 +50,35 @@ spec fn is_firm(id: Int, ties: [Tie], outline: Outline) -> Bool {
   any tie in ties { tie.id == id and tension_in(tie, outline) >= 25_000 }
 }
 
+// No section whose middle is between those places is thicker than this one, whose middle is too.
+spec fn is_thickest(section: Int, outline: Outline, from: Int, to: Int) -> Bool {
+  from < 3000 * section + 1500 < to and every other in 0..100 {
+    if from < 3000 * other + 1500 < to { outline.radii[other] <= outline.radii[section] }
+  }
+}
+
+// A bulge is the thickest place in a quarter, or between neighbors that are more than 10 mm apart.
+spec fn is_bulge(section: Int, outline: Outline, ties: [Tie]) -> Bool {
+  (any quarter in 0..4 {
+    is_thickest(section, outline, 75_000 * quarter, 75_000 * (quarter + 1))
+  })
+    or any right in 1..ties.size {
+      (from, to) = (ties[right - 1].at, ties[right].at)
+      to - from > 10_000 and is_thickest(section, outline, from, to)
+    }
+}
+
+// Whether some bulge is that many whole millimeters thicker than another, or more.
+spec fn bulges_differ_by(difference: Int, outline: Outline, ties: [Tie]) -> Bool {
+  any thick in 0..100 {
+    any thin in 0..100 {
+      is_bulge(thick, outline, ties)
+        and is_bulge(thin, outline, ties)
+        and 2 * (outline.radii[thick] - outline.radii[thin]) >= 1000 * difference
+    }
+  }
+}
+
 // `raw` is the parcel as it went into the pot.
 pub fn Verdict.of(raw: Parcel, cooked: Parcel) -> Verdict {
   // The stretches run from end to end, and are split at each seal and nowhere else.
@@ -58,6 +87,11 @@ pub fn Verdict.of(raw: Parcel, cooked: Parcel) -> Verdict {
   claim result.ties_in == raw.ties.all.size and result.ties_out == cooked.ties.all.size
   claim result.was_smooth == raw.packing.is_smooth()
   claim result.order == raw.order()
+
+  // The figure is the most that any two bulges differ by, and 6 mm is too much.
+  claim bulges_differ_by(result.unevenness, cooked.outline(), cooked.ties.all)
+  claim not bulges_differ_by(result.unevenness + 1, cooked.outline(), cooked.ties.all)
+  claim result.earns(:even) == not bulges_differ_by(6, cooked.outline(), cooked.ties.all)
 
   Verdict {
     order: raw.order(),
