@@ -10,11 +10,6 @@ It's written in Stet, whose pages are experimental. It has been tried only in Ch
     stet prove --thorough              # proves the rules
     stet test --thorough --scripts     # needs Node 22.15 or later, and Chromium
 
-## Open question
-
-Should a tie that's being moved get past another? The ticket for Move doesn't say, and SPEC.md says that
-two ties never trade places. So it stops against its neighbor, 5 mm away, and doesn't push it along.
-
 ## How to play
 
 - **Tie.** Press on the roll and drag down. The pin above a tie shows its tension, which is snug from
@@ -128,7 +123,7 @@ then leaves a looser tie than a quick one (REVIEWS.md).
 **A tie that's being moved follows the hand sideways, at 40 mm a second.** With Move, a press within
 7 mm of a tie takes hold of it. A press elsewhere takes hold of nothing, and is no step of Undo. The tie
 goes as far as the hand has gone since the press, but stops at an end of the roll, or 5 mm from another
-tie. Dragging up or down does nothing. By keyboard, Down takes hold, Left and Right move the marker and
+tie, which it doesn't push. Dragging up or down does nothing. By keyboard, Down takes hold, Left and Right move the marker and
 the hand together, Enter lets go, and Up does nothing.
 
 Once it's let go, it carries on until it gets to where the hand left it, or meets an end or another tie.
@@ -157,9 +152,19 @@ randomly drawn rolls.
 proved that the gaps are measured, in whole millimeters, between the ends and the places where the ties
 ended up, and that a tie counts just if it came through the pot and had 25 newtons going in. It's also
 proved that the kitchen remembers the roll as it went in. That the verdict is given that roll and the
-cooked one is only tested, and so are the other three marks, and the gaps that are marked below the
-roll. The roll doesn't settle before the pot, so a tie is firm by what its pin shows when Simmer it is
+cooked one is only tested, and so are the marks for the ties and the bean center, and the gaps that are
+marked below the roll. The roll doesn't settle before the pot, so a tie is firm by what its pin shows when Simmer it is
 pressed.
+
+**A cake earns Even bulges just when its bulges differ by 5 mm or less.** The bulges are the thickest
+place in each quarter of the roll, and the thickest place between each two neighboring ties that are
+more than 10 mm apart. Closer ties count as one groove. The bulges differ by the thickest less the
+thinnest, rounded down to whole millimeters. The checklist measures the raw roll in the same way, and
+aims for 3.
+
+It's proved that the verdict's figure and its mark follow this rule, with the roll measured at the
+middle of each 3 mm section, and the ties where they ended up. The checklist's aim, and that the page
+shows the figures, are only tested.
 
 **The checklist is advice, and promises no marks.** A roll that meets all three checks can still lose
 some, or even all four.

@@ -194,9 +194,9 @@ test "a tab that was hidden doesn't catch up on the time that it missed" {
 
 test "each new roll has its own lumps, and the checklist asks for less than the verdict allows" {
   tab = open_kitchen()
-  for (difference, answer) in [(4, "no"), (3, "no"), (1, "yes")] {
+  for (difference, answer) in [(4, "no"), (3, "yes"), (1, "yes")] {
     tab.click("New roll")
-    expect tab.is_visible("Bulges differ by {difference} mm (aim for 2)")
+    expect tab.is_visible("Bulges differ by {difference} mm (aim for 3)")
     expect tab.texts(css(".pending b"))[2] == "Roll out the lumps ({answer})"
   }
 }

@@ -45,7 +45,7 @@ test "a roll with two ties is soggy between them, and its center is pinched at t
   tab.pointer_up()
   wait(2s)
   expect tab.texts(css(".panel b"))
-    == ["Water kept out (no)", "Ties held (yes)", "Bean center whole (no)", "Even bulges (no)"]
+    == ["Water kept out (no)", "Ties held (yes)", "Bean center whole (no)", "Even bulges (yes)"]
   expect tab.is_visible("Longest unsealed gap: 150 mm (limit 60)")
   expect is_soggy(half_color(tab, 150.0, 37.0))
   expect is_bean(half_color(tab, 150.0, 19.0)) and not is_bean(half_color(tab, 225.0, 19.0))
@@ -98,25 +98,25 @@ fn remark_on(
 }
 
 test "grandmother brings up a lost tie first, then water, then lumps, then a pinch" {
-  expect remark_on(4, 61, 4, 54).starts_with("You lost a tie")
-  expect remark_on(5, 61, 4, 54).starts_with("See the gray rice?")
-  expect remark_on(5, 60, 4, 54).starts_with("It's lumpy.")
-  expect remark_on(5, 60, 3, 54) == "You've pinched the bean. Roll it smooth, and pull more gently."
-  expect remark_on(5, 60, 3, 55).starts_with("This one goes on the altar.")
+  expect remark_on(4, 61, 6, 54).starts_with("You lost a tie")
+  expect remark_on(5, 61, 6, 54).starts_with("See the gray rice?")
+  expect remark_on(5, 60, 6, 54).starts_with("It's lumpy.")
+  expect remark_on(5, 60, 5, 54) == "You've pinched the bean. Roll it smooth, and pull more gently."
+  expect remark_on(5, 60, 5, 55).starts_with("This one goes on the altar.")
 }
 
 test "she keeps that order for a smooth roll" {
-  expect remark_on(4, 61, 4, 54, was_smooth: true).starts_with("You lost a tie")
-  expect remark_on(5, 61, 4, 54, was_smooth: true).starts_with("See the gray rice?")
-  expect remark_on(5, 60, 4, 54, was_smooth: true).starts_with("The ties are uneven.")
-  expect remark_on(5, 60, 3, 54, was_smooth: true).starts_with("You've pinched the bean. Pull")
-  expect remark_on(5, 60, 3, 55, was_smooth: true).starts_with("This one goes on the altar.")
+  expect remark_on(4, 61, 6, 54, was_smooth: true).starts_with("You lost a tie")
+  expect remark_on(5, 61, 6, 54, was_smooth: true).starts_with("See the gray rice?")
+  expect remark_on(5, 60, 6, 54, was_smooth: true).starts_with("The ties are uneven.")
+  expect remark_on(5, 60, 5, 54, was_smooth: true).starts_with("You've pinched the bean. Pull")
+  expect remark_on(5, 60, 5, 55, was_smooth: true).starts_with("This one goes on the altar.")
 }
 
 test "on a brittle leaf, she says to squeeze where she'd have said to roll" {
-  expect remark_on(5, 60, 4, 54, order: :brittle_leaf)
+  expect remark_on(5, 60, 6, 54, order: :brittle_leaf)
     == "It's lumpy. Squeeze the fat places before it goes in the pot."
-  expect remark_on(5, 60, 3, 54, order: :brittle_leaf)
+  expect remark_on(5, 60, 5, 54, order: :brittle_leaf)
     == "You've pinched the bean. Squeeze the fat places, and pull more gently."
 }
 
@@ -136,10 +136,10 @@ test "uneven bulges on a smooth roll are blamed on its ties" {
   set_time_limit(720s)
   tab = open_smooth_roll()
   tie_by_keyboard(tab, [55, 115, 175, 200, 225, 250, 275].map(at => (at, 6)))
-  expect third_check(tab) == ["Even out the ties (no)", "Bulges differ by 3 mm (aim for 2)"]
+  expect third_check(tab) == ["Even out the ties (yes)", "Bulges differ by 3 mm (aim for 3)"]
   expect hear_verdict(tab)
     == ["Bà gives it 3 of 4", "“The ties are uneven. Space them alike, and pull them alike.”"]
-  expect tab.is_visible("Bulges differ by 7 mm (limit 3)")
+  expect tab.is_visible("Bulges differ by 8 mm (limit 5)")
 }
 
 test "a cake with a deep waist misses Even bulges, and the checklist warns of it" {
@@ -152,6 +152,19 @@ test "a cake with a deep waist misses Even bulges, and the checklist warns of it
   expect tab.is_visible("Bulges differ by 14 mm (limit 5)")
 }
 
+test "a short waist or a crowded middle misses Even bulges too, and the usual five earn it" {
+  set_time_limit(720s)
+  (places, difference, score) = each([
+    ([50, 100, 135, 150, 165, 200, 250][..], 13, 3),  // It's a hair short of 14.
+    ([60, 90, 120, 150, 180, 210, 240][..], 7, 3),
+    ([50, 100, 150, 200, 250][..], 1, 4),
+  ])
+  tab = open_smooth_roll()
+  tie_by_keyboard(tab, places.map(at => (at, 6)))
+  expect hear_verdict(tab)[0] == "Bà gives it {score} of 4"
+  expect tab.is_visible("Bulges differ by {difference} mm (limit 5)")
+}
+
 test "a pinch in a smooth roll is blamed on its ties" {
   set_time_limit(720s)
   tab = open_smooth_roll()
@@ -161,13 +174,16 @@ test "a pinch in a smooth roll is blamed on its ties" {
     "“You've pinched the bean. Pull more gently, and keep the ties apart.”",
   ]
   expect tab.is_visible("Pinched to 52% (needs 55%)")
+
+  // The middle two ties count as one groove.
+  expect tab.is_visible("Bulges differ by 2 mm (limit 5)")
 }
 
 test "uneven bulges on a roll that wasn't rolled are blamed on its lumps" {
   set_time_limit(720s)
   tab = open_kitchen()
   tie_by_keyboard(tab, [35, 125, 175, 265].map(at => (at, 6)))
-  expect third_check(tab) == ["Roll out the lumps (no)", "Bulges differ by 4 mm (aim for 2)"]
+  expect third_check(tab) == ["Roll out the lumps (no)", "Bulges differ by 5 mm (aim for 3)"]
   expect hear_verdict(tab)
     == ["Bà gives it 2 of 4", "“It's lumpy. Roll it back and forth before it goes in the pot.”"]
 }
@@ -206,6 +222,6 @@ test "the verdict's figures agree with what's drawn" {
   unevenness = 2.0 * (drawn_radius(tab, 270.0) - drawn_radius(tab, 52.0))
   slice(tab)
   center = 100.0 * drawn_center(tab, 225.0) / drawn_center(tab, 262.0)
-  expect tab.is_visible("Bulges differ by 5 mm (limit 3)") and unevenness.is_near(5.5, 1.3)
+  expect tab.is_visible("Bulges differ by 5 mm (limit 5)") and unevenness.is_near(5.5, 1.3)
   expect tab.is_visible("Pinched to 54% (needs 55%)") and center.is_near(54.5, 3.0)
 }

@@ -95,7 +95,7 @@ fn slice_hurried_roll(tab: BrowserTab) {
 test "new marks are kept in place of nonsense, and free play keeps none" {
   set_time_limit(240s)
   tab = open_with_kept("}nonsense")
-  expect hear_verdict(tab)[0] == "Bà gives it 1 of 4"
+  expect hear_verdict(tab)[0] == "Bà gives it 2 of 4"
   expect tab.stored(:local, "bests") == "}nonsense"
   slice_hurried_roll(tab)
   tab.reload()
@@ -123,9 +123,9 @@ test "two tabs that slice at the same moment keep both of their marks" {
   wait(12500ms)
   for tab in tabs { tab.click("Slice it for me") }
   wait(2500ms)
-  for tab in tabs { expect listed_marks(tab) == "-, 1 of 4, -, 1 of 4, -" }
+  for tab in tabs { expect listed_marks(tab) == "-, 2 of 4, -, 1 of 4, -" }
   tabs[0].reload()
-  expect listed_marks(tabs[0]) == "-, 1 of 4, -, 1 of 4, -"
+  expect listed_marks(tabs[0]) == "-, 2 of 4, -, 1 of 4, -"
 }
 
 test "no best goes down when what's kept is spoiled behind the page's back" {

@@ -115,9 +115,9 @@ test "every order has the first New roll's lumps, and New roll goes on from wher
   tab = open_kitchen()
   for difference in [4, 3, 1] {
     choose_order(tab, "A split leaf")
-    expect tab.is_visible("Bulges differ by 4 mm (aim for 2)")
+    expect tab.is_visible("Bulges differ by 4 mm (aim for 3)")
     tab.click("New roll")
-    expect tab.is_visible("Bulges differ by {difference} mm (aim for 2)") and strings(tab) == ""
+    expect tab.is_visible("Bulges differ by {difference} mm (aim for 3)") and strings(tab) == ""
   }
 }
 
@@ -131,11 +131,10 @@ test "a brittle leaf can't be rolled, and needs squeezing" {
   expect tab.is_disabled("Roll") and tool_in_use(tab) == ["Tie"]
   expect tab.texts(css(".pending b"))[2] == "Squeeze out the lumps (no)"
   tie_usual_five(tab)
-  expect hear_verdict(tab) == [
-    "Bà gives it 3 of 4",
-    "“You've pinched the bean. Squeeze the fat places, and pull more gently.”",
-  ]
+  expect hear_verdict(tab)
+    == ["Bà gives it 2 of 4", "“It's lumpy. Squeeze the fat places before it goes in the pot.”"]
   expect tab.is_visible("Pinched to 53% (needs 55%)")
+  expect tab.is_visible("Bulges differ by 7 mm (limit 5)")
 
   choose_order(tab, "A brittle leaf")
   tab.click("Squeeze")
@@ -143,6 +142,7 @@ test "a brittle leaf can't be rolled, and needs squeezing" {
   tab.click("Tie")
   tie_usual_five(tab)
   expect hear_verdict(tab)[0] == "Bà gives it 4 of 4"
+  expect tab.is_visible("Bulges differ by 4 mm (limit 5)")
 }
 
 test "Undo brings back a brittle leaf with its strings, and puts Roll down" {
@@ -151,7 +151,7 @@ test "Undo brings back a brittle leaf with its strings, and puts Roll down" {
   choose_order(tab, "A brittle leaf")
   tie_by_keyboard(tab, [(150, 6)])
   tab.click("New roll")
-  expect tab.is_visible("Bulges differ by 4 mm (aim for 2)") and tab.count(css(".order")) == 0
+  expect tab.is_visible("Bulges differ by 4 mm (aim for 3)") and tab.count(css(".order")) == 0
   tool = each("Roll", "Squeeze")
   tab.click(tool)
   tab.click("Undo")

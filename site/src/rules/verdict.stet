@@ -2,7 +2,7 @@
 import ./filling { section_count }
 import ./laws { leaks_past, tension_in }
 import ./orders { Order }
-import ./outline { Outline, mm, roll_length }
+import ./outline { Outline, middle_of, mm, roll_length }
 import ./parcel { Parcel }
 import ./ties { Tie }
 
@@ -15,10 +15,15 @@ pub fn longest_sealed(order: Order?) -> Int {
 pub const least_center = 55
 
 // The most that the bulges may differ in thickness.
-pub const most_unevenness = 3
+pub const most_unevenness = 5
 
 // Lumps grow in the pot, so a raw roll has to be smoother than that.
-pub const most_raw_unevenness = 2
+pub const most_raw_unevenness = 3
+
+const quarter_length = roll_length / 4
+
+// Ties that are this close, or closer, count as one groove with no bulge between them.
+const widest_groove = 10 * mm
 
 // The bean center narrows by itself in this many sections at each end, so those aren't judged.
 const tapered_sections = 12
@@ -101,7 +106,7 @@ pub fn Verdict.of(raw: Parcel, cooked: Parcel) -> Verdict {
     center: narrowest_percent(
       cooked.bean_radii()[tapered_sections..section_count - tapered_sections]
     ),
-    unevenness: unevenness_of(cooked.outline().radii),
+    unevenness: unevenness_of(cooked.outline(), cooked.ties.all),
     was_smooth: raw.packing.is_smooth(),
   }
 }
@@ -161,8 +166,49 @@ fn narrowest_percent(radii: [Int]) -> Int {
   100 * (radii.min() else 0) / max(1, radii.max() else 0)
 }
 
-// Compares the thickest place in each quarter of the roll, so that the ties' grooves don't count.
-fn unevenness_of(radii: [Int]) -> Int {
-  bulges = radii.chunks(section_count / 4).map(quarter => quarter.max() else 0)
-  2 * ((bulges.max() else 0) - (bulges.min() else 0)) / mm
+fn unevenness_of(outline: Outline, ties: [Tie]) -> Int {
+  claim bulges_differ_by(result, outline, ties) and not bulges_differ_by(result + 1, outline, ties)
+
+  radii = bulge_radii(outline, ties)
+  2 * ((radii.max() else 0) - (radii.min() else 0)) / mm
+}
+
+// The quarters find lumps, and the ties find a waist.
+fn bulge_radii(outline: Outline, ties: [Tie]) -> List<Int> {
+  claim result.size > 0
+  claim every section in 0..100 {
+    if is_bulge(section, outline, ties) { result.has(outline.radii[section]) }
+  }
+
+  claim every radius in result {
+    any section in 0..100 {
+      is_bulge(section, outline, ties) and outline.radii[section] == radius
+    }
+  }
+
+  var radii = List<Int>()
+  for quarter in 0..4 {
+    (from, to) = (quarter * quarter_length, (quarter + 1) * quarter_length)
+    if thickest_between(outline, from, to) is some(section) { radii.push(outline.radii[section]) }
+  }
+
+  for right in 1..ties.size {
+    (from, to) = (ties[right - 1].at, ties[right].at)
+    if to - from <= widest_groove { continue }
+    if thickest_between(outline, from, to) is some(section) { radii.push(outline.radii[section]) }
+  }
+
+  radii
+}
+
+fn thickest_between(outline: Outline, from: Int, to: Int) -> Int? {
+  claim match result {
+    some(section) => 0 <= section < 100 and is_thickest(section, outline, from, to)
+    none => every section in 0..100 { not (from < 3000 * section + 1500 < to) }
+  }
+
+  List
+    .filled_by(section_count, section => section)
+    .filter(section => from < middle_of(section) < to)
+    .max_by(section => outline.radii[section])
 }
