@@ -2,11 +2,15 @@ import test_tabs { BrowserTab, css, wait }
 import ./helpers {
   color, drawn_radius, half_color, hear_verdict, hold, is_bean, is_leaf, is_rice, is_soggy,
   open_kitchen, open_on_phone, point, pull, roll_smooth, simmer, slice, tensions, tie_by_keyboard,
+  work_at,
 }
 import ./rules/orders { Order }
 import ./rules/verdict { Stretch }
 
 with test_tabs
+
+const snapped = "“You lost a tie in the pot. Rice needs room to swell, child.”"
+const slid_off = "“A tie slid off in the pot. Pull it tighter, or tie it farther from the end.”"
 
 test "a roll that's rolled smooth and tied snugly gets full marks" {
   set_time_limit(480s)
@@ -79,7 +83,7 @@ test "a tie that snaps in the pot is counted, and Undo after the knife and Retie
   pull(tab, 295.0, 0.0)
   wait(1s)
   expect tab.is_visible("2 of 3 came through the pot")
-  expect tab.is_visible("“You lost a tie in the pot. Rice needs room to swell, child.”")
+  expect tab.is_visible(snapped)
   tab.click("Retie this one")
   tab.click("Undo")
   expect tensions(tab).size == 2 and tab.texts(css(".tally dd"))[0] == "0%"
@@ -186,6 +190,35 @@ test "uneven bulges on a roll that wasn't rolled are blamed on its lumps" {
   expect third_check(tab) == ["Roll out the lumps (no)", "Bulges differ by 5 mm (aim for 3)"]
   expect hear_verdict(tab)
     == ["Bà gives it 2 of 4", "“It's lumpy. Roll it back and forth before it goes in the pot.”"]
+}
+
+test "a loose tie that slides off in the pot is to be pulled tighter, and then it holds" {
+  set_time_limit(720s)
+  tab = open_smooth_roll()
+  if each(false, true) {
+    work_at(tab, 150, "down", 20)
+    expect tab.is_visible("A tie snapped.")
+  }
+
+  tie_by_keyboard(tab, [(70, 6), (125, 6), (185, 6), (245, 6), (20, 3)])
+  expect tensions(tab)[0] == 12
+  expect hear_verdict(tab) == ["Bà gives it 2 of 4", slid_off]
+  expect tab.is_visible("4 of 5 came through the pot")
+  tab.click("Retie this one")
+  work_at(tab, 20, "down", 2)
+  expect hear_verdict(tab)[0] == "Bà gives it 4 of 4"
+}
+
+test "a snap in the pot comes before a slide, and is forgotten after Retie" {
+  set_time_limit(720s)
+  tab = open_smooth_roll()
+  tie_by_keyboard(tab, [(70, 6), (125, 6), (185, 12), (245, 6), (20, 3)])
+  expect tensions(tab)[3] == 71
+  expect hear_verdict(tab)[1] == snapped and tab.is_visible("3 of 5 came through the pot")
+  tab.click("Retie this one")
+  work_at(tab, 185, "up", 6)
+  expect tensions(tab)[3] == 33
+  expect hear_verdict(tab)[1] == slid_off and tab.is_visible("4 of 5 came through the pot")
 }
 
 test "a smooth roll needs rolling again after a squeeze, unless that's undone" {
