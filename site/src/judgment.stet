@@ -32,6 +32,9 @@ spec fn would_rolling_help(verdict: Verdict) -> Bool {
 // She brings up just one fault. A snapped tie comes first, since it tends to cause the others.
 fn remark(verdict: Verdict) -> Str {
   claim would_rolling_help(verdict) or not says_to_roll(result)
+  claim result.contains("needs room to swell") == verdict.has_snapped
+  claim result.contains("Pull it tighter")
+    == (verdict.ties_out < verdict.ties_in and not verdict.has_snapped)
 
   if verdict.ties_out < verdict.ties_in {
     "You lost a tie in the pot. Rice needs room to swell, child."

@@ -64,6 +64,7 @@ pub type Kitchen {
   pub readonly parcel: Parcel,
   // The parcel as it went into the pot, once it has.
   pub readonly raw: Parcel? = none,
+  pub readonly has_snapped_in_pot: Bool = false,
   pub readonly hand: Point = Point {},
   pub readonly gesture: Gesture? = none,
   pub readonly rolled_by: F64 = 0.0,
@@ -91,6 +92,10 @@ pub type Kitchen {
 
   // A tie that's taken off isn't lost, so its string is spare again.
   claim every pub method except [tick] { @parcel.ties.lost_count == old @parcel.ties.lost_count }
+
+  // Only a tick in the pot can snap a tie there, and nothing makes the kitchen forget it.
+  claim @stage != :tying or not @has_snapped_in_pot
+  claim every pub method except [tick] { @has_snapped_in_pot == old @has_snapped_in_pot }
 
   // Only a press can add a tie.
   claim every pub method except [press, press_at, tick] {
@@ -371,7 +376,10 @@ pub fn Kitchen.slice(edit self) {
 }
 
 pub fn Kitchen.verdict(self) -> Verdict? {
-  if @stage is :sliced(_) { Verdict.of(try @raw, @parcel) } else { none }
+  claim if result is some(verdict) { verdict.has_snapped == @has_snapped_in_pot }
+
+  if @stage is not :sliced(_) { return none }
+  Verdict.of(try @raw, @parcel, has_snapped: @has_snapped_in_pot)
 }
 
 // A roll is wet in the pot, and on the table it's rolling whenever it moves.
@@ -424,6 +432,9 @@ pub fn Kitchen.tick(edit self) -> List<Loss> {
   claim is_fair_tick(old self, ties_left_on(old self), self, result.map(loss => loss.tie))
   claim every loss in result { loss.has_snapped == not is_off_the_roll(loss.tie) }
   claim @parcel.ties.lost_count == old @parcel.ties.lost_count + result.size
+  claim @has_snapped_in_pot
+    == (old @has_snapped_in_pot
+      or (old @stage == :simmering and any loss in result { loss.has_snapped }))
 
   // While a tie is moved, every string is still on the roll with the same loop, or reported lost.
   claim if old @push() is not none {
@@ -443,6 +454,7 @@ pub fn Kitchen.tick(edit self) -> List<Loss> {
 
   @end_finished_pull()
   held = @held_tie()
+  is_in_pot = @stage == :simmering
   lost = @tick_parcel().map(tie => Loss { tie, has_snapped: 0 <= tie.at <= roll_length })
 
   // Nothing below touches the roll, and saying this here keeps the proof quick.
@@ -451,6 +463,7 @@ pub fn Kitchen.tick(edit self) -> List<Loss> {
   for edit loss in @losses { loss.age += 1 }
   @losses.retain(loss => loss.age < loss_ticks)
   @losses.extend(lost)
+  if is_in_pot and lost.any(loss => loss.has_snapped) { @has_snapped_in_pot = true }
   if held is not none and @held_tie() is none { @gesture = none }
 
   // A move that was let go is over once its tie gets no farther.

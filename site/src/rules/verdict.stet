@@ -39,6 +39,8 @@ pub data Verdict {
   stretches: List<Stretch>,
   ties_in: Int,
   ties_out: Int,
+  // Whether a tie snapped in the pot. If none did, any that were lost there slid off.
+  has_snapped: Bool,
   center: Int,
   unevenness: Int,
   // Whether the roll went in smooth. That earns no mark, but decides what she advises.
@@ -85,13 +87,13 @@ spec fn bulges_differ_by(difference: Int, outline: Outline, ties: [Tie]) -> Bool
 }
 
 // `raw` is the parcel as it went into the pot.
-pub fn Verdict.of(raw: Parcel, cooked: Parcel) -> Verdict {
+pub fn Verdict.of(raw: Parcel, cooked: Parcel, has_snapped: Bool = false) -> Verdict {
   // The stretches run from end to end, and are split at each seal and nowhere else.
   claim result.stretches.map(stretch => stretch.from) == [0] + seals(raw, cooked)
   claim result.stretches.map(stretch => stretch.to) == seals(raw, cooked) + [300]
   claim result.ties_in == raw.ties.all.size and result.ties_out == cooked.ties.all.size
   claim result.was_smooth == raw.packing.is_smooth()
-  claim result.order == raw.order()
+  claim result.order == raw.order() and result.has_snapped == has_snapped
 
   // The figure is the most that any two bulges differ by, and 6 mm is too much.
   claim bulges_differ_by(result.unevenness, cooked.outline(), cooked.ties.all)
@@ -103,6 +105,7 @@ pub fn Verdict.of(raw: Parcel, cooked: Parcel) -> Verdict {
     stretches: stretches_between(sealing_places(raw, cooked)),
     ties_in: raw.ties.all.size,
     ties_out: cooked.ties.all.size,
+    has_snapped,
     center: narrowest_percent(
       cooked.bean_radii()[tapered_sections..section_count - tapered_sections]
     ),

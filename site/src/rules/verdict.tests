@@ -82,6 +82,7 @@ test "a mark is earned at its limit, and not past it" {
     stretches: stretches_between([60, 120, 180, 240]),
     ties_in: 4,
     ties_out: 4,
+    has_snapped: false,
     center: 55,
     unevenness: 5,
     was_smooth: false,
@@ -93,6 +94,7 @@ test "a mark is earned at its limit, and not past it" {
     stretches: stretches_between([60, 120, 180, 239]),
     ties_in: 4,
     ties_out: 3,
+    has_snapped: false,
     center: 54,
     unevenness: 6,
     was_smooth: true,
