@@ -166,6 +166,13 @@ It's proved that the verdict's figure and its mark follow this rule, with the ro
 middle of each 3 mm section, and the ties where they ended up. The checklist's aim, and that the page
 shows the figures, are only tested.
 
+**Bà says that rice needs room to swell just when a tie snapped in the pot.** If ties were lost there
+and none snapped, she says that one slid off, and to pull it tighter or tie it farther from the end.
+Either comes before her other remarks. Ties that were lost on the table, or in an earlier simmering,
+don't count. It's proved that the verdict knows of just the snaps that were reported since the roll
+went into the pot, and that she chooses between those two remarks by this rule. That the page shows
+her remark is only tested.
+
 **The checklist is advice, and promises no marks.** A roll that meets all three checks can still lose
 some, or even all four.
 

@@ -29,15 +29,17 @@ spec fn would_rolling_help(verdict: Verdict) -> Bool {
   not verdict.was_smooth and verdict.order != :brittle_leaf
 }
 
-// She brings up just one fault. A snapped tie comes first, since it tends to cause the others.
+// She brings up just one fault. A lost tie comes first, since it tends to cause the others.
 fn remark(verdict: Verdict) -> Str {
   claim would_rolling_help(verdict) or not says_to_roll(result)
   claim result.contains("needs room to swell") == verdict.has_snapped
   claim result.contains("Pull it tighter")
     == (verdict.ties_out < verdict.ties_in and not verdict.has_snapped)
 
-  if verdict.ties_out < verdict.ties_in {
+  if verdict.has_snapped {
     "You lost a tie in the pot. Rice needs room to swell, child."
+  } else if verdict.ties_out < verdict.ties_in {
+    "A tie slid off in the pot. Pull it tighter, or tie it farther from the end."
   } else if not verdict.earns(:sealed) {
     "See the gray rice? Water got in. Put snug ties closer together."
   } else if not verdict.earns(:even) {

@@ -113,6 +113,7 @@ fn remark_on(
 
 test "grandmother brings up a lost tie first, then water, then lumps, then a pinch" {
   expect remark_on(4, 61, 6, 54, has_snapped: true).starts_with("You lost a tie")
+  expect remark_on(4, 61, 6, 54).starts_with("A tie slid off")
   expect remark_on(5, 61, 6, 54).starts_with("See the gray rice?")
   expect remark_on(5, 60, 6, 54).starts_with("It's lumpy.")
   expect remark_on(5, 60, 5, 54) == "You've pinched the bean. Roll it smooth, and pull more gently."
