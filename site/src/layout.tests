@@ -1,6 +1,6 @@
 // Where the table is in the window.
-import test_tabs { BrowserTab, wait }
-import ./helpers { open_kitchen, roll, tensions, to_pixels }
+import test_tabs { BrowserTab, css, wait }
+import ./helpers { choose_order, open_kitchen, point, roll, simmer, tensions, to_pixels }
 
 with test_tabs
 
@@ -25,4 +25,51 @@ test "a slow drag leaves the table where it is, and the same pins as a quick one
   tab.set_frame_rate(10)
   wait(2s)
   expect tensions(tab) == [37, 43, 36]
+}
+
+// Windows with the card below the table and beside it, with the pins above the table and on it, and
+// with a page that's taller than the window and shorter.
+const windows = [(360, 640), (430, 932), (768, 1024), (900, 540), (900, 768), (1280, 1000)]
+
+// Drags through some points of the scene and lets go, watching the table until the gesture is over.
+fn expect_still_table(tab: BrowserTab, from: F64, path: [(F64, F64)]) {
+  // A page that's scrolled to its end moves when it gets shorter.
+  tab.scroll_by(roll, 0.0, tab.bounding_box(roll).y + 80.0)
+  wait(100ms)
+  point(tab, from, 0.0)
+  table = tab.bounding_box(roll)
+  tab.pointer_down()
+  for (x, y) in path {
+    point(tab, x, y)
+    for _ in 0..6 {
+      wait(100ms)
+      expect tab.bounding_box(roll) == table
+    }
+  }
+
+  tab.pointer_up()
+  while tab.count(css(".held")) > 0 {
+    expect tab.bounding_box(roll) == table
+    wait(100ms)
+  }
+}
+
+test "no gesture moves the table, whatever it does to the card and the pins" {
+  set_time_limit(720s)
+  (width, height) = each(windows)
+  tab = open_kitchen()
+  tab.resize(width, height)
+  choose_order(tab, "A split leaf")
+  wait(600ms)
+  for at in [215.0, 135.0, 55.0] { expect_still_table(tab, at, [(at, 45.0)]) }
+  tab.press("m")
+  expect_still_table(tab, 135.0, [(100.0, 0.0)])
+  tab.press("s")
+  expect_still_table(tab, 150.0, [(150.0, 0.0)])
+  tab.press("r")
+  expect_still_table(tab, 150.0, [(150.0, 40.0), (150.0, -40.0)])
+  expect tensions(tab).size == 3
+  simmer(tab)
+  expect_still_table(tab, 0.0, [(150.0, 0.0), (300.0, 0.0), (310.0, 0.0)])
+  expect tab.is_visible("Retie this one")
 }
