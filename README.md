@@ -117,8 +117,11 @@ comes off.
 It's proved that the final loop, or taking the tie off, is decided from just the press and the place on
 the table where the hand let go. A pull that's then left alone can end only that way, or with its tie
 lost. That the loop suits the length of the drag, that it does get there, and which controls let go and
-which stop, is only tested. In a few window sizes the table jumps under the pointer, and a slow drag
-then leaves a looser tie than a quick one (REVIEWS.md).
+which stop, is only tested.
+
+**From a press until its gesture is over, the table keeps its place and size,** in any window, unless
+the player scrolls or resizes it. That goes for the knife too, until it's let go. This is only tested,
+in a few windows of each layout.
 
 **A tie that's being moved follows the hand sideways, at 40 mm a second.** With Move, a press within
 7 mm of a tie takes hold of it. A press elsewhere takes hold of nothing, and is no step of Undo. The tie
@@ -218,6 +221,7 @@ All of it is in site/src.
 | bests | The best marks, and what they unlock. Their saved layout is recorded in saved/ |
 | session, marks, keyboard, sounds | The page's state, storage and input |
 | app, worktop, gauges, toolbar, panel, judgment, order_list | The views |
+| layout | What keeps the table still in the window |
 | paint/ | The canvas |
 
 The page uses Stet's look, icons, toasts, dialog, shortcuts, storage and undo. It leaves out

@@ -6,6 +6,7 @@ import ./bests { Bests }
 import ./gauges { Gauges }
 import ./keyboard
 import ./kitchen { Kitchen, Pull }
+import ./layout { Room }
 import ./marks
 import ./order_list { OrderList }
 import ./panel { Panel }
@@ -56,11 +57,13 @@ view Page() {
       <KeysHelp/>
     </header>
     <section class="bench" aria-label="The table">
-      if session.current.stage is not :sliced(_) { <Gauges/> }
+      <Room part={:pins}>
+        if session.current.stage is not :sliced(_) { <Gauges/> }
+      </Room>
       <Worktop/>
       <Toolbar/>
     </section>
-    <Panel/>
+    <Room part={:card}><Panel/></Room>
     <OrderList/>
     <toasts.ToastList/>
   </main>

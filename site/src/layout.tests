@@ -1,13 +1,13 @@
 // Where the table is in the window.
 import test_tabs { BrowserTab, css, wait }
-import ./helpers { choose_order, open_kitchen, point, roll, simmer, tensions, to_pixels }
+import ./helpers {
+  choose_order, expect_pins_at_rest, open_kitchen, point, roll, simmer, tensions, to_pixels,
+}
 
 with test_tabs
 
-test "a slow drag leaves the table where it is, and the same pins as a quick one" {
-  set_time_limit(480s)
-  (width, height, pixels) = each((910, 768, 66.0), (912, 768, 66.0), (1280, 800, 111.0))
-  (moves, time) = each((60, 2s), (3, 100ms))
+// Drags down from 150 mm on the first roll, moving 30 times a second, and reads the pins.
+fn pins_after_drag(width: Int, height: Int, pixels: F64, moves: Int) -> List<Int> {
   tab = open_kitchen()
   tab.resize(width, height)
   tab.set_frame_rate(30)
@@ -17,14 +17,22 @@ test "a slow drag leaves the table where it is, and the same pins as a quick one
   tab.pointer_down()
   for move in 1..=moves {
     tab.point_at(roll, x, y + pixels * F64(move) / F64(moves))
-    wait(time / moves)
+    wait(1s / 30)
     expect tab.bounding_box(roll) == table
   }
 
   tab.pointer_up()
   tab.set_frame_rate(10)
-  wait(2s)
-  expect tensions(tab) == [37, 43, 36]
+  expect_pins_at_rest(tab, [37, 43, 36])
+  pins = tensions(tab)
+  tab.close()
+  pins
+}
+
+test "a slow drag leaves the table where it is, and the same pins as a quick one" {
+  set_time_limit(480s)
+  (width, height, pixels) = each((910, 768, 66.0), (912, 768, 66.0), (1280, 800, 111.0))
+  expect pins_after_drag(width, height, pixels, 60) == pins_after_drag(width, height, pixels, 3)
 }
 
 // Windows with the card below the table and beside it, with the pins above the table and on it, and

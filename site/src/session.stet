@@ -2,6 +2,7 @@
 import extra/undo { History }
 import widgets/toasts
 import ./kitchen { Kitchen, Loss, Tool, first_parcel, parcel_for }
+import ./layout
 import ./marks
 import ./rules/orders { Order, can_roll }
 import ./rules/packing { Packing }
@@ -32,6 +33,9 @@ pub var has_begun = false
 
 // The pointer that began the gesture, unless the keys did. No other can move the hand or let go.
 var pointer_id: Int? = none
+
+// A table that moved under the pointer would count as part of its drag.
+pub live needs_still_table = @current.gesture is not none or @pointer_id is not none
 
 data Snapshot { parcel: Parcel, is_first_roll: Bool }
 
@@ -83,6 +87,7 @@ pub fn cancel_pointer(id: Int) {
 pub fn press_at(at: Int) { begin_gesture(none, at, () => @current.press_at(at, @tool)) }
 
 fn begin_gesture(pointer: Int?, place: Int?, take_hold: fn() -> Bool) {
+  layout.measure()
   stop()
   @pointer_id = pointer
   before = snapshot()
