@@ -1,5 +1,5 @@
 // Where the table is in the window.
-import test_tabs { BrowserTab, css, wait }
+import test_tabs { BrowserTab, css, open_blank_tab, wait }
 import ./helpers {
   choose_order, expect_pins_at_rest, open_kitchen, point, roll, simmer, tensions, to_pixels,
 }
@@ -80,4 +80,45 @@ test "no gesture moves the table, whatever it does to the card and the pins" {
   simmer(tab)
   expect_still_table(tab, 0.0, [(150.0, 0.0), (300.0, 0.0), (310.0, 0.0)])
   expect tab.is_visible("Retie this one")
+}
+
+fn open_by_touch(width: Int, height: Int, is_order: Bool) -> BrowserTab {
+  tab = open_blank_tab()
+  tab.add_touch_screen()
+  tab.resize(width, height)
+  tab.visit("/")
+  tab.set_frame_rate(10)
+  if is_order { choose_order(tab, "Tied in a hurry") }
+  wait(600ms)
+  tab
+}
+
+// Scrolls down just far enough to show the card's button.
+fn scroll_to_button(tab: BrowserTab, height: Int) {
+  button = tab.bounding_box(css(".panel button"))
+  tab.scroll_by(css(".panel button"), 0.0, max(0.0, button.y + button.height - F64(height)))
+  wait(100ms)
+}
+
+// How far down the window they begin and end.
+fn pins_and_table(tab: BrowserTab) -> (F64, F64) {
+  (pins, table) = (tab.bounding_box(css(".gauges")), tab.bounding_box(roll))
+  (min(pins.y, table.y), table.y + table.height)
+}
+
+test "on a small phone the pot comes into view, and the player can then scroll away" {
+  set_time_limit(240s)
+  (width, height) = each((360, 640), (390, 664))
+  tab = open_by_touch(width, height, each(true, false))
+  scroll_to_button(tab, height)
+  expect pins_and_table(tab).0 < 0.0
+  tab.tap("Simmer it")
+  wait(1s)
+  (top, bottom) = pins_and_table(tab)
+  expect 0.0 <= top and bottom <= F64(height)
+
+  scroll_to_button(tab, height)
+  scrolled = pins_and_table(tab)
+  wait(2s)
+  expect scrolled.0 < 0.0 and pins_and_table(tab) == scrolled
 }
