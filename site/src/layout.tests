@@ -122,3 +122,26 @@ test "on a small phone the pot comes into view, and the player can then scroll a
   wait(2s)
   expect scrolled.0 < 0.0 and pins_and_table(tab) == scrolled
 }
+
+test "simmering shows as much of the pins and table as fits, and scrolls nothing if they're in view" {
+  set_time_limit(720s)
+
+  // The last of these is too short for the whole table.
+  (width, height) = each(windows[..] + [(1280, 800), (568, 240)])
+  tab = open_by_touch(width, height, true)
+  for (farther, by_keyboard) in [(0.0, false), (20.0, true), (1000.0, false)] {
+    tab.scroll_by(css("h1"), 0.0, -2000.0)
+    scroll_to_button(tab, height)
+    tab.scroll_by(css(".panel button"), 0.0, farther)
+    wait(100ms)
+    before = pins_and_table(tab)
+    if by_keyboard { tab.press_in("Simmer it", "enter") } else { tab.tap("Simmer it") }
+    wait(1s)
+    (top, bottom) = pins_and_table(tab)
+    shown = min(bottom, F64(height)) - max(top, 0.0)
+    expect shown.is_near(min(bottom - top, F64(height)), 0.5)
+    if 0.0 <= before.0 and before.1 <= F64(height) { expect (top, bottom) == before }
+    tab.click("Take it out and retie")
+    wait(600ms)
+  }
+}
