@@ -123,6 +123,9 @@ which stop, is only tested.
 the player scrolls or resizes it. That goes for the knife too, until it's let go. This is only tested,
 in a few windows of each layout.
 
+**When simmering begins, the pins and the whole table come into view,** or as much of them as fits. If
+they're in view already, nothing scrolls. The player can then scroll away. This is only tested.
+
 **A tie that's being moved follows the hand sideways, at 40 mm a second.** With Move, a press within
 7 mm of a tie takes hold of it. A press elsewhere takes hold of nothing, and is no step of Undo. The tie
 goes as far as the hand has gone since the press, but stops at an end of the roll, or 5 mm from another
@@ -221,7 +224,7 @@ All of it is in site/src.
 | bests | The best marks, and what they unlock. Their saved layout is recorded in saved/ |
 | session, marks, keyboard, sounds | The page's state, storage and input |
 | app, worktop, gauges, toolbar, panel, judgment, order_list | The views |
-| layout | What keeps the table still in the window |
+| layout | What keeps the table still and in sight |
 | paint/ | The canvas |
 
 The page uses Stet's look, icons, toasts, dialog, shortcuts, storage and undo. It leaves out

@@ -57,10 +57,12 @@ view Page() {
       <KeysHelp/>
     </header>
     <section class="bench" aria-label="The table">
-      <Room part={:pins}>
-        if session.current.stage is not :sliced(_) { <Gauges/> }
-      </Room>
-      <Worktop/>
+      <div id="table">
+        <Room part={:pins}>
+          if session.current.stage is not :sliced(_) { <Gauges/> }
+        </Room>
+        <Worktop/>
+      </div>
       <Toolbar/>
     </section>
     <Room part={:card}><Panel/></Room>

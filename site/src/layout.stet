@@ -1,4 +1,4 @@
-// Keeps the table still in the window while the rest of the page changes around it.
+// Keeps the table still and in sight while the rest of the page changes around it.
 import page
 import ./session
 
@@ -22,6 +22,13 @@ task measure_after_resizing {
     await next_draw()
     measure()
   }
+}
+
+// On a phone, Simmer it is far below the table.
+task show_the_pot {
+  run while session.current.stage == :simmering
+
+  Window.scroll_into_view("table")
 }
 
 pub view Room(part: Part, children: view()) {

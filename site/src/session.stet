@@ -34,8 +34,10 @@ pub var has_begun = false
 // The pointer that began the gesture, unless the keys did. No other can move the hand or let go.
 var pointer_id: Int? = none
 
-// A table that moved under the pointer would count as part of its drag.
-pub live needs_still_table = @current.gesture is not none or @pointer_id is not none
+// A table that moved under the pointer would count as part of its drag. And the pot's card is
+// shorter than the one before it, so it could scroll a table that's already in view.
+pub live needs_still_table =
+  @current.gesture is not none or @pointer_id is not none or @current.stage == :simmering
 
 data Snapshot { parcel: Parcel, is_first_roll: Bool }
 
@@ -119,6 +121,7 @@ pub fn undo() {
 }
 
 pub fn simmer() {
+  layout.measure()
   @current.simmer()
   @has_begun = true
 }
