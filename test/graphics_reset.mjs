@@ -4,7 +4,7 @@ import assert from "node:assert/strict";
 import { setTimeout as sleep } from "node:timers/promises";
 import { withPage } from "./chromium.mjs";
 
-// These three run in the page.
+// These run in the page.
 
 // A canvas is only restored once it's been lost, so this also shows that the crash reached it.
 function watchCanvases() {
@@ -38,6 +38,10 @@ function words() {
   return document.body.innerText;
 }
 
+function click(label) {
+  [...document.querySelectorAll("button")].find((each) => each.innerText.trim() === label).click();
+}
+
 await withPage(async (inPage, crashGraphics) => {
   async function waitFor(condition, ...values) {
     for (let tries = 0; !(await inPage(condition, ...values)); tries++) {
@@ -69,4 +73,17 @@ await withPage(async (inPage, crashGraphics) => {
   await inPage(watchCanvases);
   await expectSameAfterReset("tying");
   assert.match(await inPage(words), /35\s+newtons.*34\s+newtons/s);
+
+  // The pot never rests, so there's no picture to compare it with.
+  await inPage(click, "Simmer it");
+  await waitToSee("Watch the pot");
+  await resetGraphics();
+  assert(!(await inPage(pictures)).includes(0), "a canvas is blank after a reset in the pot");
+
+  await waitToSee("Slice it open");
+  await expectSameAfterReset("cooked");
+
+  await inPage(click, "Slice it for me");
+  await waitToSee("Bà gives it");
+  await expectSameAfterReset("sliced");
 });
