@@ -9,6 +9,7 @@ It's written in Stet, whose pages are experimental. It has been tried only in Ch
     stet run --watch                   # serves it at http://127.0.0.1:8080
     stet prove --thorough              # proves the rules
     stet test --thorough --scripts     # needs Node 22.15 or later, and Chromium
+    slow/graphics_reset.sh             # a test that takes too long for that
 
 ## How to play
 
@@ -188,6 +189,10 @@ uneven or pinched, its ties get the blame. It's proved that smoothness is judged
 neither the third check's title nor Bà's remark has the word "roll" when the roll is smooth or its leaf
 is brittle. The rest of their words, and that the page shows them, are only tested.
 
+**If the browser loses its graphics, the whole picture comes back with them,** at any stage. This is
+only tested, by restarting Chromium's graphics process. test/graphics_reset.mjs does that on the table
+and in the pot, and slow/graphics_reset.sh goes on to the cooked cake and the sliced one.
+
 ### Where the proofs stop
 
 The proofs count in ticks and in places on the table. That the page runs 240 ticks a second, and that
@@ -211,7 +216,7 @@ cake.
 
 ## The code
 
-All of it is in site/src.
+All of it is in site/src, apart from the scripts in test/ and slow/.
 
 | Where | What |
 |-|-|

@@ -11,7 +11,7 @@ const types = { ".html": "text/html", ".js": "text/javascript", ".css": "text/cs
 const flags = [
   "--headless",
   "--remote-debugging-pipe",
-  "--window-size=500,800",
+  "--force-prefers-reduced-motion",
   // This gives it a GPU in software, which it restarts however often that crashes.
   "--use-angle=swiftshader",
   "--enable-unsafe-swiftshader",
@@ -63,6 +63,10 @@ export async function withPage(work) {
   try {
     const { targetId } = await send("Target.createTarget", { url: "about:blank" });
     const { sessionId } = await send("Target.attachToTarget", { targetId, flatten: true });
+
+    // A small window is quicker to paint.
+    const screen = { width: 240, height: 400, deviceScaleFactor: 1, mobile: false };
+    await send("Emulation.setDeviceMetricsOverride", screen, sessionId);
     await send("Page.navigate", { url: `http://127.0.0.1:${server.address().port}/` }, sessionId);
 
     async function inPage(code, ...values) {

@@ -23,14 +23,15 @@ function watchCanvases() {
   document.addEventListener("contextrestored", (event) => window.restored.add(event.target), true);
 }
 
-// A sum of each canvas's pixels, which is 0 if it's blank. It's read from a copy, since Chromium
-// takes a canvas off the GPU if it's read often.
+// Each canvas's average red, green and blue over black, in 20 by 12 patches. They're read from a
+// copy, since Chromium takes a canvas off the GPU if it's read often.
 function pictures() {
   return [...document.querySelectorAll("canvas")].map((canvas) => {
-    const { width, height } = canvas;
-    const pen = new OffscreenCanvas(width, height).getContext("2d", { willReadFrequently: true });
-    pen.drawImage(canvas, 0, 0);
-    return pen.getImageData(0, 0, width, height).data.reduce((sum, byte) => sum + byte, 0);
+    const pen = new OffscreenCanvas(20, 12).getContext("2d", { willReadFrequently: true });
+    pen.imageSmoothingQuality = "high";
+    pen.fillRect(0, 0, 20, 12);
+    pen.drawImage(canvas, 0, 0, 20, 12);
+    return [...pen.getImageData(0, 0, 20, 12).data].filter((_, i) => i % 4 < 3);
   });
 }
 
@@ -41,6 +42,8 @@ function words() {
 function click(label) {
   [...document.querySelectorAll("button")].find((each) => each.innerText.trim() === label).click();
 }
+
+const isPainted = (picture) => picture.some((level) => level > 0);
 
 await withPage(async (inPage, crashGraphics) => {
   async function waitFor(condition, ...values) {
@@ -61,12 +64,16 @@ await withPage(async (inPage, crashGraphics) => {
 
   // A picture that's still changing would be painted again anyway.
   async function expectSameAfterReset(stage) {
-    await waitFor(() => window.framesAtRest > 120);
-    const before = { pictures: await inPage(pictures), words: await inPage(words) };
-    assert(before.pictures.length > 0 && !before.pictures.includes(0));
+    await waitFor(() => window.framesAtRest > 60);
+    const [before, said] = [await inPage(pictures), await inPage(words)];
+    assert(before.length > 0 && before.every(isPainted));
     await resetGraphics();
-    const after = { pictures: await inPage(pictures), words: await inPage(words) };
-    assert.deepEqual({ stage, ...after }, { stage, ...before });
+    const after = (await inPage(pictures)).flat();
+    const change = Math.max(...before.flat().map((level, i) => Math.abs(level - after[i])));
+
+    // A new graphics process doesn't always smooth a line's edge just as the old one did.
+    assert(change <= 3, `a color of the ${stage} picture is off by ${change} of 255 after a reset`);
+    assert.equal(await inPage(words), said);
   }
 
   await waitToSee("Tie the roll");
@@ -78,8 +85,10 @@ await withPage(async (inPage, crashGraphics) => {
   await inPage(click, "Simmer it");
   await waitToSee("Watch the pot");
   await resetGraphics();
-  assert(!(await inPage(pictures)).includes(0), "a canvas is blank after a reset in the pot");
+  assert((await inPage(pictures)).every(isPainted), "a canvas is blank after a reset in the pot");
 
+  // A GPU in software takes most of a minute to paint the pot, so slow/ has the rest.
+  if (!process.argv.includes("--every-stage")) return;
   await waitToSee("Slice it open");
   await expectSameAfterReset("cooked");
 

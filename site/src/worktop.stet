@@ -83,16 +83,24 @@ fn point_of(event: PointerEvent) -> Point {
     + Point { x: event.x, y: event.y } * (scene.width / event.width)
 }
 
+// A canvas is blank once the browser has lost its graphics and restored them.
 fn paint_table(canvas: HTMLCanvasElement) {
-  if canvas.get_context("2d") is some(pen) { tabletop.paint(pen) }
+  pen = canvas.get_context("2d") else return
+  canvas.on_contextrestored(_ => tabletop.paint(pen))
+  tabletop.paint(pen)
+}
+
+fn latest_picture() -> Picture {
+  Picture { kitchen: session.current, shows_inside: session.shows_inside }
 }
 
 // Paints only in frames where something has changed, so that a roll at rest costs little.
 fn keep_painted(canvas: HTMLCanvasElement) {
   pen = canvas.get_context("2d") else return
+  canvas.on_contextrestored(_ => latest_picture().paint(pen))
   var painted: Picture? = none
   loop {
-    latest = Picture { kitchen: session.current, shows_inside: session.shows_inside }
+    latest = latest_picture()
     if fit_to_screen(canvas) or painted != latest {
       latest.paint(pen)
       painted = latest

@@ -1,4 +1,5 @@
-// The wooden table, with a few apricot blossoms for Tet. It's painted once, behind everything else.
+// The wooden table, with a few apricot blossoms for Tet. It has a canvas of its own, behind the
+// rest.
 import browser
 import math { tau }
 import random
