@@ -127,11 +127,11 @@ in a few windows of each layout.
 **When simmering begins, the pins and the whole table come into view,** or as much of them as fits. If
 they're in view already, nothing scrolls. The player can then scroll away. This is only tested.
 
-**A tie that's being moved follows the hand sideways, at 40 mm a second.** With Move, a press within
-7 mm of a tie takes hold of it. A press elsewhere takes hold of nothing, and is no step of Undo. The tie
+**A tie that's being moved follows the hand sideways, at 40 mm a second.** With Move, a press within 7
+mm of a tie takes hold of it. A press elsewhere takes hold of nothing, and is no step of Undo. The tie
 goes as far as the hand has gone since the press, but stops at an end of the roll, or 5 mm from another
-tie, which it doesn't push. Dragging up or down does nothing. By keyboard, Down takes hold, Left and Right move the marker and
-the hand together, Enter lets go, and Up does nothing.
+tie, which it doesn't push. Dragging up or down does nothing. By keyboard, Down takes hold, Left and
+Right move the marker and the hand together, Enter lets go, and Up does nothing.
 
 Once it's let go, it carries on until it gets to where the hand left it, or meets an end or another tie.
 Whatever stops a pull where it is stops a move too. The tie doesn't slip until the move is over, and no
@@ -160,8 +160,8 @@ proved that the gaps are measured, in whole millimeters, between the ends and th
 ended up, and that a tie counts just if it came through the pot and had 25 newtons going in. It's also
 proved that the kitchen remembers the roll as it went in. That the verdict is given that roll and the
 cooked one is only tested, and so are the marks for the ties and the bean center, and the gaps that are
-marked below the roll. The roll doesn't settle before the pot, so a tie is firm by what its pin shows when Simmer it is
-pressed.
+marked below the roll. The roll doesn't settle before the pot, so a tie is firm by what its pin shows
+when Simmer it is pressed.
 
 **A cake earns Even bulges just when its bulges differ by 5 mm or less.** The bulges are the thickest
 place in each quarter of the roll, and the thickest place between each two neighboring ties that are
