@@ -1,5 +1,7 @@
 import test_tabs { BrowserTab, css, wait }
-import ./helpers { drawn_radius, open_kitchen, pull, roll, tensions, to_pixels }
+import ./helpers {
+  drawn_radius, expect_pins_at_rest, open_kitchen, open_on_phone, pull, roll, tensions, to_pixels,
+}
 
 with test_tabs
 
@@ -207,6 +209,26 @@ test "the first roll is still grandmother's when Undo brings it back" {
   expect tab.has_text(css(".panel"), "This one is all yours.")
   tab.click("Undo")
   expect tab.has_text(css(".panel"), "has tied the first two. Add four or five more")
+}
+
+test "Undo goes back 100 steps, and no more" {
+  set_time_limit(480s)
+  tab = open_on_phone()
+  new_rolls = each(100, 101)
+  for _ in 0..new_rolls { tab.click("New roll") }
+  for _ in 0..100 {
+    expect not tab.is_disabled("Undo")
+    tab.click("Undo")
+  }
+
+  expect tab.is_disabled("Undo")
+  if new_rolls == 100 {
+    expect_pins_at_rest(tab, [35, 34])
+    expect tab.has_text(css(".panel"), "has tied the first two.")
+  } else {
+    expect tensions(tab).is_empty() and tab.is_visible("Bulges differ by 4 mm (aim for 3)")
+    expect tab.has_text(css(".panel"), "This one is all yours.")
+  }
 }
 
 type Change = tie | squeeze | roll | new_roll | new_roll_from_the_pot

@@ -41,15 +41,23 @@ pub fn pull(tab: BrowserTab, x: F64, distance: F64) {
   wait(200ms)
 }
 
-// How far above the axis the paint is solid, to within a tenth of a millimeter or a pixel.
-pub fn drawn_radius(tab: BrowserTab, x: F64) -> F64 {
-  var inside = 0.0, outside = 56.0
-  while outside - inside > 0.1 {
+// Where the solid paint ends between the axis and `beyond`, to within a tenth of a millimeter or a
+// pixel.
+fn drawn_edge(tab: BrowserTab, x: F64, beyond: F64) -> F64 {
+  var inside = 0.0, outside = beyond
+  while (outside - inside).abs() > 0.1 {
     halfway = (inside + outside) / 2.0
-    if color(tab, x, -halfway).a > 200 { inside = halfway } else { outside = halfway }
+    if color(tab, x, halfway).a > 200 { inside = halfway } else { outside = halfway }
   }
 
   inside
+}
+
+pub fn drawn_radius(tab: BrowserTab, x: F64) -> F64 { -drawn_edge(tab, x, -56.0) }
+
+// How far below the middle of the table the roll lies.
+pub fn drawn_middle(tab: BrowserTab, x: F64) -> F64 {
+  (drawn_edge(tab, x, -70.0) + drawn_edge(tab, x, 70.0)) / 2.0
 }
 
 pub fn is_leaf(seen: TestColor) -> Bool {

@@ -1,5 +1,7 @@
 import test_tabs { BrowserTab, css, wait }
-import ./helpers { color, hold, is_leaf, open_kitchen, point, roll, simmer, slice, tensions }
+import ./helpers {
+  color, drawn_middle, hold, is_bean, is_leaf, open_kitchen, point, roll, simmer, slice, tensions,
+}
 
 with test_tabs
 
@@ -67,6 +69,38 @@ test "P peeks inside, and R and the arrows roll the roll" {
   expect is_leaf(color(tab, 110.0, 50.0))
   tab.press("p")
   expect tab.attribute("Peek inside", "aria-pressed") == "true"
+}
+
+test "the arrows roll the roll 17 mm each way, and six presses bring it back" {
+  set_time_limit(120s)
+  tab = open_kitchen()
+  tab.click("Roll")
+  tab.focus(roll)
+  for (key, presses, below) in [
+    ("down", 10, 17.0), ("up", 6, 0.0), ("up", 10, -17.0), ("down", 6, 0.0),
+  ] {
+    press_times(tab, key, presses)
+    expect drawn_middle(tab, 110.0).is_near(below, 0.5)
+  }
+}
+
+test "Peek inside and the marker outlast a new roll, the pot and the knife" {
+  set_time_limit(240s)
+  tab = open_kitchen()
+  tab.click("Peek inside")
+  helpers.move_marker(tab, 60)
+  tab.click("New roll")
+  wait(200ms)
+  expect is_bean(color(tab, 150.0, 0.0)) and tab.texts(css(".marker")) == ["60 mm"]
+  tab.click("Simmer it")
+  wait(1s)
+  expect tab.is_visible("Watch the pot") and is_bean(color(tab, 150.0, 0.0))
+  wait(11500ms)
+  slice(tab)
+  tab.click("Retie this one")
+  wait(200ms)
+  expect tab.attribute("Peek inside", "aria-pressed") == "true"
+  expect is_bean(color(tab, 150.0, 0.0)) and tab.texts(css(".marker")) == ["60 mm"]
 }
 
 test "ties that are put 60 mm apart by the marker seal the roll" {

@@ -145,3 +145,15 @@ test "simmering shows as much of the pins and table as fits, and scrolls nothing
     wait(600ms)
   }
 }
+
+test "a window that's narrowed while the roll simmers makes room for the pins above the table" {
+  set_time_limit(120s)
+  tab = open_kitchen()
+  tab.resize(1280, 800)
+  tab.click("Simmer it")
+  wait(2s)
+  tab.resize(390, 800)
+  wait(500ms)
+  (pins, table) = (tab.bounding_box(css(".gauges")), tab.bounding_box(roll))
+  expect pins.y + pins.height <= table.y and table.y - pins.y == 88.0
+}

@@ -1,7 +1,7 @@
 import test_tabs { BrowserTab, css, open_blank_tab, wait }
 import ./helpers {
   choose_order, expect_pins_at_rest, hear_verdict, open_on_phone, open_orders, roll_smooth, simmer,
-  slice, tie_by_keyboard, tie_usual_five,
+  slice, tensions, tie_by_keyboard, tie_usual_five,
 }
 
 with test_tabs
@@ -43,6 +43,20 @@ test "marks count once the cake is sliced, and the best outlast a worse cake and
   tab.reload()
   expect tab.has_text(css(".panel"), "has tied the first two")
   expect listed_marks(tab) == "4 of 4, -, -, -, -"
+}
+
+test "0 of 4 is listed as a best, and outlasts a reload" {
+  set_time_limit(240s)
+  tab = open_on_phone()
+  choose_order(tab, "Tied in a hurry")
+  tie_by_keyboard(tab, [(150, 5)])
+  wait(2s)
+  expect (tensions(tab)[2] - 72).abs() <= 1
+  expect hear_verdict(tab)[0] == "Bà gives it 0 of 4"
+  expect tab.is_visible("4 of 5 came through the pot")
+  expect listed_marks(tab) == "-, -, -, 0 of 4, -"
+  tab.reload()
+  expect listed_marks(tab) == "-, -, -, 0 of 4, -"
 }
 
 const all_but_hurried = `["old_string",4],["split_leaf",4],["brittle_leaf",4]`

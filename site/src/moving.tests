@@ -101,6 +101,22 @@ test "last year's string snaps on the way to a fat place, where fresh string hol
   expect places(tab) == [50]
 }
 
+test "a move can snap another tie, and one Undo brings both back" {
+  set_time_limit(240s)
+  tab = open_on_phone()
+  choose_order(tab, "Last year's string")
+  tie_by_keyboard(tab, [(150, 9), (140, 11)])
+  expect_pins_at_rest(tab, [67, 17])
+  expect places(tab) == [140, 145]
+  move_tie(tab, 145, 175)
+  expect tab.is_visible("A tie snapped.")
+  expect_pins_at_rest(tab, [57])
+  expect places(tab) == [175] and strings(tab) == "Strings: 4 spare, 1 tied, 1 lost"
+  tab.click("Undo")
+  expect_pins_at_rest(tab, [67, 17])
+  expect places(tab) == [140, 145] and strings(tab) == "Strings: 4 spare, 2 tied, 0 lost"
+}
+
 test "Move holds nothing after Up, or Down away from a tie, and neither is a step of Undo" {
   set_time_limit(120s)
   tab = open_on_phone()

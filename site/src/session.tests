@@ -4,12 +4,12 @@ import ./helpers { open_kitchen, point, pull, roll, tensions, to_pixels }
 with test_tabs
 
 // Presses at 150 mm, drags down at an even pace and keeps hold.
-fn swipe(tab: BrowserTab, distance: F64, time: Duration = 100ms) {
+fn swipe(tab: BrowserTab, distance: F64, time: Duration = 100ms, moves: Int = 5) {
   point(tab, 150.0, 0.0)
   tab.pointer_down()
-  for step in 1..=5 {
-    point(tab, 150.0, distance * F64(step) / 5.0)
-    wait(time / 5)
+  for step in 1..=moves {
+    point(tab, 150.0, distance * F64(step) / F64(moves))
+    wait(time / moves)
   }
 }
 
@@ -37,6 +37,30 @@ test "too long a pull snaps its tie after it's let go" {
   expect tab.count(css(".held")) == 1
   wait(1500ms)
   expect tab.is_visible("A tie snapped.") and tensions(tab).size == 2
+}
+
+test "a jerk snaps a tie at a length of drag that a slow pull survives" {
+  set_time_limit(240s)
+  (time, moves, distance, newtons) = each<(Duration, Int, F64, Int?)>(
+    (100ms, 3, 85.0, 87),
+    (100ms, 3, 90.0, none),
+    (2s, 60, 90.0, 93),
+    (2s, 60, 95.0, none),
+  )
+  tab = open_kitchen()
+  tab.set_frame_rate(30)
+  swipe(tab, distance, time: time, moves: moves)
+  tab.pointer_up()
+  tab.set_frame_rate(10)
+  wait(2s)
+  expect tab.is_visible("A tie snapped.") == (newtons is none)
+  wait(1s)
+  pins = tensions(tab)
+  if newtons is some(expected) {
+    expect pins.size == 3 and (pins[1] - expected).abs() <= 1
+  } else {
+    expect pins.size == 2
+  }
 }
 
 test "a quick pull by keyboard is finished after Enter, or after the marker moves" {

@@ -206,3 +206,30 @@ test "the gaps' marks keep clear of the marker's place and of the hint, which fi
   expect place.y + place.height < mark.y and mark.y + mark.height < hint.y
   expect hint.y + hint.height <= table.y + table.height
 }
+
+test "the hint shows with Tie until something is begun, which a right click or an order isn't" {
+  set_time_limit(120s)
+  hint = "Press on the roll and pull down"
+  tab = open_kitchen()
+  tab.right_click(roll)
+  wait(200ms)
+  expect tensions(tab).size == 2 and tab.is_disabled("Undo") and tab.is_visible(hint)
+  for tool in ["Squeeze", "Roll", "Move"] {
+    tab.click(tool)
+    expect not tab.is_visible(hint)
+    tab.click("Tie")
+    expect tab.is_visible(hint)
+  }
+
+  choose_order(tab, "A split leaf")
+  expect tab.is_visible(hint) and tab.has_text(css(".advice"), "Drag down to loop a tie")
+  expect tab.has_text(
+    css(".panel"),
+    "Space the ties along it, and pull each until its pin is snug.",
+  )
+  tab.click("Simmer it")
+  expect tab.texts(css(".advice")).join("") == ""
+  wait(1s)
+  tab.click("Take it out and retie")
+  expect tab.is_visible("Tie the roll") and not tab.is_visible(hint)
+}
