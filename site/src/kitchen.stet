@@ -4,9 +4,8 @@ import ./rules/laws {
   are_the_same_ties, follow_the_hand, keep_their_loops, is_off_the_roll, keep_their_order,
   obey_the_slope, only_lose_what_fails, radius_beneath, tension_in,
 }
-import ./rules/orders { Order, can_roll }
+import ./rules/orders { can_roll }
 import ./rules/outline { from_mm, mm, roll_length, to_mm }
-import ./rules/packing { Packing }
 import ./rules/parcel { Handling, Parcel, bare_grip, ticks_per_second }
 import ./rules/ties { Push, Tie }
 import ./rules/verdict { Verdict }
@@ -168,36 +167,6 @@ spec fn is_bound_for(kitchen: Kitchen, id: Int, ending: Ending) -> Bool {
 }
 
 pub fn Kitchen.new(take parcel: Parcel) -> Kitchen { Kitchen { parcel } }
-
-// The first roll comes with two ties, so that the player's first pull has something to load.
-pub fn first_parcel() -> Parcel {
-  var kitchen = Kitchen(Parcel(Packing.by_hand(1)))
-  for at in [75.0, 225.0] {
-    x = scene.leaned(at, 40.0)
-    _ = kitchen.press(Point { x }, :tie)
-    kitchen.move_hand(Point { x, y: 37.0 })
-    for _ in 0..2 * ticks_per_second { _ = kitchen.tick() }
-  }
-
-  kitchen.parcel
-}
-
-// Every order has the lumps of the first New roll.
-pub fn parcel_for(order: Order) -> Parcel {
-  claim result.order() == order
-
-  var kitchen = Kitchen(Parcel(Packing.by_hand(2), order: order))
-  if order != :hurried { return kitchen.parcel }
-  for at in 100..=200 by 25 {
-    _ = kitchen.press_at(at * mm, :tie)
-    kitchen.move_hand(Point { x: F64(at), y: 42.0 })
-    for _ in 0..ticks_per_second / 2 { _ = kitchen.tick() }
-  }
-
-  // The pins come to rest before the player sees them.
-  for _ in 0..2 * ticks_per_second { _ = kitchen.tick() }
-  kitchen.parcel
-}
 
 // The place along the roll that's under a point, or none if the point is off the roll.
 pub fn Kitchen.place_under(self, point: Point) -> Int? {

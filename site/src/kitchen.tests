@@ -1,5 +1,8 @@
+import ./rules/helpers { tensions }
 import ./rules/orders { Order }
+import ./rules/packing { Packing }
 import ./rules/ties { Strings, newton }
+import ./starting_rolls { first_roll, roll_for }
 
 fn bare_kitchen() -> Kitchen { Kitchen(Parcel(Packing.even())) }
 
@@ -14,9 +17,7 @@ fn Kitchen.pull(edit self, x: F64, distance: F64) {
   @run(3)
 }
 
-fn Kitchen.tensions(self) -> List<Int> {
-  @parcel.ties.all.map(tie => tie.tension(@parcel.outline()) / newton)
-}
+fn Kitchen.tensions(self) -> List<Int> { tensions(@parcel) }
 
 test "a press loops a loose tie, and a pull of 50 mm takes 7.5 mm off its radius" {
   var kitchen = bare_kitchen()
@@ -148,7 +149,7 @@ test "a drag leaves the same loops however quick it is, whether it pulls, eases 
   ticks: u8,
 ) {
   set_time_limit(120s)
-  var kitchen = Kitchen(first_parcel())
+  var kitchen = Kitchen(first_roll())
   kitchen.swipe(x, first, ticks_per_second)
   expect kitchen.loops_after_swipe(x, total - first, ticks)
     == kitchen.loops_after_swipe(x, total - first, 2 * ticks_per_second)
@@ -205,10 +206,6 @@ test "a tap leaves a very slack tie with 5 mm of slack, however short it is" {
   parcel.settle()
   expect Kitchen(parcel).loops_after_swipe(150, 0, each(0, ticks_per_second))
     == [parcel.outline().radius_at(150 * mm) + 5 * mm]
-}
-
-test "the first roll has two ties that are fairly tight" {
-  expect Kitchen(first_parcel()).tensions().map(tension => 30 < tension < 45) == [true, true]
 }
 
 test "a squeeze follows the hand, and stays on the roll" {
@@ -453,7 +450,7 @@ test "whatever the hand does, no portion is lost, and ties keep their order and 
   moves: [Move; 10],
 ) {
   set_time_limit(120s)
-  var kitchen = Kitchen(first_parcel())
+  var kitchen = Kitchen(first_roll())
   for move in moves {
     kitchen.make(move)
     for _ in 0..60 { kitchen.checked_tick() }
@@ -522,7 +519,7 @@ test "however a crowd of ties is moved, each keeps its loop, and only a loss cos
   moves: [(u8, Shove, Bool); 4],
 ) {
   set_time_limit(120s)
-  var kitchen = Kitchen(parcel_for(:hurried))
+  var kitchen = Kitchen(roll_for(:hurried))
   first = copy kitchen.parcel.ties
   for (which, distance, lets_go) in moves {
     places = kitchen.places()
@@ -534,21 +531,6 @@ test "however a crowd of ties is moved, each keeps its loop, and only a loss cos
     expect ties.all(tie => tie.loop_radius == first.get(tie.id)?.loop_radius)
     expect kitchen.strings() == Strings { spare: 0, tied: ties.size, lost: 5 - ties.size }
   }
-}
-
-test "every order has the first New roll's lumps, and all but one come bare" {
-  order = each(Order.all)
-  kitchen = Kitchen(parcel_for(order))
-  expect kitchen.parcel.packing == Packing.by_hand(2)
-  expect kitchen.parcel.ties.all.is_empty() == (order != :hurried)
-}
-
-test "the roll that was tied in a hurry has five snug ties, which stay where they are" {
-  var kitchen = Kitchen(parcel_for(:hurried))
-  before = kitchen.tensions()
-  kitchen.run(10)
-  expect kitchen.parcel.ties.all.map(tie => tie.at) == [100, 125, 150, 175, 200].map(at => at * mm)
-  expect kitchen.tensions() == before and before.all(tension => 30 < tension < 55)
 }
 
 test "a brittle leaf can't be rolled, and every other can" {

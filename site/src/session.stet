@@ -1,15 +1,15 @@
 // The page's state, and the things that its controls can do to it.
 import extra/undo { History }
 import widgets/toasts
-import ./kitchen { Kitchen, Loss, Tool, first_parcel, parcel_for }
+import ./kitchen { Kitchen, Loss, Tool }
 import ./layout
 import ./marks
 import ./rules/orders { Order, can_roll }
-import ./rules/packing { Packing }
 import ./rules/parcel { Parcel, ticks_per_second }
 import ./rules/ties { breaking_tension }
 import ./scene { Point }
 import ./sounds
+import ./starting_rolls { bare_roll, first_roll, roll_for }
 
 // A hidden tab gets no frames, so a longer gap than this counts as this long.
 const longest_frame_ms = 100.0
@@ -45,7 +45,7 @@ data Snapshot { parcel: Parcel, is_first_roll: Bool }
 var history = History<Snapshot>.new(max_steps: 100)
 pub live can_undo = @current.stage == :tying and @history.can_undo()
 
-fn first_kitchen() -> Kitchen { Kitchen(first_parcel()) }
+fn first_kitchen() -> Kitchen { Kitchen(first_roll()) }
 
 // A roll that has gone into the pot is remembered raw.
 fn snapshot() -> Snapshot {
@@ -136,11 +136,11 @@ pub fn retie() {
 // Each new roll is packed with different lumps.
 pub fn start_new_roll() {
   @rolls_made += 1
-  replace_roll(Parcel(Packing.by_hand(@rolls_made)))
+  replace_roll(bare_roll(@rolls_made))
 }
 
 pub fn start_order(chosen: Order) {
-  if not marks.best.is_locked(chosen) { replace_roll(parcel_for(chosen)) }
+  if not marks.best.is_locked(chosen) { replace_roll(roll_for(chosen)) }
 }
 
 fn replace_roll(take parcel: Parcel) {

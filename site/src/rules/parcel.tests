@@ -1,4 +1,5 @@
 import ./filling { Flow, seam_count }
+import ./helpers { tensions }
 import ./outline { mm }
 import ./ties { newton }
 
@@ -17,8 +18,6 @@ fn Parcel.tie(edit self, at: Int, bite: Int) {
 
   @settle()
 }
-
-fn Parcel.tensions(self) -> List<Int> { @ties.all.map(tie => tie.tension(@outline()) / newton) }
 
 fn Parcel.radius(self, at: Int) -> Int { @outline().radius_at(at * mm) }
 
@@ -63,9 +62,9 @@ test "a squeeze loads the ties while it lasts, and leaves a dent" {
   parcel.tie(60, 6)
   before = copy parcel
   parcel.run(:squeezed(200 * mm), 1)
-  expect parcel.tensions()[0] >= before.tensions()[0] + 5
+  expect tensions(parcel)[0] >= tensions(before)[0] + 5
   parcel.settle()
-  expect parcel.tensions()[0] <= before.tensions()[0] + 1
+  expect tensions(parcel)[0] <= tensions(before)[0] + 1
   expect before.radius(200) - 2 * mm < parcel.radius(200) < before.radius(200) - mm / 2
 }
 
@@ -131,13 +130,13 @@ test "simmering swells the roll against its ties, and snaps one that was too tig
   var parcel = Parcel(Packing.even())
   parcel.tie(100, 6)
   parcel.tie(200, 12)
-  expect parcel.tensions()[0] < 50 and 70 < parcel.tensions()[1] < 100
+  expect tensions(parcel)[0] < 50 and 70 < tensions(parcel)[1] < 100
   before = copy parcel
   parcel.run(:simmered, 12)
   expect parcel.is_cooked() and parcel.swell() == 1210
   expect parcel.radius(50) > before.radius(50) + 3 * mm
   expect parcel.ties.all.map(tie => tie.id) == [1]
-  expect parcel.tensions()[0] > before.tensions()[0] + 20
+  expect tensions(parcel)[0] > tensions(before)[0] + 20
 }
 
 test "a roll that's crowded with tight ties comes to a complete rest" {
