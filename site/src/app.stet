@@ -5,11 +5,12 @@ import widgets/toasts
 import ./bests { Bests }
 import ./gauges { Gauges }
 import ./keyboard
-import ./kitchen { Kitchen, Pull }
+import ./kitchen { Kitchen }
 import ./layout { Room }
 import ./marks
 import ./order_list { OrderList }
 import ./panel { Panel }
+import ./pull { Pull }
 import ./rules/parcel { Parcel }
 import ./rules/ties { Ties }
 import ./session

@@ -1,9 +1,11 @@
 // Turns what the player's hand does into what happens to the parcel. It knows nothing of the page.
-import ./knife { Knife }
-import ./rules/laws {
-  are_the_same_ties, follow_the_hand, keep_their_loops, is_off_the_roll, keep_their_order,
-  obey_the_slope, only_lose_what_fails, radius_beneath, tension_in,
+import ./kitchen_laws {
+  bare_grip_between, has_set, is_being_pulled, is_bound_for, is_eased_off, is_fair_hold,
+  is_fair_press, is_fair_tick, ties_left_on,
 }
+import ./knife { Knife }
+import ./pull { Ending, Pull, first_loop, is_slack_enough_to_come_off }
+import ./rules/laws { are_the_same_ties, is_off_the_roll, keep_their_loops }
 import ./rules/orders { can_roll }
 import ./rules/outline { from_mm, mm, roll_length, to_mm }
 import ./rules/parcel { Handling, Parcel, bare_grip, ticks_per_second }
@@ -16,28 +18,11 @@ import ./scene { Point }
 const tie_reach = 7 * mm
 const roll_reach = 14.0
 
-// A new loop is this much larger than the roll. One that's eased to `undone_slack` comes off.
-const first_slack = mm
-const undone_slack = 4 * mm
-const most_slack = undone_slack + mm
-
-// Each millimeter of pull takes this many off the loop's radius. A jerk is spread over several
-// ticks, so that the rice has time to give way.
-const purchase = 0.15
-const fastest_pull = 70
-const fastest_easing = 400
-
 // The roll goes no farther than this from the middle of the table.
 const farthest_roll = 17.0
 
 // How long a lost tie stays in the picture.
 pub const loss_ticks = ticks_per_second * 3 / 4
-
-// How things stood when the tie was taken hold of.
-pub data Pull { tie: Tie, from_y: F64, parcel: Parcel }
-
-// What a pull comes to, once it's been let go.
-pub type Ending = tied(loop_radius: Int) | taken_off
 
 // A pull that's let go is `finishing` until its loop has caught up, and a move is `carrying_on`
 // until its tie has. Either tie is still in hand. `offset` is how far the tie was to the right of
@@ -145,27 +130,6 @@ pub type Kitchen {
     }
   }
 
-spec fn has_set(stage: Stage) -> Bool { stage is :cooked(_) | :sliced(_) }
-
-spec fn is_being_pulled(kitchen: Kitchen, id: Int) -> Bool {
-  match kitchen.gesture {
-    some(:pulling(pull)) => pull.tie.id == id
-    some(:finishing(held, _)) => held == id
-    else => false
-  }
-}
-
-spec fn is_eased_off(kitchen: Kitchen, tie: Tie) -> Bool {
-  is_being_pulled(kitchen, tie.id)
-    and tie.loop_radius >= radius_beneath(kitchen.parcel.outline(), tie.at) + 4000
-}
-
-// The pull is on its way to that ending, or it's over, and has left that loop or no tie at all.
-spec fn is_bound_for(kitchen: Kitchen, id: Int, ending: Ending) -> Bool {
-  if kitchen.gesture is some(gesture) { return identical(gesture, :finishing(id, ending)) }
-  every tie in kitchen.parcel.ties.all { tie.id != id or ending == :tied(tie.loop_radius) }
-}
-
 pub fn Kitchen.new(take parcel: Parcel) -> Kitchen { Kitchen { parcel } }
 
 // The place along the roll that's under a point, or none if the point is off the roll.
@@ -223,27 +187,7 @@ pub fn Kitchen.is_undone(self, tie: Tie) -> Bool {
     else => false
   }
 
-  is_eased and tie.loop_radius >= @parcel.outline().radius_at(tie.at) + undone_slack
-}
-
-// The only tie that a press can add is a new, slack one, which is then in hand.
-spec fn is_fair_press(before: Kitchen, after: Kitchen, tool: Tool) -> Bool {
-  every tie in after.parcel.ties.all {
-    before.parcel.ties.all.has(tie)
-      or (tool == :tie
-        and is_being_pulled(after, tie.id)
-        and tension_in(tie, after.parcel.outline()) == 0
-        and every was in before.parcel.ties.all { was.id != tie.id })
-  }
-}
-
-// Only Move begins a move, and it begins nothing else. The tie is then wanted just where it is.
-spec fn is_fair_hold(after: Kitchen, tool: Tool) -> Bool {
-  match after.push() {
-    some(push) => tool == :move
-      and any tie in after.parcel.ties.all { tie.id == push.id and tie.at == push.to }
-    none => tool != :move or after.gesture is none | some(:cutting)
-  }
+  is_eased and is_slack_enough_to_come_off(tie, @parcel)
 }
 
 // Presses at a place along the roll. Returns whether that took hold of anything.
@@ -292,7 +236,7 @@ fn Kitchen.take_tie(edit self, at: Int) -> Gesture? {
 }
 
 fn Kitchen.loop_tie(edit self, at: Int) -> Tie? {
-  id = try @parcel.ties.add(at, @parcel.outline().radius_at(at) + first_slack)
+  id = try @parcel.ties.add(at, first_loop(@parcel, at))
   @parcel.ties.get(id)
 }
 
@@ -349,51 +293,6 @@ pub fn Kitchen.verdict(self) -> Verdict? {
 
   if @stage is not :sliced(_) { return none }
   Verdict.of(try @raw, @parcel, has_snapped: @has_snapped_in_pot)
-}
-
-// A roll is wet in the pot, and on the table it's rolling whenever it moves.
-spec fn bare_grip_between(before: Kitchen, after: Kitchen) -> Int {
-  if before.stage == :simmering { return bare_grip(:simmered) }
-  distance = after.rolled_by - before.rolled_by
-  bare_grip(if distance.abs() > 0.0 { :rolled(distance) } else { :resting })
-}
-
-// A tick begins by taking off a tie that was let go to come off, once that's been eased far enough.
-spec fn ties_left_on(kitchen: Kitchen) -> [Tie] {
-  ties = kitchen.parcel.ties.all
-  some(:finishing(id, :taken_off)) = kitchen.gesture else return ties
-  if any tie in ties { is_eased_off(kitchen, tie) } {
-    ties.filter(tie => tie.id != id)
-  } else {
-    ties
-  }
-}
-
-spec fn is_fair_tick(before: Kitchen, ties_before: [Tie], after: Kitchen, lost: [Tie]) -> Bool {
-  if has_set(before.stage) {
-    return identical(after.parcel, before.parcel) and lost.size == 0
-  }
-
-  ties_after = after.parcel.ties.all + lost
-  outline = after.parcel.outline()
-  are_the_same_ties(ties_before, ties_after)
-    and keep_their_order(ties_before, ties_after)
-    and obey_the_slope(
-      ties_before,
-      ties_after,
-      outline,
-      bare_grip_between(before, after),
-      before.push(),
-    )
-    and follow_the_hand(ties_before, ties_after, before.push())
-    and only_lose_what_fails(after.parcel.ties.all, lost, outline, before.parcel.order())
-    and every was in ties_before {
-      every now in ties_after {
-        if now.id == was.id {
-          now.loop_radius == was.loop_radius or is_being_pulled(before, was.id)
-        }
-      }
-    }
 }
 
 // Returns the ties that were lost in this tick.
@@ -480,23 +379,24 @@ fn Kitchen.follow_hand(edit self) -> Handling {
       or (is_being_pulled(old self, tie.id) and now == Tie { ..tie, loop_radius: now.loop_radius })
   }
 
+  @draw_in_loop()
   match copy @gesture {
-    some(:pulling(pull)) => {
-      if @held_tie() is some(tie) { @draw_in(tie, min(pull.loop_at(@hand.y), @loosest(tie))) }
-      @roll_toward(0.0)
-    }
-    some(:finishing(_, ending)) => {
-      if @held_tie() is some(tie) {
-        @draw_in(tie, if ending is :tied(loop_radius) { loop_radius } else { @loosest(tie) })
-      }
-
-      @roll_toward(0.0)
-    }
     some(:squeezing) => :squeezed(@place_of_hand())
     // A roll under a palm goes half as far as the palm does.
     some(:rolling(from_y)) => @roll_toward((@hand.y - from_y) / 2.0)
-    some(:moving(_, _) | :carrying_on(_) | :cutting) | none => @roll_toward(0.0)
+    else => @roll_toward(0.0)
   }
+}
+
+fn Kitchen.draw_in_loop(edit self) {
+  tie = @held_tie() else return
+  loop_radius = match @gesture {
+    some(:pulling(pull)) => pull.next_loop(@hand.y, tie, @parcel)
+    some(:finishing(_, ending)) => ending.next_loop(tie, @parcel)
+    else => return
+  }
+
+  @parcel.ties.set_loop(tie.id, loop_radius)
 }
 
 pub fn Kitchen.place_of_hand(self) -> Int { from_mm(@hand.x).clamp(0, roll_length) }
@@ -509,28 +409,4 @@ fn Kitchen.roll_toward(edit self, y: F64) -> Handling {
   if gap.abs() >= 0.05 { @rolled_by += gap * 0.07 }
   distance = @rolled_by - from
   if distance.abs() > 0.0 { :rolled(distance) } else { :resting }
-}
-
-fn Kitchen.loosest(self, tie: Tie) -> Int { @parcel.outline().radius_at(tie.at) + most_slack }
-
-fn Kitchen.draw_in(edit self, tie: Tie, wanted: Int) {
-  change = (wanted - tie.loop_radius).clamp(-fastest_pull, fastest_easing)
-  @parcel.ties.set_loop(tie.id, tie.loop_radius + change)
-}
-
-// The loop that the hand asks for when it's at `y`.
-fn Pull.loop_at(self, y: F64) -> Int { @tie.loop_radius - from_mm((y - @from_y) * purchase) }
-
-// This goes just by the press and where the hand let go, so the speed of a drag can't change it.
-pub fn Pull.ending(self, y: F64) -> Ending {
-  asked = @loop_at(y)
-  if asked <= @parcel.outline().radius_at(@tie.at) + first_slack { return :tied(asked) }
-
-  // A groove takes a second to fill, so the slack is measured on a copy of the roll, a second on.
-  var settled = copy @parcel
-  settled.ties.set_loop(@tie.id, asked)
-  for _ in 0..ticks_per_second { _ = settled.tick(:resting) }
-  radius = settled.outline().radius_at(settled.ties.get(@tie.id)?.at else @tie.at)
-  if y < @from_y and asked >= radius + undone_slack { return :taken_off }
-  :tied(min(asked, radius + most_slack))
 }
