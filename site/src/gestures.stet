@@ -161,6 +161,13 @@ fn Kitchen.end_finished_pull(edit self) {
   if ending == :tied(tie.loop_radius) or @is_undone(tie) { @stop() }
 }
 
+// After a tick, whether the hand is done with the tie that it had. It is if that was lost, or if a
+// move that was let go got it no farther.
+fn Kitchen.is_done_with(self, was: Tie) -> Bool {
+  now = @held_tie() else return true
+  @gesture is some(:carrying_on(_)) and now == was
+}
+
 // Ends the gesture where it is, even a pull or a move that hasn't caught up with the hand.
 pub fn Kitchen.stop(edit self) {
   if @held_tie() is some(tie) and @is_undone(tie) { @parcel.ties.remove(tie.id) }

@@ -8,7 +8,7 @@ import ./kitchen_laws {
 }
 import ./knife { Knife }
 import ./pull { Ending, Pull, first_loop, is_slack_enough_to_come_off }
-import ./rules/laws { are_the_same_ties, is_off_the_roll, keep_their_loops }
+import ./rules/laws { is_off_the_roll }
 import ./rules/orders { can_roll }
 import ./rules/outline { from_mm, mm, roll_length, to_mm }
 import ./rules/parcel { Handling, Parcel, bare_grip, ticks_per_second }
@@ -21,6 +21,8 @@ import ./scene { Point }
 pub const loss_ticks = ticks_per_second * 3 / 4
 
 pub data Loss { tie: Tie, has_snapped: Bool, age: Int = 0 }
+
+fn Loss.of(tie: Tie) -> Loss { Loss { tie, has_snapped: 0 <= tie.at <= roll_length } }
 
 // `opened` goes from 0 to 1 as the halves fall apart.
 pub type Stage = tying | simmering | cooked(Knife) | sliced(opened: F64)
@@ -141,13 +143,6 @@ pub fn Kitchen.tick(edit self) -> List<Loss> {
     == (old @has_snapped_in_pot
       or (old @stage == :simmering and any loss in result { loss.has_snapped }))
 
-  // While a tie is moved, every string is still on the roll with the same loop, or reported lost.
-  claim if old @push() is not none {
-    ties_after = @parcel.ties.all + result.map(loss => loss.tie)
-    are_the_same_ties(old @parcel.ties.all, ties_after)
-      and keep_their_loops(old @parcel.ties.all, ties_after)
-  }
-
   // A move ends by itself just when its tie is lost, or was let go and gets no farther.
   claim if old @push() is some(push) and old @parcel.ties.get(push.id) is some(was) {
     now = @parcel.ties.get(push.id)
@@ -157,40 +152,44 @@ pub fn Kitchen.tick(edit self) -> List<Loss> {
   // The roll comes out of the pot in the tick that cooks it through.
   claim if old @stage == :simmering { has_set(@stage) == @parcel.is_cooked() }
 
-  @end_finished_pull()
-  held = @held_tie()
-  is_in_pot = @stage == :simmering
-  lost = @tick_parcel().map(tie => Loss { tie, has_snapped: 0 <= tie.at <= roll_length })
+  lost = match @stage {
+    :tying => @tick_on_the_table()
+    :simmering => @tick_in_the_pot()
+    // Cooked rice has set.
+    :cooked(_) | :sliced(_) => {
+      @tick_slicing()
+      []
+    }
+  }
 
-  // Nothing below touches the roll, and saying this here keeps the proof quick.
-  prove is_fair_tick(old self, ties_left_on(old self), self, lost.map(loss => loss.tie))
-  @tick_slicing()
-  for edit loss in @losses { loss.age += 1 }
-  @losses.retain(loss => loss.age < loss_ticks)
+  @age_losses()
   @losses.extend(lost)
-  if is_in_pot and lost.any(loss => loss.has_snapped) { @has_snapped_in_pot = true }
-  if held is not none and @held_tie() is none { @gesture = none }
-
-  // A move that was let go is over once its tie gets no farther.
-  if @gesture is some(:carrying_on(_)) and @held_tie() == held { @gesture = none }
   lost
 }
 
-fn Kitchen.tick_parcel(edit self) -> List<Tie> {
-  claim is_fair_tick(old self, old @parcel.ties.all, self, result)
-  claim @parcel.ties.lost_count == old @parcel.ties.lost_count + result.size
+fn Kitchen.tick_on_the_table(edit self) -> List<Loss> {
+  proved require @stage == :tying
+  claim is_fair_tick(old self, ties_left_on(old self), self, result.map(loss => loss.tie))
 
+  // This comes first, since a tie that's to come off mustn't slip or be lost instead.
+  @end_finished_pull()
+  in_hand = @held_tie()
   handling = @follow_hand()
-  match @stage {
-    :tying => @parcel.tick(handling, push: @push())
-    :simmering => {
-      lost = @parcel.tick(:simmered)
-      if @parcel.is_cooked() { @stage = :cooked(Knife()) }
-      lost
-    }
-    // Cooked rice has set.
-    :cooked(_) | :sliced(_) => []
-  }
+  lost = @parcel.tick(handling, push: @push())
+  if in_hand is some(was) and @is_done_with(was) { @gesture = none }
+  lost.map(Loss.of)
+}
+
+fn Kitchen.tick_in_the_pot(edit self) -> List<Loss> {
+  proved require @stage == :simmering
+  claim is_fair_tick(old self, old @parcel.ties.all, self, result.map(loss => loss.tie))
+
+  // A roll that was lying off center drifts back to the middle of the pot.
+  _ = @roll_toward(0.0)
+  lost = @parcel.tick(:simmered).map(Loss.of)
+  if lost.any(loss => loss.has_snapped) { @has_snapped_in_pot = true }
+  if @parcel.is_cooked() { @stage = :cooked(Knife()) }
+  lost
 }
 
 fn Kitchen.tick_slicing(edit self) {
@@ -201,4 +200,9 @@ fn Kitchen.tick_slicing(edit self) {
   }
 
   if @stage is :cooked(knife) and knife.is_through() { @stage = :sliced(0.0) }
+}
+
+fn Kitchen.age_losses(edit self) {
+  for edit loss in @losses { loss.age += 1 }
+  @losses.retain(loss => loss.age < loss_ticks)
 }
