@@ -15,7 +15,7 @@ pub type Gesture =
   | pulling(Pull)
   | finishing(id: Int, ending: Ending)
   | moving(id: Int, offset: Int)
-  | carrying_on(Push)
+  | carrying_on(Move)
   | squeezing
   | rolling(from_y: F64)
   | cutting
@@ -45,21 +45,21 @@ pub fn Kitchen.held_tie(self) -> Tie? {
   match @gesture {
     some(:pulling(pull)) => @parcel.ties.get(pull.tie.id)
     some(:finishing(id, _)) => @parcel.ties.get(id)
-    else => @parcel.ties.get(try @push()?.id)
+    else => @parcel.ties.get(try @current_move()?.id)
   }
 }
 
 // The tie that the player is moving, if there is one, and where it's to go.
-pub fn Kitchen.push(self) -> Push? {
+pub fn Kitchen.current_move(self) -> Move? {
   claim (result is not none) == (@gesture is some(:moving(_, _) | :carrying_on(_)))
-  claim if @gesture is some(:carrying_on(push)) { result == push }
+  claim if @gesture is some(:carrying_on(move)) { result == move }
   claim if @gesture is some(:moving(id, offset)) {
-    result is some(push) and push.id == id and push.to == from_mm(@hand.x) + offset
+    result is some(move) and move.id == id and move.to == from_mm(@hand.x) + offset
   }
 
   match @gesture {
-    some(:moving(id, offset)) => Push { id, to: from_mm(@hand.x) + offset }
-    some(:carrying_on(push)) => push
+    some(:moving(id, offset)) => Move { id, to: from_mm(@hand.x) + offset }
+    some(:carrying_on(move)) => move
     else => none
   }
 }
@@ -144,10 +144,10 @@ pub fn Kitchen.release(edit self) {
       and (ending == :taken_off or identical(@parcel, old @parcel))
   }
 
-  claim if old @push() is some(push) { identical(@gesture, some(:carrying_on(push))) }
+  claim if old @current_move() is some(move) { identical(@gesture, some(:carrying_on(move))) }
 
   if @gesture is some(:pulling(pull)) { @gesture = :finishing(pull.tie.id, pull.ending(@hand.y)) }
-  if @push() is some(push) { @gesture = :carrying_on(push) }
+  if @current_move() is some(move) { @gesture = :carrying_on(move) }
   if @is_pressed() { @stop() } else { @end_finished_pull() }
 }
 
@@ -176,7 +176,7 @@ pub fn Kitchen.stop(edit self) {
 
 fn Kitchen.follow_hand(edit self) -> Handling {
   claim identical(@stage, old @stage)
-  claim @push() == old @push()
+  claim @current_move() == old @current_move()
   claim identical(@parcel, Parcel { ..old @parcel, ties: @parcel.ties })
   claim @stage == :tying or identical(@parcel, old @parcel)
   claim if @stage == :tying { bare_grip(result) == bare_grip_between(old self, self) }

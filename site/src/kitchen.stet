@@ -12,7 +12,7 @@ import ./rules/laws { is_off_the_roll }
 import ./rules/orders { can_roll }
 import ./rules/outline { from_mm, mm, roll_length, to_mm }
 import ./rules/parcel { Handling, Parcel, bare_grip, ticks_per_second }
-import ./rules/ties { Push, Tie }
+import ./rules/ties { Move, Tie }
 import ./rules/verdict { Verdict }
 import ./scene
 import ./scene { Point }
@@ -87,17 +87,17 @@ pub type Kitchen {
 
   // A move that's carrying on is bound for where the hand was when it let go.
   claim every pub method {
-    if @gesture is some(:carrying_on(push)) { old @push() == push }
+    if @gesture is some(:carrying_on(move)) { old @current_move() == move }
   }
 
   // Only these can end a move.
   claim every pub method except [press, press_at, simmer, stop, tick] {
-    @push()?.id == old @push()?.id
+    @current_move()?.id == old @current_move()?.id
   }
 
   // Moving a tie changes no loop, and takes no tie off, however slack it is.
   claim every pub method except [press, press_at, tick] {
-    if old @push() is not none { identical(@parcel, old @parcel) }
+    if old @current_move() is not none { identical(@parcel, old @parcel) }
   }
 
   // A cooked roll stays cooked, and nothing in it moves again.
@@ -144,9 +144,10 @@ pub fn Kitchen.tick(edit self) -> List<Loss> {
       or (old @stage == :simmering and any loss in result { loss.has_snapped }))
 
   // A move ends by itself just when its tie is lost, or was let go and gets no farther.
-  claim if old @push() is some(push) and old @parcel.ties.get(push.id) is some(was) {
-    now = @parcel.ties.get(push.id)
-    (@push() is none) == (now is none or (old @gesture is some(:carrying_on(_)) and now == was))
+  claim if old @current_move() is some(move) and old @parcel.ties.get(move.id) is some(was) {
+    now = @parcel.ties.get(move.id)
+    (@current_move() is none)
+      == (now is none or (old @gesture is some(:carrying_on(_)) and now == was))
   }
 
   // The roll comes out of the pot in the tick that cooks it through.
@@ -175,7 +176,7 @@ fn Kitchen.tick_on_the_table(edit self) -> List<Loss> {
   @end_finished_pull()
   in_hand = @held_tie()
   handling = @follow_hand()
-  lost = @parcel.tick(handling, push: @push())
+  lost = @parcel.tick(handling, move: @current_move())
   if in_hand is some(was) and @is_done_with(was) { @gesture = none }
   lost.map(Loss.of)
 }

@@ -133,10 +133,10 @@ test "a roll that's strangled by a band of ties fills out again when they come o
 
 type Across = Int where -30 <= it <= 330
 type Down = Int where -120 <= it <= 120
-type Move = press(Across, Tool) | drag(Across, Down) | let_go | simmer | slice
+type Step = press(Across, Tool) | drag(Across, Down) | let_go | simmer | slice
 
-fn Kitchen.make(edit self, move: Move) {
-  match move {
+fn Kitchen.make(edit self, step: Step) {
+  match step {
     :press(x, tool) => _ = @press(Point { x: F64(x) }, tool)
     :drag(x, y) => @move_hand(Point { x: F64(x), y: F64(y) })
     :let_go => @release()
@@ -165,7 +165,7 @@ fn Kitchen.checked_tick(edit self) {
     was_at = before.parcel.ties.get(tie.id)?.at else panic("a tie came from nowhere")
     slope = outline.slope_at(was_at)
     grip = slack_grip + 3 * Tie { ..tie, at: was_at }.tension(outline) / newton
-    if before.push()?.id == tie.id {
+    if before.current_move()?.id == tie.id {
       expect (tie.at - was_at).abs() <= 167 and 0 <= tie.at <= 300 * mm
     } else if tie.at != was_at {
       expect slope.abs() > grip and (tie.at < was_at) == (slope > 0)
@@ -174,12 +174,12 @@ fn Kitchen.checked_tick(edit self) {
 }
 
 test "whatever the hand does, no portion is lost, and ties keep their order and hold their grip" (
-  moves: [Move; 10],
+  steps: [Step; 10],
 ) {
   set_time_limit(120s)
   var kitchen = Kitchen(first_roll())
-  for move in moves {
-    kitchen.make(move)
+  for step in steps {
+    kitchen.make(step)
     for _ in 0..60 { kitchen.checked_tick() }
     filling = kitchen.parcel.filling
     expect (filling.rice.sum(), filling.bean.sum()) == (900_000, 300_000)

@@ -43,9 +43,9 @@ pub spec fn is_fair_press(before: Kitchen, after: Kitchen, tool: Tool) -> Bool {
 
 // Only Move begins a move, and it begins nothing else. The tie is then wanted just where it is.
 pub spec fn is_fair_hold(after: Kitchen, tool: Tool) -> Bool {
-  match after.push() {
-    some(push) => tool == :move
-      and any tie in after.parcel.ties.all { tie.id == push.id and tie.at == push.to }
+  match after.current_move() {
+    some(move) => tool == :move
+      and any tie in after.parcel.ties.all { tie.id == move.id and tie.at == move.to }
     none => tool != :move or after.gesture is none | some(:cutting)
   }
 }
@@ -82,9 +82,9 @@ pub spec fn is_fair_tick(before: Kitchen, ties_before: [Tie], after: Kitchen, lo
       ties_after,
       outline,
       bare_grip_between(before, after),
-      before.push(),
+      before.current_move(),
     )
-    and follow_the_hand(ties_before, ties_after, before.push())
+    and follow_the_hand(ties_before, ties_after, before.current_move())
     and only_lose_what_fails(after.parcel.ties.all, lost, outline, before.parcel.order())
     and every was in ties_before {
       every now in ties_after {

@@ -60,7 +60,7 @@ fn paint_ties(pen: Pen, kitchen: Kitchen, spin: F64, opacity: F64) {
   outline = kitchen.parcel.outline()
   held = kitchen.hand - Point { y: kitchen.rolled_by }
   for tie in kitchen.parcel.ties.all {
-    is_pulled = kitchen.held_tie()?.id == tie.id and kitchen.push() is none
+    is_pulled = kitchen.held_tie()?.id == tie.id and kitchen.current_move() is none
     hand = if is_pulled { some(held) } else { none }
     pen.global_alpha = if kitchen.is_undone(tie) { 0.45 * opacity } else { opacity }
     strips.paint(pen, tie, outline, kitchen.parcel.order(), spin, hand)

@@ -2,7 +2,7 @@
 // numbers are written out on purpose, so that a slip in the code's own tables can't change them.
 import ./orders { Order }
 import ./outline { Outline }
-import ./ties { Push, Tie }
+import ./ties { Move, Tie }
 
 // The outline runs straight from the middle of one 3 mm section to the next, and level past the
 // last.
@@ -109,18 +109,20 @@ spec fn is_left_of(ties: [Tie], left_id: Int, right_id: Int) -> Bool {
   }
 }
 
-pub spec fn is_pushed(tie: Tie, push: Push?) -> Bool { push is some(held) and held.id == tie.id }
+pub spec fn is_being_moved(tie: Tie, move: Move?) -> Bool {
+  move is some(held) and held.id == tie.id
+}
 
-// Where a tick takes a pushed tie if no other is in its way: toward the hand, by up to 167
+// Where a tick takes a moved tie if no other is in its way: toward the hand, by up to 167
 // micrometers, which is 40 mm a second, and never past an end.
 pub spec fn one_step_on(tie: Tie, to: Int) -> Int {
   goal = max(0, min(to, 300_000))
   if goal > tie.at { min(goal, tie.at + 167) } else { max(goal, tie.at - 167) }
 }
 
-// The pushed tie takes that step whatever the slope, or as much of it as brings it against another.
-pub spec fn follow_the_hand(before: [Tie], after: [Tie], push: Push?) -> Bool {
-  some(Push { id, to }) = push else return true
+// The moved tie takes that step whatever the slope, or as much of it as brings it against another.
+pub spec fn follow_the_hand(before: [Tie], after: [Tie], move: Move?) -> Bool {
+  some(Move { id, to }) = move else return true
   every was in before {
     every now in after {
       if was.id == id and now.id == id and now.at != one_step_on(was, to) {
@@ -140,11 +142,11 @@ pub spec fn obey_the_slope(
   after: [Tie],
   outline: Outline,
   bare_grip: Int,
-  push: Push?,
+  move: Move?,
 ) -> Bool {
   every was in before {
     every now in after {
-      if now.id == was.id and not is_pushed(was, push) {
+      if now.id == was.id and not is_being_moved(was, move) {
         // A pull comes before the slipping, so the tie holds on with its new loop.
         pulled = Tie { ..now, at: was.at }
         if not slope_beats_grip(pulled, outline, bare_grip) {

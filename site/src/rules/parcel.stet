@@ -8,7 +8,7 @@ import ./laws {
 import ./orders { Order }
 import ./outline { Outline, middle_of, radius_around, to_mm }
 import ./packing { Packing }
-import ./ties { Push, Surface, Tie, Ties }
+import ./ties { Move, Surface, Tie, Ties }
 
 pub const ticks_per_second = 240
 pub const simmer_hours = 8
@@ -93,7 +93,7 @@ pub spec fn bare_grip(handling: Handling) -> Int {
 }
 
 // Returns the ties that snapped or slid off.
-pub fn Parcel.tick(edit self, handling: Handling, push: Push? = none) -> List<Tie> {
+pub fn Parcel.tick(edit self, handling: Handling, move: Move? = none) -> List<Tie> {
   claim @filling.rice.sum() == 900_000 and @filling.bean.sum() == 300_000
 
   // Only the pot cooks it.
@@ -103,15 +103,15 @@ pub fn Parcel.tick(edit self, handling: Handling, push: Push? = none) -> List<Ti
   claim are_the_same_ties(old @ties.all, @ties.all + result)
   claim keep_their_loops(old @ties.all, @ties.all + result)
   claim keep_their_order(old @ties.all, @ties.all + result)
-  claim obey_the_slope(old @ties.all, @ties.all + result, @outline(), bare_grip(handling), push)
-  claim follow_the_hand(old @ties.all, @ties.all + result, push)
+  claim obey_the_slope(old @ties.all, @ties.all + result, @outline(), bare_grip(handling), move)
+  claim follow_the_hand(old @ties.all, @ties.all + result, move)
   claim only_lose_what_fails(@ties.all, result, @outline(), @order())
   claim @order() == old @order()
   claim @ties.lost_count == old @ties.lost_count + result.size
 
   @work(handling)
   @shift_filling(handling)
-  @ties.tick(@outline(), surface_for(handling), push: push)
+  @ties.tick(@outline(), surface_for(handling), move: move)
 }
 
 // The lasting effects of a handling.

@@ -1,9 +1,9 @@
 // The ties, in their order along the roll. Only this file can change them, so its claims cover all
 // that can happen to one: it's added, pulled, moved by hand, slips or comes off.
 import ./laws {
-  follow_the_hand, is_pushed, one_step_on, are_the_same_ties, just_downhill_of, keep_their_order,
-  keep_their_loops, obey_the_slope, only_lose_what_fails, slope_beats_grip, slope_beneath,
-  snaps_or_slides_off, strings_given, tension_in, tight_from,
+  follow_the_hand, is_being_moved, one_step_on, are_the_same_ties, just_downhill_of,
+  keep_their_order, keep_their_loops, obey_the_slope, only_lose_what_fails, slope_beats_grip,
+  slope_beneath, snaps_or_slides_off, strings_given, tension_in, tight_from,
 }
 import ./orders { Order }
 import ./outline { Outline, mm, roll_length }
@@ -33,10 +33,10 @@ pub const stiffness = 25
 pub data Tie { key id: Int, at: Int, loop_radius: Int }
 
 // A tie that's being moved by hand, and where the hand wants it, which may be off the roll.
-pub data Push { id: Int, to: Int }
+pub data Move { id: Int, to: Int }
 
 // It goes at 40 mm a second.
-const push_per_tick = (40 * mm).ceil_div(ticks_per_second)
+const move_per_tick = (40 * mm).ceil_div(ticks_per_second)
 
 // A loose tie keeps its place on a slope up to `grip`, in thousandths.
 pub table Surface | grip: Int {
@@ -166,17 +166,17 @@ pub fn Ties.remove(edit self, id: Int) {
   @all.retain(tie => tie.id != id)
 }
 
-// Lets the ties slip or be pushed for one tick, and returns those that snapped or slid off.
-pub fn Ties.tick(edit self, outline: Outline, surface: Surface, push: Push? = none) -> List<Tie> {
+// Lets the ties slip or be moved for one tick, and returns those that snapped or slid off.
+pub fn Ties.tick(edit self, outline: Outline, surface: Surface, move: Move? = none) -> List<Tie> {
   claim are_the_same_ties(old @all, @all + result)
   claim keep_their_loops(old @all, @all + result)
   claim keep_their_order(old @all, @all + result)
-  claim obey_the_slope(old @all, @all + result, outline, surface.grip, push)
-  claim follow_the_hand(old @all, @all + result, push)
+  claim obey_the_slope(old @all, @all + result, outline, surface.grip, move)
+  claim follow_the_hand(old @all, @all + result, move)
   claim only_lose_what_fails(@all, result, outline, @order)
   claim @lost_count == old @lost_count + result.size
 
-  @slip(outline, surface, push: push)
+  @slip(outline, surface, move: move)
 
   // Shedding deals each tie into just one of the two lists.
   proof permutation_partition(
@@ -200,20 +200,22 @@ fn Ties.shed(edit self, outline: Outline) -> List<Tie> {
   lost
 }
 
-// Lets each tie slip for one tick, or follow the hand if it's the one that's pushed. Either way it
-// stops when it meets a neighbor, and never takes that along.
-fn Ties.slip(edit self, outline: Outline, surface: Surface, push: Push? = none) {
+// Lets each tie slip for one tick, or follow the hand if it's the one that's being moved. Either
+// way it stops when it meets a neighbor, and never takes that along.
+fn Ties.slip(edit self, outline: Outline, surface: Surface, move: Move? = none) {
   // Each tie keeps its place in the list, which is in order, so no two can trade places.
   claim @all.size == old @all.size
   claim every i, tie in old @all { @all[i] == Tie { ..tie, at: @all[i].at } }
 
-  // A tie that isn't pushed moves only if the slope beats its grip, and never uphill.
+  // Any tie but the moved one goes nowhere unless the slope beats its grip, and never uphill.
   claim every i, tie in old @all {
-    is_pushed(tie, push) or @all[i].at == tie.at or slope_beats_grip(tie, outline, surface.grip)
+    is_being_moved(tie, move)
+      or @all[i].at == tie.at
+      or slope_beats_grip(tie, outline, surface.grip)
   }
 
   claim every i, tie in old @all {
-    is_pushed(tie, push)
+    is_being_moved(tie, move)
       or if slope_beneath(outline, tie.at) > 0 {
         @all[i].at <= tie.at
       } else {
@@ -223,7 +225,7 @@ fn Ties.slip(edit self, outline: Outline, surface: Surface, push: Push? = none) 
 
   // Then it does move, unless the neighbor on its downhill side is touching it.
   claim every i, tie in old @all {
-    if not is_pushed(tie, push)
+    if not is_being_moved(tie, move)
         and slope_beats_grip(tie, outline, surface.grip)
         and @all[i].at == tie.at {
       (i > 0 and @all[i - 1].at == just_downhill_of(tie, outline))
@@ -231,9 +233,9 @@ fn Ties.slip(edit self, outline: Outline, surface: Surface, push: Push? = none) 
     }
   }
 
-  // The pushed tie takes its step, or stops short against the neighbor on that side.
+  // The moved tie takes its step, or stops short against the neighbor on that side.
   claim every i, tie in old @all {
-    if push is some(Push { id, to }) and id == tie.id {
+    if move is some(Move { id, to }) and id == tie.id {
       (step, at) = (one_step_on(tie, to), @all[i].at)
       at == step
         or (step < at <= tie.at and i > 0 and @all[i - 1].at == at - 5000)
@@ -242,8 +244,8 @@ fn Ties.slip(edit self, outline: Outline, surface: Surface, push: Push? = none) 
   }
 
   for i in 0..@all.size {
-    var at = @all[i].at + match push {
-      some(Push { id, to }) if id == @all[i].id => step_toward(@all[i], to)
+    var at = @all[i].at + match move {
+      some(Move { id, to }) if id == @all[i].id => step_toward(@all[i], to)
       else => slide(@all[i], outline, surface)
     }
 
@@ -262,5 +264,5 @@ fn slide(tie: Tie, outline: Outline, surface: Surface) -> Int {
 
 // How far the hand would take a tie in one tick if no other were in its way.
 fn step_toward(tie: Tie, to: Int) -> Int {
-  (to.clamp(0, roll_length) - tie.at).clamp(-push_per_tick, push_per_tick)
+  (to.clamp(0, roll_length) - tie.at).clamp(-move_per_tick, move_per_tick)
 }

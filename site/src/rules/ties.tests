@@ -66,39 +66,39 @@ test "a loose tie doesn't push a tight one downhill" {
   expect ties.all.map(tie => tie.at) == [145 * mm, 150 * mm]
 }
 
-fn Ties.push_for(edit self, seconds: Int, id: Int, to: Int, slope: Int = 0) {
+fn Ties.move_for(edit self, seconds: Int, id: Int, to: Int, slope: Int = 0) {
   for _ in 0..seconds * ticks_per_second {
-    expect @tick(cone(slope), :dry, push: Push { id, to: to * mm }).is_empty()
+    expect @tick(cone(slope), :dry, move: Move { id, to: to * mm }).is_empty()
   }
 }
 
-test "a pushed tie goes 40 mm in a second, uphill or down, and then stays where it's wanted" {
+test "a moved tie goes 40 mm in a second, uphill or down, and then stays where it's wanted" {
   var ties = loose_ties([150])
   (to, after_a_second) = each((210, 190), (90, 110))
   slope = each(0, 400, -400)
-  ties.push_for(1, 1, to, slope: slope)
+  ties.move_for(1, 1, to, slope: slope)
   expect (ties.all[0].at - after_a_second * mm).abs() < mm / 10
-  ties.push_for(2, 1, to, slope: slope)
+  ties.move_for(2, 1, to, slope: slope)
   expect ties.all == [Tie { id: 1, at: to * mm, loop_radius: 500 * mm }]
 }
 
-test "a pushed tie stops at an end of the roll" {
+test "a moved tie stops at an end of the roll" {
   var ties = loose_ties([150])
   (to, end) = each((400, 300), (-100, 0))
-  ties.push_for(5, 1, to)
+  ties.move_for(5, 1, to)
   expect ties.all[0].at == end * mm
 }
 
-test "a pushed tie stops against its neighbor, however loose that is" {
+test "a moved tie stops against its neighbor, however loose that is" {
   var ties = loose_ties([120, 150, 180])
   (to, stop) = each((250, 175), (50, 125))
-  ties.push_for(3, 2, to)
+  ties.move_for(3, 2, to)
   expect ties.all.map(tie => (tie.id, tie.at)) == [(1, 120 * mm), (2, stop * mm), (3, 180 * mm)]
 }
 
 test "while one tie is held on a slope, the others slip, and one comes to rest against it" {
   var ties = loose_ties([140, 150, 160])
-  ties.push_for(1, 2, 150, slope: -300)
+  ties.move_for(1, 2, 150, slope: -300)
   expect ties.all.map(tie => tie.at) == [145 * mm, 150 * mm, 160 * mm + 80 * ticks_per_second]
 }
 
