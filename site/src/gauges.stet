@@ -31,7 +31,7 @@ view Pin(tie: Tie) {
 
   <li
     data-fit={@fit.name}
-    class.held={session.current.held_tie()?.id == tie.id}
+    class.held={session.current.tie_in_hand()?.id == tie.id}
     style.left="{scene.percent_across(to_mm(tie.at))}%"
     style.height="{percent_of_breaking(@tension)}%"
   >

@@ -8,17 +8,15 @@ const roll_reach = 14.0
 // The roll goes no farther than this from the middle of the table.
 const farthest_roll = 17.0
 
-// A pull that's let go is `finishing` until its loop has caught up, and a move is `carrying_on`
-// until its tie has. Either tie is still in hand. `offset` is how far the tie was to the right of
-// the hand at the press.
-pub type Gesture =
-  | pulling(Pull)
-  | finishing(id: Int, ending: Ending)
-  | moving(id: Int, offset: Int)
-  | carrying_on(Move)
-  | squeezing
-  | rolling(from_y: F64)
-  | cutting
+// A tie is in hand from the press until its pull or move is over. The player is `holding` it until
+// they let go, and it's then `finishing` until it has caught up with where the hand left it.
+pub type Gesture = holding(Hold) | finishing(Goal) | squeezing | rolling(from_y: F64) | cutting
+
+// `offset` is how far the tie was to the right of the hand at the press.
+pub type Hold = pull(Pull) | move(id: Int, offset: Int)
+
+// What a pull or a move is bound for, once it's been let go.
+pub type Goal = pull(id: Int, ending: Ending) | move(Move)
 
 pub type Tool = tie | squeeze | roll | move
 
@@ -41,39 +39,41 @@ pub fn Kitchen.lacks_string_for(self, at: Int, tool: Tool) -> Bool {
   @stage == :tying and tool == :tie and @tie_near(at) is none and @parcel.ties.is_out_of_string()
 }
 
-pub fn Kitchen.held_tie(self) -> Tie? {
+pub fn Kitchen.tie_in_hand(self) -> Tie? { @pulled_tie() else @moved_tie() }
+
+pub fn Kitchen.pulled_tie(self) -> Tie? {
   match @gesture {
-    some(:pulling(pull)) => @parcel.ties.get(pull.tie.id)
-    some(:finishing(id, _)) => @parcel.ties.get(id)
-    else => @parcel.ties.get(try @current_move()?.id)
+    some(:holding(:pull(pull))) => @parcel.ties.get(pull.tie.id)
+    some(:finishing(:pull(id, _))) => @parcel.ties.get(id)
+    else => none
   }
 }
 
+pub fn Kitchen.moved_tie(self) -> Tie? { @parcel.ties.get(try @current_move()?.id) }
+
 // The tie that the player is moving, if there is one, and where it's to go.
 pub fn Kitchen.current_move(self) -> Move? {
-  claim (result is not none) == (@gesture is some(:moving(_, _) | :carrying_on(_)))
-  claim if @gesture is some(:carrying_on(move)) { result == move }
-  claim if @gesture is some(:moving(id, offset)) {
+  claim (result is not none) == (@gesture is some(:holding(:move(_, _)) | :finishing(:move(_))))
+  claim if @gesture is some(:finishing(:move(move))) { result == move }
+  claim if @gesture is some(:holding(:move(id, offset))) {
     result is some(move) and move.id == id and move.to == from_mm(@hand.x) + offset
   }
 
   match @gesture {
-    some(:moving(id, offset)) => Move { id, to: from_mm(@hand.x) + offset }
-    some(:carrying_on(move)) => move
+    some(:holding(:move(id, offset))) => Move { id, to: from_mm(@hand.x) + offset }
+    some(:finishing(:move(move))) => move
     else => none
   }
 }
 
 // Whether the player has hold of something, and hasn't let go yet.
-pub fn Kitchen.is_pressed(self) -> Bool {
-  @gesture is not none | some(:finishing(_, _) | :carrying_on(_))
-}
+pub fn Kitchen.is_pressed(self) -> Bool { @gesture is not none | some(:finishing(_)) }
 
 // Whether the tie is so loose that it would come off if its pull were stopped now.
 pub fn Kitchen.is_undone(self, tie: Tie) -> Bool {
   is_eased = match @gesture {
-    some(:pulling(pull)) => pull.tie.id == tie.id and @hand.y < pull.from_y
-    some(:finishing(id, :taken_off)) => id == tie.id
+    some(:holding(:pull(pull))) => pull.tie.id == tie.id and @hand.y < pull.from_y
+    some(:finishing(:pull(id, :taken_off))) => id == tie.id
     else => false
   }
 
@@ -116,13 +116,13 @@ fn Kitchen.take_hold(edit self, place: Int?, tool: Tool) -> Gesture? {
     :tie => @take_tie(at)
     :squeeze => some(:squeezing)
     :roll => if can_roll(@parcel.order()) { some(:rolling(@hand.y)) } else { none }
-    :move => @tie_near(at).map(tie => :moving(tie.id, tie.at - from_mm(@hand.x)))
+    :move => @tie_near(at).map(tie => :holding(:move(tie.id, tie.at - from_mm(@hand.x))))
   }
 }
 
 fn Kitchen.take_tie(edit self, at: Int) -> Gesture? {
   tie = try (@tie_near(at) else @loop_tie(at))
-  :pulling(Pull { tie, from_y: @hand.y, parcel: @parcel })
+  :holding(:pull(Pull { tie, from_y: @hand.y, parcel: @parcel }))
 }
 
 fn Kitchen.loop_tie(edit self, at: Int) -> Tie? {
@@ -130,24 +130,29 @@ fn Kitchen.loop_tie(edit self, at: Int) -> Tie? {
   @parcel.ties.get(id)
 }
 
+// A tie that's finishing goes by where the hand left it, and a pulled one's loose end is drawn
+// there, so the hand stays put until it's over.
 pub fn Kitchen.move_hand(edit self, point: Point) {
-  if @gesture is some(:finishing(_, _)) { return }
+  if @gesture is some(:finishing(_)) { return }
   @hand = point
   if @gesture == :cutting and edit @stage is :cooked(knife) { knife.draw_to(point.x) }
 }
 
-// Lets go. A pull or a move carries on to where the hand left it, and any other gesture just ends.
-pub fn Kitchen.release(edit self) {
-  claim if old @gesture is some(:pulling(pull)) {
+// Unlike `stop`, this lets a pull or a move finish. Any other gesture just ends.
+pub fn Kitchen.let_go(edit self) {
+  claim if old @gesture is some(:holding(:pull(pull))) {
     ending = pull.ending(old @hand.y)
     is_bound_for(self, pull.tie.id, ending)
       and (ending == :taken_off or identical(@parcel, old @parcel))
   }
 
-  claim if old @current_move() is some(move) { identical(@gesture, some(:carrying_on(move))) }
+  claim if old @current_move() is some(move) { identical(@gesture, some(:finishing(:move(move)))) }
 
-  if @gesture is some(:pulling(pull)) { @gesture = :finishing(pull.tie.id, pull.ending(@hand.y)) }
-  if @current_move() is some(move) { @gesture = :carrying_on(move) }
+  if @gesture is some(:holding(:pull(pull))) {
+    @gesture = :finishing(:pull(pull.tie.id, pull.ending(@hand.y)))
+  }
+
+  if @current_move() is some(move) { @gesture = :finishing(:move(move)) }
   if @is_pressed() { @stop() } else { @end_finished_pull() }
 }
 
@@ -156,21 +161,22 @@ fn Kitchen.end_finished_pull(edit self) {
   claim @parcel.ties.all == ties_left_on(old self)
   claim @gesture is none or identical(self, old self)
 
-  some(:finishing(_, ending)) = @gesture else return
-  tie = @held_tie() else return
+  some(:finishing(:pull(_, ending))) = @gesture else return
+  tie = @pulled_tie() else return
   if ending == :tied(tie.loop_radius) or @is_undone(tie) { @stop() }
 }
 
 // After a tick, whether the hand is done with the tie that it had. It is if that was lost, or if a
 // move that was let go got it no farther.
 fn Kitchen.is_done_with(self, was: Tie) -> Bool {
-  now = @held_tie() else return true
-  @gesture is some(:carrying_on(_)) and now == was
+  now = @tie_in_hand() else return true
+  @gesture is some(:finishing(:move(_))) and now == was
 }
 
-// Ends the gesture where it is, even a pull or a move that hasn't caught up with the hand.
+// Ends the gesture where it is. Unlike `let_go`, this cuts short a pull or a move that hasn't
+// caught up with the hand.
 pub fn Kitchen.stop(edit self) {
-  if @held_tie() is some(tie) and @is_undone(tie) { @parcel.ties.remove(tie.id) }
+  if @pulled_tie() is some(tie) and @is_undone(tie) { @parcel.ties.remove(tie.id) }
   @gesture = none
 }
 
@@ -197,10 +203,10 @@ fn Kitchen.follow_hand(edit self) -> Handling {
 }
 
 fn Kitchen.draw_in_loop(edit self) {
-  tie = @held_tie() else return
+  tie = @pulled_tie() else return
   loop_radius = match @gesture {
-    some(:pulling(pull)) => pull.next_loop(@hand.y, tie, @parcel)
-    some(:finishing(_, ending)) => ending.next_loop(tie, @parcel)
+    some(:holding(:pull(pull))) => pull.next_loop(@hand.y, tie, @parcel)
+    some(:finishing(:pull(_, ending))) => ending.next_loop(tie, @parcel)
     else => return
   }
 

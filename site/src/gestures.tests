@@ -10,7 +10,7 @@ test "a press loops a loose tie, and a pull of 50 mm takes 7.5 mm off its radius
   expect kitchen.parcel.ties.all == [Tie { id: 1, at: 150 * mm, loop_radius: radius + mm }]
   kitchen.move_hand(Point { x: 170.0, y: 50.0 })
   kitchen.run(1)
-  kitchen.release()
+  kitchen.let_go()
   kitchen.move_hand(Point { x: 170.0, y: 90.0 })
   kitchen.run(1)
   expect kitchen.parcel.ties.all == [Tie { id: 1, at: 150 * mm, loop_radius: radius - 6500 }]
@@ -32,7 +32,7 @@ test "a press between two close ties takes hold of the nearer" {
   kitchen.pull(155.0, 0.0)
   (x, id) = each((149.0, 1), (151.0, 2))
   kitchen.pull(x, 0.0)
-  expect kitchen.held_tie()?.id == id
+  expect kitchen.tie_in_hand()?.id == id
 }
 
 test "a press at a place ties or squeezes exactly there, whatever the roll's shape" (
@@ -42,7 +42,7 @@ test "a press at a place ties or squeezes exactly there, whatever the roll's sha
   var kitchen = Kitchen(Parcel(Packing.by_hand(seed)))
   expect kitchen.press_at(at, :squeeze) and kitchen.place_of_hand() == at
   for _ in 0..30 { _ = kitchen.tick() }
-  expect kitchen.press_at(at, :tie) and kitchen.held_tie()?.at == at
+  expect kitchen.press_at(at, :tie) and kitchen.tie_in_hand()?.at == at
 }
 
 test "a tie that has gone slack doesn't come off at a tap" {
@@ -50,7 +50,7 @@ test "a tie that has gone slack doesn't come off at a tap" {
   _ = parcel.ties.add(150 * mm, 50 * mm)
   var kitchen = Kitchen(parcel)
   kitchen.pull(150.0, 0.0)
-  kitchen.release()
+  kitchen.let_go()
   expect kitchen.parcel.ties.all.size == 1
 }
 
@@ -66,11 +66,11 @@ test "a tie that's eased right off comes undone when it's let go, unless it's pu
   kitchen.pull(150.0, -40.0)
   kitchen.move_hand(Point { x: 150.0, y: 20.0 })
   kitchen.run(1)
-  kitchen.release()
+  kitchen.let_go()
   expect kitchen.parcel.ties.all.size == 1
   kitchen.pull(150.0, -60.0)
   expect kitchen.parcel.ties.all.size == 1
-  kitchen.release()
+  kitchen.let_go()
   expect kitchen.parcel.ties.all.is_empty()
 }
 
@@ -80,7 +80,7 @@ test "a quick flick upward is enough to take a tie off" {
   expect kitchen.press(Point { x: 150.0 }, :tie)
   kitchen.move_hand(Point { x: 150.0, y: -90.0 })
   for _ in 0..ticks_per_second / 5 { _ = kitchen.tick() }
-  kitchen.release()
+  kitchen.let_go()
   expect kitchen.parcel.ties.all.is_empty()
 }
 
@@ -141,7 +141,7 @@ test "a pull that's let go tightens or snaps just as if it were held, wherever t
   expect held.press_at(150 * mm, :tie)
   held.move_hand(Point { x: 150.0, y: each(45.0, 110.0) })
   var finishing = copy held
-  finishing.release()
+  finishing.let_go()
   for _ in 0..2 * ticks_per_second {
     finishing.move_hand(Point { y: -100.0 })
     expect finishing.tick() == held.tick()
@@ -157,7 +157,7 @@ test "a pull that's stopped while it's finishing keeps the loop that it had, in 
   kitchen.swipe(150, each(30, -90), 0)
   for _ in 0..5 { _ = kitchen.tick() }
   loops = kitchen.loops()
-  expect kitchen.held_tie() is not none
+  expect kitchen.tie_in_hand() is not none
   if each(true, false) { kitchen.simmer() } else { kitchen.stop() }
   kitchen.run(13)
   expect kitchen.loops() == loops
@@ -198,7 +198,7 @@ test "the roll goes half as far as the hand, up to a limit, and comes back when 
     expect kitchen.rolled_by.is_near(expected, 0.1)
   }
 
-  kitchen.release()
+  kitchen.let_go()
   kitchen.run(1)
   expect kitchen.rolled_by.is_near(0.0, 0.1)
 }
@@ -229,16 +229,16 @@ test "Move takes hold within 7 mm of a tie, which then goes only as far sideways
 test "a move that's let go carries on just as if it were held, wherever the hand goes" {
   var held = kitchen_tied_at([150])
   held.drag_tie(150, each(-60, 60))
-  var let_go = copy held
-  let_go.release()
+  var finishing = copy held
+  finishing.let_go()
   for _ in 0..2 * ticks_per_second {
-    let_go.move_hand(Point { x: 150.0 })
-    let_go.release()
-    expect let_go.tick() == held.tick()
-    expect let_go.parcel == held.parcel
+    finishing.move_hand(Point { x: 150.0 })
+    finishing.let_go()
+    expect finishing.tick() == held.tick()
+    expect finishing.parcel == held.parcel
   }
 
-  expect let_go.gesture is none and held.is_pressed()
+  expect finishing.gesture is none and held.is_pressed()
 }
 
 test "a move that meets another tie waits there while it's held, and is over once it's let go" {
@@ -247,7 +247,7 @@ test "a move that meets another tie waits there while it's held, and is over onc
   for _ in 0..2 * ticks_per_second { kitchen.checked_tick() }
   [left, right] = kitchen.places() else panic("there should be two ties")
   expect right - left == 5 * mm and left < 150 * mm and kitchen.is_pressed()
-  kitchen.release()
+  kitchen.let_go()
   kitchen.checked_tick()
   expect kitchen.gesture is none
 }
@@ -258,7 +258,7 @@ test "a tie that's moved to a thin end doesn't slip or come off until its move i
   kitchen.run(3)
   expect kitchen.places() == [5 * mm]
   expect kitchen.loops()[0] > kitchen.parcel.outline().radius_at(5 * mm) + 4 * mm
-  if each(true, false) { kitchen.stop() } else { kitchen.release() }
+  if each(true, false) { kitchen.stop() } else { kitchen.let_go() }
   expect kitchen.places() == [5 * mm]
   var losses = List<Loss>()
   for _ in 0..ticks_per_second { losses.extend(kitchen.tick()) }
@@ -268,7 +268,7 @@ test "a tie that's moved to a thin end doesn't slip or come off until its move i
 test "a move that's stopped goes no farther, in the pot too" {
   var kitchen = kitchen_tied_at([100])
   kitchen.drag_tie(100, 100)
-  if each(true, false) { kitchen.release() }
+  if each(true, false) { kitchen.let_go() }
   kitchen.run(1)
   places = kitchen.places()
   if each(true, false) { kitchen.simmer() } else { kitchen.stop() }

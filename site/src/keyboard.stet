@@ -46,11 +46,11 @@ pub fn press_on_roll(event: KeyEvent) {
   match key {
     :left => move_marker(-marker_step)
     :right => move_marker(marker_step)
-    :up if session.tool == :squeeze => session.release()
+    :up if session.tool == :squeeze => session.let_go()
     :up if session.tool == :move => {}
     :up => drag(-drag_step, event)
     :down => drag(drag_step, event)
-    :let_go => session.release()
+    :let_go => session.let_go()
   }
 }
 
@@ -58,10 +58,10 @@ pub fn press_on_roll(event: KeyEvent) {
 fn move_marker(distance: Int) {
   from = @marker
   @marker = (from + distance).clamp(0, roll_length)
-  if session.current.gesture is some(:moving(_, _)) {
+  if session.current.gesture is some(:holding(:move(_, _))) {
     session.move_hand(session.current.hand + Point { x: to_mm(@marker - from) })
   } else {
-    session.release()
+    session.let_go()
   }
 }
 

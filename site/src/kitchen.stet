@@ -38,56 +38,61 @@ pub type Kitchen {
   pub readonly rolled_by: F64 = 0.0,
   pub readonly losses: List<Loss> = [],
 }
+  // It leaves the table only for the pot, and is remembered from then on as it went in.
+  claim every pub method {
+    if old @stage == :tying {
+      @stage == :tying or (@stage == :simmering and identical(@raw, some(@parcel)))
+    } else {
+      @stage != :tying and identical(@raw, old @raw)
+    }
+  }
+
   // Once the roll has gone into the pot, the hand can hold nothing but the knife.
   claim @stage == :tying or @gesture is none | some(:cutting)
 
-  // A brittle leaf is never rolled.
+  // Only a tick in the pot can snap a tie there, and nothing makes the kitchen forget it.
+  claim @stage != :tying or not @has_snapped_in_pot
+  claim every pub method except [tick] { @has_snapped_in_pot == old @has_snapped_in_pot }
+
+  // A cooked roll stays cooked, and nothing in it moves again.
+  claim every pub method {
+    if has_set(old @stage) { has_set(@stage) and identical(@parcel, old @parcel) }
+  }
+
+  // A roll stays the order that it began as, and a brittle leaf is never rolled.
+  claim every pub method { @parcel.order() == old @parcel.order() }
   claim if @parcel.order() == :brittle_leaf {
     @gesture is not some(:rolling(_)) and @rolled_by == 0.0
   }
 
   // Only a tick can move a tie or the filling. Nothing else can even take a tie off and put it back
-  // somewhere else, unless the player has eased that tie right off.
+  // somewhere else, unless the player has eased that tie right off. Its string is then spare again.
   claim every pub method except [tick] {
     identical(@parcel, Parcel { ..old @parcel, ties: @parcel.ties })
       and every tie in old @parcel.ties.all {
         @parcel.ties.all.has(tie) or is_eased_off(old self, tie)
       }
   }
-
-  // A roll stays the order that it began as.
-  claim every pub method { @parcel.order() == old @parcel.order() }
-
-  // A tie that's taken off isn't lost, so its string is spare again.
   claim every pub method except [tick] { @parcel.ties.lost_count == old @parcel.ties.lost_count }
-
-  // Only a tick in the pot can snap a tie there, and nothing makes the kitchen forget it.
-  claim @stage != :tying or not @has_snapped_in_pot
-  claim every pub method except [tick] { @has_snapped_in_pot == old @has_snapped_in_pot }
 
   // Only a press can add a tie.
   claim every pub method except [press, press_at, tick] {
     every tie in @parcel.ties.all { (old @parcel.ties.all).has(tie) }
   }
 
-  // However long a pull is held, it goes by how things stood at the press.
+  // Only a press begins a pull or a move. However long it's held, it goes by how things stood then.
   claim every pub method except [press, press_at] {
-    if @gesture is some(:pulling(_)) { identical(@gesture, old @gesture) }
+    if @gesture is some(:holding(_)) { identical(@gesture, old @gesture) }
   }
 
-  // Once it's let go, only these can change what it comes to, or end it before it gets there.
+  // Once a pull is let go, only these can change what it comes to, or end it before it gets there.
   claim every pub method except [press, press_at, simmer, stop] {
-    if old @gesture is some(:finishing(id, ending)) { is_bound_for(self, id, ending) }
+    if old @gesture is some(:finishing(:pull(id, ending))) { is_bound_for(self, id, ending) }
   }
 
-  // Only a press can begin a move, or change how the tie lies from the hand.
-  claim every pub method except [press, press_at] {
-    if @gesture is some(:moving(_, _)) { identical(@gesture, old @gesture) }
-  }
-
-  // A move that's carrying on is bound for where the hand was when it let go.
+  // A move that's finishing is bound for where the hand was when it let go.
   claim every pub method {
-    if @gesture is some(:carrying_on(move)) { old @current_move() == move }
+    if @gesture is some(:finishing(:move(move))) { old @current_move() == move }
   }
 
   // Only these can end a move.
@@ -98,20 +103,6 @@ pub type Kitchen {
   // Moving a tie changes no loop, and takes no tie off, however slack it is.
   claim every pub method except [press, press_at, tick] {
     if old @current_move() is not none { identical(@parcel, old @parcel) }
-  }
-
-  // A cooked roll stays cooked, and nothing in it moves again.
-  claim every pub method {
-    if has_set(old @stage) { has_set(@stage) and identical(@parcel, old @parcel) }
-  }
-
-  // It leaves the table only for the pot, and is remembered from then on as it went in.
-  claim every pub method {
-    if old @stage == :tying {
-      @stage == :tying or (@stage == :simmering and identical(@raw, some(@parcel)))
-    } else {
-      @stage != :tying and identical(@raw, old @raw)
-    }
   }
 
 pub fn Kitchen.new(take parcel: Parcel) -> Kitchen { Kitchen { parcel } }
@@ -147,7 +138,7 @@ pub fn Kitchen.tick(edit self) -> List<Loss> {
   claim if old @current_move() is some(move) and old @parcel.ties.get(move.id) is some(was) {
     now = @parcel.ties.get(move.id)
     (@current_move() is none)
-      == (now is none or (old @gesture is some(:carrying_on(_)) and now == was))
+      == (now is none or (old @gesture is some(:finishing(:move(_))) and now == was))
   }
 
   // The roll comes out of the pot in the tick that cooks it through.
@@ -174,7 +165,7 @@ fn Kitchen.tick_on_the_table(edit self) -> List<Loss> {
 
   // This comes first, since a tie that's to come off mustn't slip or be lost instead.
   @end_finished_pull()
-  in_hand = @held_tie()
+  in_hand = @tie_in_hand()
   handling = @follow_hand()
   lost = @parcel.tick(handling, move: @current_move())
   if in_hand is some(was) and @is_done_with(was) { @gesture = none }

@@ -26,7 +26,7 @@ fn Kitchen.swipe(edit self, x: Int, distance: Int, ticks: Int) {
   }
 
   @move_hand(Point { x: F64(x), y: F64(distance) })
-  @release()
+  @let_go()
 }
 
 fn Kitchen.places(self) -> List<Int> { @parcel.ties.all.map(tie => tie.at) }
@@ -41,7 +41,7 @@ type Place = Int where 0 <= it <= 300_000
 
 fn Kitchen.tensions(self) -> List<Int> { tensions(@parcel) }
 
-test "simmering lets go of the tie in hand, takes twelve seconds, and leaves the roll set" {
+test "simmering stops the pull in hand, takes twelve seconds, and leaves the roll set" {
   var kitchen = bare_kitchen()
   kitchen.pull(150.0, 40.0)
   kitchen.simmer()
@@ -90,7 +90,7 @@ test "the verdict goes by the ties that went into the pot, and how tight they we
 test "a slack tie near an end holds at rest, and slides off if the roll is rolled or simmered" {
   var kitchen = bare_kitchen()
   kitchen.pull(scene.leaned(21.0, 40.0), -15.0)
-  kitchen.release()
+  kitchen.let_go()
   kitchen.run(2)
   expect kitchen.parcel.ties.all.map(tie => tie.at / mm) == [20]
   if each(true, false) {
@@ -139,7 +139,7 @@ fn Kitchen.make(edit self, step: Step) {
   match step {
     :press(x, tool) => _ = @press(Point { x: F64(x) }, tool)
     :drag(x, y) => @move_hand(Point { x: F64(x), y: F64(y) })
-    :let_go => @release()
+    :let_go => @let_go()
     :simmer => @simmer()
     :slice => @slice()
   }
@@ -194,7 +194,7 @@ test "a string that's taken off is spare again, and one that snaps or slides off
   kitchen.pull(150.0, 30.0)
   expect kitchen.strings() == Strings { spare: 4, tied: 2, lost: 0 }
   kitchen.pull(150.0, -90.0)
-  kitchen.release()
+  kitchen.let_go()
   expect kitchen.strings() == Strings { spare: 5, tied: 1, lost: 0 }
   kitchen.pull(200.0, 85.0)
   expect kitchen.strings() == Strings { spare: 4, tied: 1, lost: 1 }
@@ -226,9 +226,9 @@ test "whatever the hand does, each of an order's strings is accounted for" (
     is_new = kitchen.tie_near(at) is none
     expect kitchen.press_at(at, :tie) == (spare > 0 or not is_new)
     if is_new and spare > 0 { spare -= 1 }
-    held = copy kitchen.held_tie()
+    held = copy kitchen.tie_in_hand()
     kitchen.move_hand(Point { x: to_mm(at), y: F64(distance) })
-    kitchen.release()
+    kitchen.let_go()
     var losses = List<Loss>()
     while kitchen.gesture is not none { losses.extend(kitchen.tick()) }
     lost += losses.size
@@ -252,7 +252,7 @@ test "however a crowd of ties is moved, each keeps its loop, and only a loss cos
     places = kitchen.places()
     if places.is_empty() { return }
     kitchen.drag_tie(places[which % places.size] / mm, distance)
-    if lets_go { kitchen.release() }
+    if lets_go { kitchen.let_go() }
     for _ in 0..ticks_per_second { kitchen.checked_tick() }
     ties = kitchen.parcel.ties.all
     expect ties.all(tie => tie.loop_radius == first.get(tie.id)?.loop_radius)

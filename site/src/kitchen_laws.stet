@@ -13,8 +13,8 @@ pub spec fn has_set(stage: Stage) -> Bool { stage is :cooked(_) | :sliced(_) }
 
 pub spec fn is_being_pulled(kitchen: Kitchen, id: Int) -> Bool {
   match kitchen.gesture {
-    some(:pulling(pull)) => pull.tie.id == id
-    some(:finishing(held, _)) => held == id
+    some(:holding(:pull(pull))) => pull.tie.id == id
+    some(:finishing(:pull(held, _))) => held == id
     else => false
   }
 }
@@ -26,7 +26,7 @@ pub spec fn is_eased_off(kitchen: Kitchen, tie: Tie) -> Bool {
 
 // The pull is on its way to that ending, or it's over, and has left that loop or no tie at all.
 pub spec fn is_bound_for(kitchen: Kitchen, id: Int, ending: Ending) -> Bool {
-  if kitchen.gesture is some(gesture) { return identical(gesture, :finishing(id, ending)) }
+  if kitchen.gesture is some(gesture) { return identical(gesture, :finishing(:pull(id, ending))) }
   every tie in kitchen.parcel.ties.all { tie.id != id or ending == :tied(tie.loop_radius) }
 }
 
@@ -60,7 +60,7 @@ pub spec fn bare_grip_between(before: Kitchen, after: Kitchen) -> Int {
 // A tick begins by taking off a tie that was let go to come off, once that's been eased far enough.
 pub spec fn ties_left_on(kitchen: Kitchen) -> [Tie] {
   ties = kitchen.parcel.ties.all
-  some(:finishing(id, :taken_off)) = kitchen.gesture else return ties
+  some(:finishing(:pull(id, :taken_off))) = kitchen.gesture else return ties
   if any tie in ties { is_eased_off(kitchen, tie) } {
     ties.filter(tie => tie.id != id)
   } else {

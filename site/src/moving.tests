@@ -202,7 +202,7 @@ test "a dragged tie carries on to where the hand left it, however quick the drag
   expect not is_held(tab)
 }
 
-test "choosing Squeeze stops a tie that's carrying on" {
+test "choosing Squeeze stops a tie that's finishing" {
   set_time_limit(120s)
   tab = open_with_move()
   drag_tie(tab, 75, 120)
@@ -315,7 +315,7 @@ fn expect_stopped_short(tab: BrowserTab) {
   expect places(tab) == stopped
 }
 
-test "what stops a pull stops a move where it is, whether it's held or carrying on" {
+test "what stops a pull stops a move where it is, whether it's held or finishing" {
   set_time_limit(240s)
   tab = open_on_phone()
   tab.click("Move")
@@ -330,7 +330,7 @@ test "what stops a pull stops a move where it is, whether it's held or carrying 
   expect_stopped_short(tab)
 }
 
-test "a new press stops a tie that's carrying on, and Undo then takes back the whole move" {
+test "a new press stops a tie that's finishing, and Undo then takes back the whole move" {
   set_time_limit(120s)
   tab = open_with_move()
   before = places(tab)

@@ -78,7 +78,7 @@ pub fn move_pointer(id: Int, point: Point) {
 
 pub fn lift_pointer(id: Int) {
   if @pointer_id != id { return }
-  release()
+  let_go()
   @pointer_id = none
 }
 
@@ -104,7 +104,7 @@ fn begin_gesture(pointer: Int?, place: Int?, take_hold: fn() -> Bool) {
 
 pub fn move_hand(point: Point) { @current.move_hand(point) }
 
-pub fn release() { @current.release() }
+pub fn let_go() { @current.let_go() }
 
 pub fn stop() {
   @current.stop()
@@ -168,7 +168,7 @@ fn advance(ticks: Int) {
     for loss in next.tick() { report(loss) }
   }
 
-  if has_creaked(@current, next) and next.held_tie() is some(tie) {
+  if has_creaked(@current, next) and next.tie_in_hand() is some(tie) {
     sounds.creak(100 * tie.tension(@outline) / breaking_tension(@order))
   }
 
@@ -178,8 +178,8 @@ fn advance(ticks: Int) {
 }
 
 fn has_creaked(before: Kitchen, after: Kitchen) -> Bool {
-  notch_before = before.held_tie().map(tie => tie.loop_radius / creak_length)
-  notch_before != after.held_tie().map(tie => tie.loop_radius / creak_length)
+  notch_before = before.tie_in_hand().map(tie => tie.loop_radius / creak_length)
+  notch_before != after.tie_in_hand().map(tie => tie.loop_radius / creak_length)
 }
 
 fn report(loss: Loss) {
@@ -199,8 +199,9 @@ action report_no_string() {
   await sleep(2s)
 }
 
-// A button that's let go while another window has the focus is never reported.
-task release_on_leaving {
+// A button that's lifted while another window has the focus is never reported, so nothing would
+// end its gesture.
+task stop_on_leaving {
   loop {
     await Window.wait_for(["blur"])
     stop()

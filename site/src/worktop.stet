@@ -66,7 +66,7 @@ view Marker() {
   <div class="marker" style.left="{scene.percent_across(to_mm(keyboard.marker))}%">
     <span role="status">
       "{keyboard.marker / mm} mm"
-      if session.current.held_tie() is some(tie) {
+      if session.current.tie_in_hand() is some(tie) {
         ", {tie.fit(session.outline, session.order).name}"
       }
     </span>

@@ -60,8 +60,7 @@ fn paint_ties(pen: Pen, kitchen: Kitchen, spin: F64, opacity: F64) {
   outline = kitchen.parcel.outline()
   held = kitchen.hand - Point { y: kitchen.rolled_by }
   for tie in kitchen.parcel.ties.all {
-    is_pulled = kitchen.held_tie()?.id == tie.id and kitchen.current_move() is none
-    hand = if is_pulled { some(held) } else { none }
+    hand = if kitchen.pulled_tie()?.id == tie.id { some(held) } else { none }
     pen.global_alpha = if kitchen.is_undone(tie) { 0.45 * opacity } else { opacity }
     strips.paint(pen, tie, outline, kitchen.parcel.order(), spin, hand)
   }
@@ -75,9 +74,8 @@ fn paint_fingers(pen: Pen, kitchen: Kitchen, shape: Contour) {
   match kitchen.gesture {
     some(:squeezing) => fingers.paint_pinch(pen, x, shape.radius(x))
     some(:rolling(_)) => fingers.paint_flat(pen, Point { x, y: kitchen.rolled_by })
-    some(:moving(_, _) | :carrying_on(_)) => if kitchen.held_tie() is some(tie) {
+    else => if kitchen.moved_tie() is some(tie) {
       fingers.paint_thumb(pen, to_mm(tie.at), shape.radius(to_mm(tie.at)))
     }
-    else => {}
   }
 }
