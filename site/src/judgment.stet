@@ -1,10 +1,8 @@
 // Grandmother's verdict in words, and the checklist that leads up to it.
 import icons { Icon }
-import ./rules/orders { can_roll }
+import ./rules/orders { can_roll, leaf_for }
 import ./rules/parcel { Parcel }
-import ./rules/verdict {
-  Mark, Verdict, least_center, longest_sealed, most_raw_unevenness, most_unevenness,
-}
+import ./rules/verdict { Mark, Verdict, least_center, most_raw_unevenness, most_unevenness }
 
 table title(mark: Mark) -> Str {
   :sealed       => "Water kept out"
@@ -15,8 +13,10 @@ table title(mark: Mark) -> Str {
 
 fn measure(verdict: Verdict, mark: Mark) -> Text {
   match mark {
-    :sealed =>
-      "Longest unsealed gap: {verdict.longest_stretch()} mm (limit {longest_sealed(verdict.order)})"
+    :sealed => {
+      limit = leaf_for(verdict.order).longest_sealed
+      "Longest unsealed gap: {verdict.longest_stretch()} mm (limit {limit})"
+    }
     :held => "{verdict.ties_out} of {verdict.ties_in} came through the pot"
     :whole_center => "Pinched to {verdict.center}% (needs {least_center}%)"
     :even => "Bulges differ by {verdict.unevenness} mm (limit {most_unevenness})"

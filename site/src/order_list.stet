@@ -4,6 +4,7 @@ import widgets/dialog
 import ./bests { full_marks }
 import ./marks
 import ./rules/orders { Order }
+import ./rules/ties { newton, snug_tension }
 import ./session
 
 table title(order: Order) -> Str {
@@ -14,12 +15,37 @@ table title(order: Order) -> Str {
   :altar        => "For the altar"
 }
 
-table difference(order: Order) -> Str {
-  :old_string   => "A tie snaps past 75 newtons, on the table or in the pot. Snug is 25 to 35."
-  :split_leaf   => "Water gets in where the roll goes more than 40 mm without a firm tie."
-  :brittle_leaf => "It can't be rolled, so Roll is disabled."
-  :hurried      => "All five come already tied and snug, at 100, 125, 150, 175 and 200 mm."
-  :altar        => "Last year's string and a split leaf together."
+// The figures come from the order itself, so that the card stays true when one is changed.
+fn difference(order: Order) -> Text {
+  string = order.string_kind
+  match order {
+    :old_string => "A tie snaps past {string.snaps_past} newtons, on the table or in the pot. "
+      + "Snug is {snug_tension / newton} to {string.snug_up_to}."
+    :split_leaf => "Water gets in where the roll goes more than {order.leaf.longest_sealed} mm "
+      + "without a firm tie."
+    :brittle_leaf => "It can't be rolled, so Roll is disabled."
+    :hurried => "All {in_words(order.ready_tied.size)} come already tied and snug, "
+      + "at {listed(order.ready_tied)} mm."
+    :altar => "Last year's string and a split leaf together."
+  }
+}
+
+fn in_words(count: Int) -> Text {
+  words = ["two", "three", "four", "five", "six", "seven", "eight", "nine"]
+  if words.get(count - 2) is some(word) { word } else { "{count}" }
+}
+
+fn listed(numbers: [Int]) -> Text {
+  var list = ""
+  for i, number in numbers {
+    if i > 0 {
+      list.add(if i == numbers.size - 1 { " and " } else { ", " })
+    }
+
+    list.add("{number}")
+  }
+
+  list
 }
 
 var is_open = false

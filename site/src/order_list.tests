@@ -7,6 +7,9 @@ import ./helpers {
 
 with test_tabs
 
+expect [2, 5, 9, 10].map(in_words) == ["two", "five", "nine", "10"]
+expect listed([1, 2]) == "1 and 2" and listed([1, 2, 3]) == "1, 2 and 3"
+
 test "the list says what's different about each order" {
   tab = open_kitchen()
   open_orders(tab)

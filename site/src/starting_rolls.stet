@@ -17,8 +17,6 @@ const hurried = Recipe { drag: 42.0, ticks_held: ticks_per_second / 2 }
 const first_places = [75.0, 225.0]
 const usual_radius = 40.0
 
-const hurried_places = [100, 125, 150, 175, 200]
-
 // A visit's rolls are numbered from 1, and each number has its own lumps.
 pub fn bare_roll(number: Int, order: Order? = none) -> Parcel {
   Parcel(Packing.by_hand(number), order: order)
@@ -41,8 +39,8 @@ pub fn roll_for(order: Order) -> Parcel {
   claim result.order() == order
 
   var kitchen = Kitchen(bare_roll(2, order: order))
-  if order != :hurried { return kitchen.parcel }
-  for at in hurried_places { tie(edit kitchen, at * mm, hurried) }
+  if order.ready_tied.is_empty() { return kitchen.parcel }
+  for at in order.ready_tied { tie(edit kitchen, at * mm, hurried) }
 
   // The pins come to rest before the player sees them.
   run(edit kitchen, 2 * ticks_per_second)

@@ -5,7 +5,7 @@ import ./laws {
   keep_their_order, keep_their_loops, obey_the_slope, only_lose_what_fails, slope_beats_grip,
   slope_beneath, snaps_or_slides_off, strings_given, tension_in, tight_from,
 }
-import ./orders { Order }
+import ./orders { Order, string_for }
 import ./outline { Outline, mm, roll_length }
 import ./parcel { ticks_per_second }
 
@@ -15,16 +15,12 @@ pub const tie_width = 5 * mm
 // Tension is in millinewtons.
 pub const newton = 1000
 
-pub fn breaking_tension(order: Order?) -> Int {
-  if order?.has_old_string == true { 75 * newton } else { 100 * newton }
-}
+pub fn breaking_tension(order: Order?) -> Int { string_for(order).snaps_past * newton }
 
 // A snug tie holds the leaf shut, and unless it's in a crowd, has enough to spare for the swelling.
 pub const snug_tension = 25 * newton
 
-pub fn snug_limit(order: Order?) -> Int {
-  if order?.has_old_string == true { 35 * newton } else { 60 * newton }
-}
+pub fn snug_limit(order: Order?) -> Int { string_for(order).snug_up_to * newton }
 
 // The tension that a tie gains for each micrometer that its loop is stretched.
 pub const stiffness = 25

@@ -1,15 +1,10 @@
 // What grandmother looks for in a sliced cake. Lengths are in whole millimeters, as they're shown.
 import ./filling { section_count }
 import ./laws { leaks_past, tension_in }
-import ./orders { Order }
+import ./orders { Order, leaf_for }
 import ./outline { Outline, middle_of, mm, roll_length }
 import ./parcel { Parcel }
 import ./ties { Tie }
-
-// Water gets under the leaf where it goes farther than this without a tie.
-pub fn longest_sealed(order: Order?) -> Int {
-  if order?.leaf == :split { 40 } else { 60 }
-}
 
 // The bean center's narrowest place, as a percentage of its widest.
 pub const least_center = 55
@@ -121,7 +116,7 @@ pub fn Verdict.longest_stretch(self) -> Int {
 pub fn Verdict.soggy_stretches(self) -> List<Stretch> {
   claim result == @stretches.filter(stretch => stretch.to - stretch.from > leaks_past(@order))
 
-  @stretches.filter(stretch => stretch.length() > longest_sealed(@order))
+  @stretches.filter(stretch => stretch.length() > leaf_for(@order).longest_sealed)
 }
 
 pub fn Verdict.earns(self, mark: Mark) -> Bool {
@@ -130,7 +125,7 @@ pub fn Verdict.earns(self, mark: Mark) -> Bool {
   }
 
   match mark {
-    :sealed => @longest_stretch() <= longest_sealed(@order)
+    :sealed => @longest_stretch() <= leaf_for(@order).longest_sealed
     :held => @ties_in > 0 and @ties_out == @ties_in
     :whole_center => @center >= least_center
     :even => @unevenness <= most_unevenness
