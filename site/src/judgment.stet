@@ -1,6 +1,7 @@
 // Grandmother's verdict in words, and the checklist that leads up to it.
 import icons { Icon }
-import ./rules/orders { can_roll, leaf_for }
+import ./rules/gaps { Gaps }
+import ./rules/orders { can_roll }
 import ./rules/parcel { Parcel }
 import ./rules/verdict { Mark, Verdict, least_center, most_raw_unevenness, most_unevenness }
 
@@ -11,12 +12,13 @@ table title(mark: Mark) -> Str {
   :even         => "Even bulges"
 }
 
+fn longest_gap(gaps: Gaps) -> Text {
+  "Longest unsealed gap: {gaps.longest()} mm (limit {gaps.limit})"
+}
+
 fn measure(verdict: Verdict, mark: Mark) -> Text {
   match mark {
-    :sealed => {
-      limit = leaf_for(verdict.order).longest_sealed
-      "Longest unsealed gap: {verdict.longest_stretch()} mm (limit {limit})"
-    }
+    :sealed => longest_gap(verdict.gaps)
     :held => "{verdict.ties_out} of {verdict.ties_in} came through the pot"
     :whole_center => "Pinched to {verdict.center}% (needs {least_center}%)"
     :even => "Bulges differ by {verdict.unevenness} mm (limit {most_unevenness})"

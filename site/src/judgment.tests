@@ -4,8 +4,8 @@ import ./helpers {
   open_kitchen, open_on_phone, point, pull, roll_smooth, simmer, slice, tensions, tie_by_keyboard,
   work_at,
 }
+import ./rules/gaps { Gap }
 import ./rules/orders { Order }
-import ./rules/verdict { Stretch }
 
 with test_tabs
 
@@ -98,17 +98,8 @@ fn remark_on(
   order: Order? = none,
   has_snapped: Bool = false,
 ) -> Text {
-  stretches = [Stretch { from: 0, to: gap }]
-  remark(Verdict {
-    order,
-    stretches,
-    ties_in: 5,
-    ties_out,
-    has_snapped,
-    center,
-    unevenness,
-    was_smooth,
-  })
+  gaps = Gaps { all: [Gap { from: 0, to: gap }], limit: 60 }
+  remark(Verdict { order, gaps, ties_in: 5, ties_out, has_snapped, center, unevenness, was_smooth })
 }
 
 test "grandmother brings up a lost tie first, then water, then lumps, then a pinch" {

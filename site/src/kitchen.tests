@@ -84,7 +84,7 @@ test "the verdict goes by the ties that went into the pot, and how tight they we
   kitchen.run(2)
   verdict = kitchen.verdict() else panic("it has been sliced")
   expect (verdict.ties_in, verdict.ties_out) == (3, 2)
-  expect verdict.stretches.map(stretch => stretch.to) == [240, 300]
+  expect verdict.gaps.all.map(gap => gap.to) == [240, 300]
 }
 
 test "a slack tie near an end holds at rest, and slides off if the roll is rolled or simmered" {

@@ -4,8 +4,8 @@ import ./keyboard
 import ./order_list
 import ./paint/picture { Picture }
 import ./paint/tabletop
+import ./rules/gaps { Gaps }
 import ./rules/outline { mm, to_mm }
-import ./rules/verdict { Verdict }
 import ./scene
 import ./scene { Point }
 import ./session
@@ -30,7 +30,7 @@ pub view Worktop() {
       on.pointercancel={session.cancel_pointer(event.id)}
     ></canvas>
     if session.current.stage == :tying {
-      <Gaps/>
+      <LeakingGaps/>
       <Marker/>
     }
     if not session.has_begun and session.tool == :tie {
@@ -40,9 +40,9 @@ pub view Worktop() {
 }
 
 // The gaps that would let water in. They keep below the roll as it's rolled.
-view Gaps() {
+view LeakingGaps() {
   live parcel = session.current.parcel
-  live gaps = Verdict.of(@parcel, @parcel).soggy_stretches()
+  live gaps = Gaps.on_the_table(@parcel).leaking()
 
   <ol
     class="gaps"

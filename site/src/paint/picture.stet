@@ -32,8 +32,8 @@ pub fn Picture.paint(self, pen: Pen) {
       slice.paint_knife(pen, knife.at)
     }
     :sliced(opened) => {
-      soggy = @kitchen.verdict()?.soggy_stretches() else []
-      slice.paint_halves(pen, @kitchen.parcel, soggy, opened)
+      leaking = @kitchen.verdict()?.gaps.leaking() else []
+      slice.paint_halves(pen, @kitchen.parcel, leaking, opened)
     }
   }
 }

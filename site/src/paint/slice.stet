@@ -1,8 +1,8 @@
 // The knife, and the two halves that it leaves.
 import browser
+import ../rules/gaps { Gap }
 import ../rules/outline { to_mm }
 import ../rules/parcel { Parcel }
-import ../rules/verdict { Stretch }
 import ../scene
 import ../scene { Point }
 import ./brush { Pen, add_line, curve, fill, fill_oval, stroke, stroke_line }
@@ -55,7 +55,7 @@ fn paint_blade(pen: Pen) {
 }
 
 // The halves fall apart as `opened` goes from 0 to 1.
-pub fn paint_halves(pen: Pen, parcel: Parcel, soggy: [Stretch], opened: F64) {
+pub fn paint_halves(pen: Pen, parcel: Parcel, leaking: [Gap], opened: F64) {
   shape = Contour.of(parcel.outline())
   apart = 1.0 - (1.0 - opened).powi(3)
   scale = 1.0 + (half_scale - 1.0) * apart
@@ -67,7 +67,7 @@ pub fn paint_halves(pen: Pen, parcel: Parcel, soggy: [Stretch], opened: F64) {
     leaf.paint_shadow(pen, shape)
     pen.scale(1, side)
     inside.paint(pen, parcel)
-    for stretch in soggy { paint_water(pen, shape, stretch) }
+    for gap in leaking { paint_water(pen, shape, gap) }
     for tie in parcel.ties.all { paint_cut_tie(pen, shape, to_mm(tie.at)) }
     pen.restore()
   }
@@ -80,8 +80,8 @@ pub fn paint_halves(pen: Pen, parcel: Parcel, soggy: [Stretch], opened: F64) {
 }
 
 // Water soaks in deepest halfway between two ties.
-fn paint_water(pen: Pen, shape: Contour, stretch: Stretch) {
-  (from, to) = (F64(stretch.from), F64(stretch.to))
+fn paint_water(pen: Pen, shape: Contour, gap: Gap) {
+  (from, to) = (F64(gap.from), F64(gap.to))
   for depth in [8.0, 13.0, 18.0] {
     for side in [-1.0, 1.0] {
       pen.begin_path()

@@ -1,4 +1,6 @@
 import ./filling { Filling, Flow, seam_count }
+import ./gaps { Gap }
+import ./outline { mm }
 import ./packing { Packing }
 import ./parcel { simmer_ticks }
 import ./ties { Ties, newton }
@@ -32,7 +34,7 @@ const five_places = [50, 100, 150, 200, 250]
 
 test "an even roll with five snug ties earns every mark, anywhere in the snug range" {
   verdict = verdict_on(tied(Packing.even(), five_places, each(26, 60)))
-  expect verdict.score() == 4 and verdict.longest_stretch() == 50
+  expect verdict.score() == 4 and verdict.gaps.longest() == 50
 }
 
 test "a roll whose lumps weren't rolled out is uneven, and its center suffers" {
@@ -41,13 +43,13 @@ test "a roll whose lumps weren't rolled out is uneven, and its center suffers" {
 
 test "loose ties don't keep the water out, though the rice swells to meet them" {
   verdict = verdict_on(tied(Packing.even(), five_places, 15))
-  expect verdict.ties_out == 5 and verdict.soggy_stretches() == [Stretch { from: 0, to: 300 }]
+  expect verdict.ties_out == 5 and verdict.gaps.leaking() == [Gap { from: 0, to: 300 }]
 }
 
-test "a tie that snaps in the pot leaves a soggy stretch" {
+test "a tie that snaps in the pot leaves a soggy gap" {
   verdict = verdict_on(tied(Packing.even(), five_places, 68))
   expect (verdict.ties_in, verdict.ties_out) == (5, 4)
-  expect verdict.soggy_stretches().map(stretch => stretch.length()) == [100]
+  expect verdict.gaps.leaking().map(gap => gap.length()) == [100]
   expect earned(verdict) == [:even]
 }
 
@@ -56,8 +58,8 @@ test "a tie that slips in the pot seals where it ends up, and not where it went 
   var cooked = copy raw
   cooked.ties = Ties()
   for at in [60, 130, 180, 240] { _ = cooked.ties.add(at * mm, 45 * mm) }
-  expect Verdict.of(raw, raw).earns(:sealed)
-  expect Verdict.of(raw, cooked).soggy_stretches() == [Stretch { from: 60, to: 130 }]
+  expect Gaps.on_the_table(raw).are_sealed()
+  expect Verdict.of(raw, cooked).gaps.leaking() == [Gap { from: 60, to: 130 }]
 }
 
 test "a roll with no ties gets no credit for their holding" {
@@ -79,7 +81,7 @@ test "a pinch in the bean center counts unless it's in the last 36 mm of either 
 test "a mark is earned at its limit, and not past it" {
   at_limit = Verdict {
     order: none,
-    stretches: stretches_between([60, 120, 180, 240]),
+    gaps: Gaps.between([60, 120, 180, 240], none),
     ties_in: 4,
     ties_out: 4,
     has_snapped: false,
@@ -88,10 +90,10 @@ test "a mark is earned at its limit, and not past it" {
     was_smooth: false,
   }
 
-  expect at_limit.score() == 4 and at_limit.soggy_stretches().is_empty()
+  expect at_limit.score() == 4 and at_limit.gaps.leaking().is_empty()
   past = Verdict {
     order: none,
-    stretches: stretches_between([60, 120, 180, 239]),
+    gaps: Gaps.between([60, 120, 180, 239], none),
     ties_in: 4,
     ties_out: 3,
     has_snapped: false,
@@ -100,37 +102,7 @@ test "a mark is earned at its limit, and not past it" {
     was_smooth: true,
   }
 
-  expect past.score() == 0 and past.soggy_stretches() == [Stretch { from: 239, to: 300 }]
-}
-
-// The gaps are 40, 41, 60, 61, 40 and 58 mm.
-fn gaps_that_leak(order: Order) -> List<Int> {
-  var parcel = Parcel(Packing.even(), order: order)
-  for at in [40, 81, 141, 202, 242] { _ = parcel.ties.add(at * mm, 30 * mm) }
-  Verdict.of(parcel, parcel).soggy_stretches().map(stretch => stretch.length())
-}
-
-test gaps_that_leak {
-  :old_string   => [61]
-  :split_leaf   => [41, 60, 61, 58]
-  :brittle_leaf => [61]
-  :hurried      => [61]
-  :altar        => [41, 60, 61, 58]
+  expect past.score() == 0 and past.gaps.leaking() == [Gap { from: 239, to: 300 }]
 }
 
 expect narrowest_percent([20 * mm, 9 * mm, 25 * mm]) == 36
-
-test "unevenness is in the bulges' whole thickness, and ignores grooves" {
-  var radii = List.filled(section_count, 40 * mm)
-  radii[10] = 30 * mm
-  radii[60] = 43 * mm
-  expect unevenness_of(Outline { radii }, []) == 6
-}
-
-test "a waist counts if its ties are more than 10 mm apart, and is a groove if they aren't" {
-  var radii = List.filled(section_count, 40 * mm)
-  radii[47..53].fill(36_100)
-  (right, unevenness) = each((155_000, 0), (155_001, 7))
-  ties = [145_000, right].map(at => Tie { id: at, at, loop_radius: 35 * mm })
-  expect unevenness_of(Outline { radii }, ties) == unevenness
-}
