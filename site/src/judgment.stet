@@ -1,9 +1,9 @@
 // Grandmother's verdict in words, and the checklist that leads up to it.
 import icons { Icon }
+import ./rules/checklist { Checklist, most_raw_unevenness }
 import ./rules/gaps { Gaps }
-import ./rules/orders { can_roll }
-import ./rules/parcel { Parcel }
-import ./rules/verdict { Mark, Verdict, least_center, most_raw_unevenness, most_unevenness }
+import ./rules/orders { Order, can_roll }
+import ./rules/verdict { Mark, Verdict, least_center, most_unevenness }
 
 table title(mark: Mark) -> Str {
   :sealed       => "Water kept out"
@@ -27,18 +27,18 @@ fn measure(verdict: Verdict, mark: Mark) -> Text {
 
 spec fn says_to_roll(advice: Str) -> Bool { advice.contains("Roll") or advice.contains("roll") }
 
-spec fn would_rolling_help(verdict: Verdict) -> Bool {
-  not verdict.was_smooth and verdict.order != :brittle_leaf
+spec fn would_rolling_help(is_smooth: Bool, order: Order?) -> Bool {
+  not is_smooth and order != :brittle_leaf
 }
 
 // She brings up just one fault. A lost tie comes first, since it tends to cause the others.
 fn remark(verdict: Verdict) -> Str {
-  claim would_rolling_help(verdict) or not says_to_roll(result)
-  claim result.contains("needs room to swell") == verdict.has_snapped
+  claim would_rolling_help(verdict.was_smooth, verdict.order) or not says_to_roll(result)
+  claim result.contains("needs room to swell") == verdict.has_snapped_in_pot
   claim result.contains("Pull it tighter")
-    == (verdict.ties_out < verdict.ties_in and not verdict.has_snapped)
+    == (verdict.ties_out < verdict.ties_in and not verdict.has_snapped_in_pot)
 
-  if verdict.has_snapped {
+  if verdict.has_snapped_in_pot {
     "You lost a tie in the pot. Rice needs room to swell, child."
   } else if verdict.ties_out < verdict.ties_in {
     "A tie slid off in the pot. Pull it tighter, or tie it farther from the end."
@@ -75,35 +75,29 @@ pub view Judgment(verdict: Verdict) {
   </ul>
 }
 
-fn way_to_even_out(verdict: Verdict) -> Str {
-  claim says_to_roll(result) == would_rolling_help(verdict)
+fn way_to_even_out(checklist: Checklist) -> Str {
+  claim says_to_roll(result) == would_rolling_help(checklist.is_smooth, checklist.order)
 
-  if not can_roll(verdict.order) { return "Squeeze out the lumps" }
-  if verdict.was_smooth { "Even out the ties" } else { "Roll out the lumps" }
+  if not can_roll(checklist.order) { return "Squeeze out the lumps" }
+  if checklist.is_smooth { "Even out the ties" } else { "Roll out the lumps" }
 }
 
-// What can be told of a roll before it's cooked.
-pub view Checklist(parcel: Parcel) {
-  live so_far = Verdict.of(parcel, parcel)
-  live outline = parcel.outline()
-  live tie_count = parcel.ties.all.size
-  live snug_count = parcel.ties.all.count(tie => tie.fit(@outline, parcel.order()) == :snug)
-
+pub view Checks(checklist: Checklist) {
   <ul class="pending" aria-label="Before the pot">
     <Check
       title="Tie it all along"
-      detail={measure(@so_far, :sealed)}
-      is_met={@so_far.earns(:sealed)}
+      detail={longest_gap(checklist.gaps)}
+      is_met={checklist.gaps.are_sealed()}
     />
     <Check
       title="Make every tie snug"
-      detail="{@snug_count} of {@tie_count} snug"
-      is_met={0 < @snug_count and @snug_count == @tie_count}
+      detail="{checklist.snug_count} of {checklist.tie_count} snug"
+      is_met={checklist.is_snug()}
     />
     <Check
-      title={way_to_even_out(@so_far)}
-      detail="Bulges differ by {@so_far.unevenness} mm (aim for {most_raw_unevenness})"
-      is_met={@so_far.unevenness <= most_raw_unevenness}
+      title={way_to_even_out(checklist)}
+      detail="Bulges differ by {checklist.unevenness} mm (aim for {most_raw_unevenness})"
+      is_met={checklist.is_even()}
     />
   </ul>
 }

@@ -96,14 +96,23 @@ fn remark_on(
   center: Int,
   was_smooth: Bool = false,
   order: Order? = none,
-  has_snapped: Bool = false,
+  has_snapped_in_pot: Bool = false,
 ) -> Text {
   gaps = Gaps { all: [Gap { from: 0, to: gap }], limit: 60 }
-  remark(Verdict { order, gaps, ties_in: 5, ties_out, has_snapped, center, unevenness, was_smooth })
+  remark(Verdict {
+    order,
+    gaps,
+    ties_in: 5,
+    ties_out,
+    has_snapped_in_pot,
+    center,
+    unevenness,
+    was_smooth,
+  })
 }
 
 test "grandmother brings up a lost tie first, then water, then lumps, then a pinch" {
-  expect remark_on(4, 61, 6, 54, has_snapped: true).starts_with("You lost a tie")
+  expect remark_on(4, 61, 6, 54, has_snapped_in_pot: true).starts_with("You lost a tie")
   expect remark_on(4, 61, 6, 54).starts_with("A tie slid off")
   expect remark_on(5, 61, 6, 54).starts_with("See the gray rice?")
   expect remark_on(5, 60, 6, 54).starts_with("It's lumpy.")
@@ -112,7 +121,8 @@ test "grandmother brings up a lost tie first, then water, then lumps, then a pin
 }
 
 test "she keeps that order for a smooth roll" {
-  expect remark_on(4, 61, 6, 54, was_smooth: true, has_snapped: true).starts_with("You lost a tie")
+  expect remark_on(4, 61, 6, 54, was_smooth: true, has_snapped_in_pot: true)
+    .starts_with("You lost a tie")
   expect remark_on(5, 61, 6, 54, was_smooth: true).starts_with("See the gray rice?")
   expect remark_on(5, 60, 6, 54, was_smooth: true).starts_with("The ties are uneven.")
   expect remark_on(5, 60, 5, 54, was_smooth: true).starts_with("You've pinched the bean. Pull")

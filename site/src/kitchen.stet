@@ -119,10 +119,10 @@ pub fn Kitchen.slice(edit self) {
 }
 
 pub fn Kitchen.verdict(self) -> Verdict? {
-  claim if result is some(verdict) { verdict.has_snapped == @has_snapped_in_pot }
+  claim if result is some(verdict) { verdict.has_snapped_in_pot == @has_snapped_in_pot }
 
   if @stage is not :sliced(_) { return none }
-  Verdict.of(try @raw, @parcel, has_snapped: @has_snapped_in_pot)
+  Verdict.of(try @raw, @parcel, @has_snapped_in_pot)
 }
 
 // Returns the ties that were lost in this tick.

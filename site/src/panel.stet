@@ -1,7 +1,8 @@
 // The card beside the table, which says what to do next and how the roll stands.
 import icons { Icon }
-import ./judgment { Checklist, Judgment }
+import ./judgment { Checks, Judgment }
 import ./order_list { OrderNote, OrdersButton }
+import ./rules/checklist { Checklist }
 import ./rules/parcel { simmer_hours, simmer_ticks }
 import ./rules/ties { breaking_tension, newton }
 import ./session
@@ -20,6 +21,9 @@ pub view Panel() {
 }
 
 view Tying() {
+  live parcel = session.current.parcel
+  live checklist = Checklist.of(@parcel)
+
   <h2>"Tie the roll"</h2>
   <p>
     if session.is_first_roll {
@@ -32,7 +36,7 @@ view Tying() {
     "and pull each until its pin is "<em>"snug"</em>". "
     "Each one you tighten loads those farther off, and eases a close neighbor."
   </p>
-  <Checklist parcel={session.current.parcel}/>
+  <Checks checklist={@checklist}/>
 
   <button class="primary" on.click={session.simmer()}><Icon name={icons.flame}/>"Simmer it"</button>
 }

@@ -12,9 +12,6 @@ pub const least_center = 55
 // The most that the bulges may differ in thickness.
 pub const most_unevenness = 5
 
-// Lumps grow in the pot, so a raw roll has to be smoother than that.
-pub const most_raw_unevenness = 3
-
 // The bean center narrows by itself in this many sections at each end, so those aren't judged.
 const tapered_sections = 12
 
@@ -25,8 +22,8 @@ pub data Verdict {
   gaps: Gaps,
   ties_in: Int,
   ties_out: Int,
-  // Whether a tie snapped in the pot. If none did, any that were lost there slid off.
-  has_snapped: Bool,
+  // Whether any tie did. If none did, those that were lost there slid off.
+  has_snapped_in_pot: Bool,
   center: Int,
   unevenness: Int,
   // Whether the roll went in smooth. That earns no mark, but decides what she advises.
@@ -34,12 +31,12 @@ pub data Verdict {
 }
 
 // `raw` is the parcel as it went into the pot.
-pub fn Verdict.of(raw: Parcel, cooked: Parcel, has_snapped: Bool = false) -> Verdict {
+pub fn Verdict.of(raw: Parcel, cooked: Parcel, has_snapped_in_pot: Bool) -> Verdict {
   claim are_split_at(result.gaps, seals(raw, cooked))
   claim result.gaps.limit == leaks_past(raw.order())
   claim result.ties_in == raw.ties.all.size and result.ties_out == cooked.ties.all.size
   claim result.was_smooth == raw.packing.is_smooth()
-  claim result.order == raw.order() and result.has_snapped == has_snapped
+  claim result.order == raw.order() and result.has_snapped_in_pot == has_snapped_in_pot
 
   // The figure is the most that any two bulges differ by, and 6 mm is too much.
   claim bulges_differ_by(result.unevenness, cooked.outline(), cooked.ties.all)
@@ -51,7 +48,7 @@ pub fn Verdict.of(raw: Parcel, cooked: Parcel, has_snapped: Bool = false) -> Ver
     gaps: Gaps.after_the_pot(raw, cooked),
     ties_in: raw.ties.all.size,
     ties_out: cooked.ties.all.size,
-    has_snapped,
+    has_snapped_in_pot,
     center: narrowest_percent(
       cooked.bean_radii()[tapered_sections..section_count - tapered_sections]
     ),

@@ -1,9 +1,9 @@
 import ./filling { Filling, Flow, seam_count }
 import ./gaps { Gap }
-import ./outline { mm }
+import ./outline { mm, roll_length }
 import ./packing { Packing }
 import ./parcel { simmer_ticks }
-import ./ties { Ties, newton }
+import ./ties { Tie, Ties, newton }
 
 // Eases each tie toward the same tension, as a careful player would.
 fn tied(packing: Packing, places: [Int], newtons: Int) -> Parcel {
@@ -24,8 +24,9 @@ fn tied(packing: Packing, places: [Int], newtons: Int) -> Parcel {
 
 fn verdict_on(raw: Parcel) -> Verdict {
   var cooked = copy raw
-  for _ in 0..simmer_ticks { _ = cooked.tick(:simmered) }
-  Verdict.of(raw, cooked)
+  var lost = List<Tie>()
+  for _ in 0..simmer_ticks { lost.extend(cooked.tick(:simmered)) }
+  Verdict.of(raw, cooked, lost.any(tie => 0 <= tie.at <= roll_length))
 }
 
 fn earned(verdict: Verdict) -> List<Mark> { Mark.all.filter(mark => verdict.earns(mark)) }
@@ -59,7 +60,7 @@ test "a tie that slips in the pot seals where it ends up, and not where it went 
   cooked.ties = Ties()
   for at in [60, 130, 180, 240] { _ = cooked.ties.add(at * mm, 45 * mm) }
   expect Gaps.on_the_table(raw).are_sealed()
-  expect Verdict.of(raw, cooked).gaps.leaking() == [Gap { from: 60, to: 130 }]
+  expect Gaps.after_the_pot(raw, cooked).leaking() == [Gap { from: 60, to: 130 }]
 }
 
 test "a roll with no ties gets no credit for their holding" {
@@ -75,7 +76,7 @@ test "a pinch in the bean center counts unless it's in the last 36 mm of either 
     Flow { bean: if seam < section < 50 { -2250 } else if 50 < section <= seam { 2250 } else { 0 } }
   }))
 
-  expect (Verdict.of(parcel, parcel).center - center).abs() <= 1
+  expect (Verdict.of(parcel, parcel, false).center - center).abs() <= 1
 }
 
 test "a mark is earned at its limit, and not past it" {
@@ -84,7 +85,7 @@ test "a mark is earned at its limit, and not past it" {
     gaps: Gaps.between([60, 120, 180, 240], none),
     ties_in: 4,
     ties_out: 4,
-    has_snapped: false,
+    has_snapped_in_pot: false,
     center: 55,
     unevenness: 5,
     was_smooth: false,
@@ -96,7 +97,7 @@ test "a mark is earned at its limit, and not past it" {
     gaps: Gaps.between([60, 120, 180, 239], none),
     ties_in: 4,
     ties_out: 3,
-    has_snapped: false,
+    has_snapped_in_pot: false,
     center: 54,
     unevenness: 6,
     was_smooth: true,
