@@ -4,10 +4,10 @@ import widgets/shortcuts
 import widgets/toasts
 import ./bests { Bests }
 import ./gauges { Gauges }
+import ./kept_bests
 import ./keyboard
 import ./kitchen { Kitchen }
 import ./layout { Room }
-import ./marks
 import ./order_list { OrderList }
 import ./panel { Panel }
 import ./pull { Pull }
@@ -36,9 +36,9 @@ claim never uses Kitchen.new except [
 ]
 
 // Marks are earned only as time passes in the kitchen, and nothing else is ever saved.
-claim never uses Bests.record except [marks.record]
-claim never uses marks.record except [session.advance]
-claim never uses Storage.set except [marks.record]
+claim never uses Bests.record except [kept_bests.record]
+claim never uses kept_bests.record except [session.advance]
+claim never uses Storage.set except [kept_bests.record]
 
 view Page() {
   <main class="dark" on.keydown={keyboard.press_on_page(event)}>

@@ -2,7 +2,7 @@
 import icons { Icon }
 import widgets/dialog
 import ./bests { full_marks }
-import ./marks
+import ./kept_bests
 import ./rules/orders { Order }
 import ./rules/ties { newton, snug_tension }
 import ./session
@@ -84,8 +84,8 @@ pub view OrderList() {
 }
 
 view OrderRow(order: Order) {
-  live is_locked = marks.best.is_locked(order)
-  live best = marks.best.get(order)
+  live is_locked = kept_bests.current.is_locked(order)
+  live best = kept_bests.current.get(order)
 
   <li>
     <button disabled={@is_locked} on.click={choose(order, event)}>

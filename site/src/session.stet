@@ -1,9 +1,9 @@
 // The page's state, and the things that its controls can do to it.
 import extra/undo { History }
 import widgets/toasts
+import ./kept_bests
 import ./kitchen { Kitchen, Loss, Tool }
 import ./layout
-import ./marks
 import ./rules/orders { Order, can_roll }
 import ./rules/parcel { Parcel, ticks_per_second }
 import ./rules/ties { breaking_tension }
@@ -140,7 +140,7 @@ pub fn start_new_roll() {
 }
 
 pub fn start_order(chosen: Order) {
-  if not marks.best.is_locked(chosen) { replace_roll(roll_for(chosen)) }
+  if not kept_bests.current.is_locked(chosen) { replace_roll(roll_for(chosen)) }
 }
 
 fn replace_roll(take parcel: Parcel) {
@@ -173,7 +173,7 @@ fn advance(ticks: Int) {
   }
 
   is_just_sliced = @current.stage is :cooked(_) and next.stage is :sliced(_)
-  if is_just_sliced and @order is not none { marks.record(next) }
+  if is_just_sliced and @order is not none { kept_bests.record(next) }
   if next != @current { @current = next }
 }
 
