@@ -1,6 +1,7 @@
 import test_tabs { BrowserTab, css, wait }
 import ./helpers {
-  drawn_radius, expect_pins_at_rest, open_kitchen, open_on_phone, pull, roll, tensions, to_pixels,
+  drawn_radius, expect_pins_at_rest, narrow, open_kitchen, pull, roll, simmering_time, tensions,
+  to_pixels,
 }
 
 with test_tabs
@@ -45,7 +46,7 @@ test "simmering swells the roll, loads the ties and snaps a tight one" {
   expect tab.is_disabled("Squeeze")
   wait(5s)
   expect tab.is_visible("Hour 4 of 8") and tab.is_visible("A tie snapped.")
-  wait(7500ms)
+  wait(simmering_time - 5s)
   after = tensions(tab)
   expect before.size == 3 and after.size == 2 and after[0] > before[0] + 15
   expect drawn_radius(tab, 110.0) > radius + 3.0
@@ -213,7 +214,7 @@ test "the first roll is still grandmother's when Undo brings it back" {
 
 test "Undo goes back 100 steps, and no more" {
   set_time_limit(480s)
-  tab = open_on_phone()
+  tab = open_kitchen(device: narrow)
   new_rolls = each(100, 101)
   for _ in 0..new_rolls { tab.click("New roll") }
   for _ in 0..100 {

@@ -1,12 +1,38 @@
 // Steps and measurements for the page tests, in the scene's millimeters. The scene is 360 mm wide,
 // and the left end of the roll's axis is 30 mm across and 112 mm down.
-import test_tabs { BrowserTab, TestColor, css, open_tab, wait }
+import test_tabs { BrowserTab, TestColor, css, open_blank_tab, wait }
 
 pub const roll = css("#roll")
 
+// Each is a little longer than it takes.
+pub const simmering_time = 12500ms
+pub const slicing_time = 2500ms
+
+// `kept` is what the browser has stored of the best marks.
+pub data Device {
+  width: Int = 1280,
+  height: Int = 800,
+  pixel_ratio: F64 = 1.0,
+  has_touch_screen: Bool = false,
+  kept: Text? = none,
+}
+
+// A narrow window is quicker to paint.
+pub const narrow = Device { width: 390 }
+
+// Returns before the page has had a frame.
+pub fn load_page(device: Device) -> BrowserTab {
+  tab = open_blank_tab()
+  if device.has_touch_screen { tab.add_touch_screen() }
+  if device.kept is some(kept) { tab.store(:local, "bests", kept) }
+  tab.resize(device.width, device.height, pixel_ratio: device.pixel_ratio)
+  tab.visit("/")
+  tab
+}
+
 // Fewer frames make a test quicker, and the same time passes in the kitchen.
-pub fn open_kitchen() -> BrowserTab {
-  tab = open_tab("/")
+pub fn open_kitchen(device: Device = Device {}) -> BrowserTab {
+  tab = load_page(device)
   tab.set_frame_rate(10)
   wait(200ms)
   tab
@@ -81,6 +107,13 @@ pub fn expect_pins_at_rest(tab: BrowserTab, expected: [Int]) {
   for i, newtons in expected { expect (shown[i] - newtons).abs() <= 1 }
 }
 
+// Whether a pin shows that its tie is in hand.
+pub fn is_held(tab: BrowserTab) -> Bool {
+  held = tab.count(css(".held"))
+  expect held <= 1
+  held == 1
+}
+
 pub fn is_skin(seen: TestColor) -> Bool { seen.a > 200 and seen.r > seen.g + 30 > seen.b + 40 }
 
 pub fn is_bean(seen: TestColor) -> Bool {
@@ -91,12 +124,12 @@ pub fn is_rice(seen: TestColor) -> Bool { seen.a == 255 and seen.g > 170 and see
 
 pub fn simmer(tab: BrowserTab) {
   tab.click("Simmer it")
-  wait(12500ms)
+  wait(simmering_time)
 }
 
 pub fn slice(tab: BrowserTab) {
   tab.click("Slice it for me")
-  wait(2500ms)
+  wait(slicing_time)
 }
 
 pub fn hear_verdict(tab: BrowserTab) -> List<Text> {
@@ -150,13 +183,6 @@ pub fn tie_by_keyboard(tab: BrowserTab, pulls: [(Int, Int)]) {
 
 pub fn tie_usual_five(tab: BrowserTab, presses: Int = 6) {
   tie_by_keyboard(tab, [50, 100, 150, 200, 250].map(at => (at, presses)))
-}
-
-// A small window is quicker to paint.
-pub fn open_on_phone() -> BrowserTab {
-  tab = open_kitchen()
-  tab.resize(390, 800)
-  tab
 }
 
 pub fn open_orders(tab: BrowserTab) { tab.click(css(".toolbar button", text: "Orders")) }

@@ -1,8 +1,7 @@
 import test_tabs { BrowserTab, css, wait }
 import ./helpers {
-  color, drawn_radius, half_color, hear_verdict, hold, is_bean, is_leaf, is_rice, is_soggy,
-  open_kitchen, open_on_phone, point, pull, roll_smooth, simmer, slice, tensions, tie_by_keyboard,
-  work_at,
+  color, drawn_radius, half_color, hear_verdict, hold, is_bean, is_leaf, is_rice, is_soggy, narrow,
+  open_kitchen, point, pull, roll_smooth, simmer, slice, tensions, tie_by_keyboard, work_at,
 }
 import ./rules/gaps { Gap }
 import ./rules/orders { Order }
@@ -138,7 +137,7 @@ test "on a brittle leaf, she says to squeeze where she'd have said to roll" {
 
 // The first New roll, after twenty full strokes.
 fn open_smooth_roll() -> BrowserTab {
-  tab = open_on_phone()
+  tab = open_kitchen(device: narrow)
   tab.click("New roll")
   roll_smooth(tab)
   tab

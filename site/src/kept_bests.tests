@@ -1,7 +1,8 @@
-import test_tabs { BrowserTab, css, open_blank_tab, wait }
+import test_tabs { BrowserTab, css, wait }
 import ./helpers {
-  choose_order, expect_pins_at_rest, hear_verdict, open_on_phone, open_orders, roll_smooth, simmer,
-  slice, tensions, tie_by_keyboard, tie_usual_five,
+  Device, choose_order, expect_pins_at_rest, hear_verdict, narrow, open_kitchen, open_orders,
+  roll_smooth, simmer, simmering_time, slice, slicing_time, tensions, tie_by_keyboard,
+  tie_usual_five,
 }
 
 with test_tabs
@@ -14,19 +15,11 @@ fn listed_marks(tab: BrowserTab) -> Text {
   listed
 }
 
-fn open_with_kept(kept: Str) -> BrowserTab {
-  tab = open_blank_tab()
-  tab.store(:local, "bests", kept)
-  tab.resize(390, 800)
-  tab.visit("/")
-  tab.set_frame_rate(10)
-  wait(200ms)
-  tab
-}
+fn open_with_kept(kept: Str) -> BrowserTab { open_kitchen(device: Device { ..narrow, kept }) }
 
 test "marks count once the cake is sliced, and the best outlast a worse cake and a reload" {
   set_time_limit(720s)
-  tab = open_on_phone()
+  tab = open_kitchen(device: narrow)
   choose_order(tab, "Last year's string")
   roll_smooth(tab)
   tie_usual_five(tab)
@@ -47,7 +40,7 @@ test "marks count once the cake is sliced, and the best outlast a worse cake and
 
 test "0 of 4 is listed as a best, and outlasts a reload" {
   set_time_limit(240s)
-  tab = open_on_phone()
+  tab = open_kitchen(device: narrow)
   choose_order(tab, "Tied in a hurry")
   tie_by_keyboard(tab, [(150, 5)])
   wait(2s)
@@ -118,7 +111,7 @@ test "new marks are kept in place of nonsense, and free play keeps none" {
 
 test "if nothing can be kept, marks last until the page closes" {
   set_time_limit(240s)
-  tab = open_on_phone()
+  tab = open_kitchen(device: narrow)
   tab.set_storage_full(true)
   slice_hurried_roll(tab)
   expect tab.has_text(css("body"), "couldn't be saved on this device")
@@ -130,13 +123,13 @@ test "if nothing can be kept, marks last until the page closes" {
 
 test "two tabs that slice at the same moment keep both of their marks" {
   set_time_limit(240s)
-  tabs = [open_on_phone(), open_on_phone()]
+  tabs = [open_kitchen(device: narrow), open_kitchen(device: narrow)]
   choose_order(tabs[0], "Tied in a hurry")
   choose_order(tabs[1], "A split leaf")
   for tab in tabs { tab.click("Simmer it") }
-  wait(12500ms)
+  wait(simmering_time)
   for tab in tabs { tab.click("Slice it for me") }
-  wait(2500ms)
+  wait(slicing_time)
   for tab in tabs { expect listed_marks(tab) == "-, 2 of 4, -, 1 of 4, -" }
   tabs[0].reload()
   expect listed_marks(tabs[0]) == "-, 2 of 4, -, 1 of 4, -"

@@ -1,6 +1,7 @@
 import test_tabs { BrowserTab, css, wait }
 import ./helpers {
-  color, drawn_middle, hold, is_bean, is_leaf, open_kitchen, point, roll, simmer, slice, tensions,
+  color, drawn_middle, hold, is_bean, is_held, is_leaf, narrow, open_kitchen, point, roll, simmer,
+  simmering_time, slice, tensions,
 }
 
 with test_tabs
@@ -21,7 +22,7 @@ test "the arrows put a tie at the marker, pull it snug, and ease it off" {
   expect tab.texts(css(".marker")) == ["120 mm, snug"]
   expect tab.texts(css(".held")) == ["{tensions(tab)[1]} newtons, snug, at 120 mm"]
   tab.press("enter")
-  expect tab.count(css(".held")) == 0
+  expect not is_held(tab)
   press_times(tab, "up", 12)
   tab.press("right")
   expect tensions(tab).size == 2
@@ -95,7 +96,7 @@ test "Peek inside and the marker outlast a new roll, the pot and the knife" {
   tab.click("Simmer it")
   wait(1s)
   expect tab.is_visible("Watch the pot") and is_bean(color(tab, 150.0, 0.0))
-  wait(11500ms)
+  wait(simmering_time - 1s)
   slice(tab)
   tab.click("Retie this one")
   wait(200ms)
@@ -193,7 +194,7 @@ test "at every stage, a key does something just if its button is enabled" {
   try_every_key(tab)
   tab.click("Simmer it")
   try_every_key(tab)
-  wait(12500ms)
+  wait(simmering_time)
   try_every_key(tab)
   slice(tab)
   try_every_key(tab)

@@ -1,7 +1,8 @@
 // Where the table is in the window.
-import test_tabs { BrowserTab, css, open_blank_tab, wait }
+import test_tabs { BrowserTab, css, wait }
 import ./helpers {
-  choose_order, expect_pins_at_rest, open_kitchen, point, roll, simmer, tensions, to_pixels,
+  Device, choose_order, expect_pins_at_rest, is_held, open_kitchen, point, roll, simmer, tensions,
+  to_pixels,
 }
 
 with test_tabs
@@ -56,7 +57,7 @@ fn expect_still_table(tab: BrowserTab, from: F64, path: [(F64, F64)]) {
   }
 
   tab.pointer_up()
-  while tab.count(css(".held")) > 0 {
+  while is_held(tab) {
     expect tab.bounding_box(roll) == table
     wait(100ms)
   }
@@ -83,11 +84,7 @@ test "no gesture moves the table, whatever it does to the card and the pins" {
 }
 
 fn open_by_touch(width: Int, height: Int, is_order: Bool) -> BrowserTab {
-  tab = open_blank_tab()
-  tab.add_touch_screen()
-  tab.resize(width, height)
-  tab.visit("/")
-  tab.set_frame_rate(10)
+  tab = open_kitchen(device: Device { width, height, has_touch_screen: true })
   if is_order { choose_order(tab, "Tied in a hurry") }
   wait(600ms)
   tab

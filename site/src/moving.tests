@@ -1,9 +1,9 @@
 // The Move tool, as the player meets it. The figures are the owner's.
-import test_tabs { BrowserTab, css, open_blank_tab, wait }
+import test_tabs { BrowserTab, css, wait }
 import ./helpers {
-  color, is_skin, is_straw, open_kitchen, point, to_pixels, choose_order, expect_pins_at_rest,
-  hear_verdict, marked_gaps, move_marker, open_on_phone, roll, roll_smooth, simmer, slice, strings,
-  tensions, tie_by_keyboard, work_at,
+  Device, choose_order, color, expect_pins_at_rest, hear_verdict, is_held, is_skin, is_straw,
+  marked_gaps, move_marker, narrow, open_kitchen, point, roll, roll_smooth, simmer, slice, strings,
+  tensions, tie_by_keyboard, to_pixels, work_at,
 }
 
 with test_tabs
@@ -21,8 +21,6 @@ fn expect_places(tab: BrowserTab, expected: [Int]) {
   for i, at in expected { expect (shown[i] - at).abs() <= 1 }
 }
 
-fn is_held(tab: BrowserTab) -> Bool { tab.count(css(".held")) == 1 }
-
 fn take_hold(tab: BrowserTab, at: Int) {
   tab.press("m")
   move_marker(tab, at)
@@ -38,7 +36,7 @@ fn move_tie(tab: BrowserTab, from: Int, to: Int) {
 
 test "a moved tie's pin, gaps and checklist follow it, and each move is one step of Undo" {
   set_time_limit(240s)
-  tab = open_on_phone()
+  tab = open_kitchen(device: narrow)
   move_tie(tab, 75, 120)
   expect_pins_at_rest(tab, [23, 33])
   expect marked_gaps(tab) == ["225 mm", "75 mm"] and tab.is_visible("1 of 2 snug")
@@ -53,7 +51,7 @@ test "a moved tie's pin, gaps and checklist follow it, and each move is one step
 
 test "a move closes a split leaf's last gap, and costs no string" {
   set_time_limit(720s)
-  tab = open_on_phone()
+  tab = open_kitchen(device: narrow)
   choose_order(tab, "A split leaf")
   roll_smooth(tab)
   tie_by_keyboard(tab, [40, 75, 110, 150, 195, 225, 260].map(at => (at, 6)))
@@ -70,7 +68,7 @@ test "a move closes a split leaf's last gap, and costs no string" {
 
 test "the roll that was tied in a hurry can be put right by moving its ties" {
   set_time_limit(720s)
-  tab = open_on_phone()
+  tab = open_kitchen(device: narrow)
   choose_order(tab, "Tied in a hurry")
   roll_smooth(tab)
   take_hold(tab, 50)
@@ -85,7 +83,7 @@ test "the roll that was tied in a hurry can be put right by moving its ties" {
 
 test "last year's string snaps on the way to a fat place, where fresh string holds" {
   set_time_limit(240s)
-  tab = open_on_phone()
+  tab = open_kitchen(device: narrow)
   choose_order(tab, "Last year's string")
   tie_by_keyboard(tab, [(100, 8)])
   expect_pins_at_rest(tab, [43])
@@ -103,7 +101,7 @@ test "last year's string snaps on the way to a fat place, where fresh string hol
 
 test "a move can snap another tie, and one Undo brings both back" {
   set_time_limit(240s)
-  tab = open_on_phone()
+  tab = open_kitchen(device: narrow)
   choose_order(tab, "Last year's string")
   tie_by_keyboard(tab, [(150, 9), (140, 11)])
   expect_pins_at_rest(tab, [67, 17])
@@ -119,7 +117,7 @@ test "a move can snap another tie, and one Undo brings both back" {
 
 test "Move holds nothing after Up, or Down away from a tie, and neither is a step of Undo" {
   set_time_limit(120s)
-  tab = open_on_phone()
+  tab = open_kitchen(device: narrow)
   tab.press("m")
   (at, key) = each((75, "up"), (85, "down"))
   move_marker(tab, at)
@@ -129,7 +127,7 @@ test "Move holds nothing after Up, or Down away from a tie, and neither is a ste
 
 test "Up and Down do nothing to a tie that's being moved, and after Enter the marker goes alone" {
   set_time_limit(120s)
-  tab = open_on_phone()
+  tab = open_kitchen(device: narrow)
   tab.click("Move")
   take_hold(tab, 75)
   for key in "down down down up".words() { tab.press(key) }
@@ -145,7 +143,7 @@ test "Up and Down do nothing to a tie that's being moved, and after Enter the ma
 
 test "a tie comes straight back with the marker, however often Right was pressed at the end" {
   set_time_limit(120s)
-  tab = open_on_phone()
+  tab = open_kitchen(device: narrow)
   take_hold(tab, 225)
   for _ in 0..20 { tab.press("right") }
   move_marker(tab, 250)
@@ -155,7 +153,7 @@ test "a tie comes straight back with the marker, however often Right was pressed
 
 test "a tie that's sent past another stops against it" {
   set_time_limit(120s)
-  tab = open_on_phone()
+  tab = open_kitchen(device: narrow)
   tie_by_keyboard(tab, [(150, 7)])
   move_tie(tab, 150, 260)
   [_, moved, other] = places(tab) else panic("there should be three ties")
@@ -265,11 +263,7 @@ test "a thumb goes along with a moved tie, in place of a pulled end" {
 
 test "a finger moves a tie on a phone, and a second finger doesn't disturb it" {
   set_time_limit(120s)
-  tab = open_blank_tab()
-  tab.add_touch_screen()
-  tab.resize(320, 640)
-  tab.visit("/")
-  tab.set_frame_rate(10)
+  tab = open_kitchen(device: Device { width: 320, height: 640, has_touch_screen: true })
   tab.tap("Move")
   (x, y) = to_pixels(tab, on_top(75), 0.0)
   tab.finger_down(roll, x, y)
@@ -317,7 +311,7 @@ fn expect_stopped_short(tab: BrowserTab) {
 
 test "what stops a pull stops a move where it is, whether it's held or finishing" {
   set_time_limit(240s)
-  tab = open_on_phone()
+  tab = open_kitchen(device: narrow)
   tab.click("Move")
   tab.focus(roll)
   (x, y) = to_pixels(tab, on_top(75), 0.0)

@@ -1,8 +1,8 @@
-import test_tabs { BrowserTab, css, open_blank_tab, wait }
+import test_tabs { BrowserTab, css, wait }
 import ./helpers {
-  choose_order, expect_pins_at_rest, half_color, hear_verdict, is_soggy, open_kitchen,
-  open_on_phone, open_orders, pull, roll_smooth, simmer, slice, strings, tensions, tie_by_keyboard,
-  tie_usual_five, work_at, move_marker, marked_gaps,
+  Device, choose_order, expect_pins_at_rest, half_color, hear_verdict, is_soggy, load_page,
+  marked_gaps, move_marker, narrow, open_kitchen, open_orders, pull, roll_smooth, simmer,
+  simmering_time, slice, strings, tensions, tie_by_keyboard, tie_usual_five, work_at,
 }
 
 with test_tabs
@@ -30,7 +30,7 @@ test "the list says what's different about each order" {
 
 test "last year's string snaps in the pot where fresh string holds" {
   set_time_limit(720s)
-  tab = open_on_phone()
+  tab = open_kitchen(device: narrow)
   choose_order(tab, "Last year's string")
   expect tab.texts(css(".limit")) == ["snaps past 75 newtons"]
   roll_smooth(tab)
@@ -39,7 +39,7 @@ test "last year's string snaps in the pot where fresh string holds" {
   expect tab.is_visible("0 of 5 snug")
   tab.click("Simmer it")
   expect tab.has_text(css(".panel"), "Any that passes 75 newtons will snap.")
-  wait(12500ms)
+  wait(simmering_time)
   expect strings(tab) == "Strings: 1 spare, 3 tied, 2 lost"
   slice(tab)
   expect tab.texts(css("h2")) == ["Bà gives it 2 of 4"]
@@ -73,7 +73,7 @@ test "with last year's string, the bands and the pins are drawn against 75 newto
 
 test "a split leaf lets water into gaps of 50 mm, and needs seven ties" {
   set_time_limit(720s)
-  tab = open_on_phone()
+  tab = open_kitchen(device: narrow)
   choose_order(tab, "A split leaf")
   roll_smooth(tab)
   tie_usual_five(tab)
@@ -93,7 +93,7 @@ test "a split leaf lets water into gaps of 50 mm, and needs seven ties" {
 
 test "an order can be chosen at every stage, in one step of Undo, and the card names it" {
   set_time_limit(240s)
-  tab = open_on_phone()
+  tab = open_kitchen(device: narrow)
   choose_order(tab, "A split leaf")
   pull(tab, 150.0, 40.0)
   tab.click("Squeeze")
@@ -128,7 +128,7 @@ fn tool_in_use(tab: BrowserTab) -> List<Text> { tab.texts(css(".segmented [aria-
 
 test "a brittle leaf can't be rolled, and needs squeezing" {
   set_time_limit(720s)
-  tab = open_on_phone()
+  tab = open_kitchen(device: narrow)
   choose_order(tab, "A brittle leaf")
   tab.press("r")
   expect tab.is_disabled("Roll") and tool_in_use(tab) == ["Tie"]
@@ -150,7 +150,7 @@ test "a brittle leaf can't be rolled, and needs squeezing" {
 
 test "Undo brings back a brittle leaf with its strings, and puts Roll down" {
   set_time_limit(120s)
-  tab = open_on_phone()
+  tab = open_kitchen(device: narrow)
   choose_order(tab, "A brittle leaf")
   tie_by_keyboard(tab, [(150, 6)])
   tab.click("New roll")
@@ -168,7 +168,7 @@ test "Undo brings back a brittle leaf with its strings, and puts Roll down" {
 
 test "the roll that was tied in a hurry has no string to spare, until its ties come off" {
   set_time_limit(720s)
-  tab = open_on_phone()
+  tab = open_kitchen(device: narrow)
   choose_order(tab, "Tied in a hurry")
   expect strings(tab) == "Strings: 0 spare, 5 tied, 0 lost" and tab.is_visible("5 of 5 snug")
   expect marked_gaps(tab) == ["100 mm", "100 mm"]
@@ -191,7 +191,7 @@ test "the roll that was tied in a hurry has no string to spare, until its ties c
 
 test "only a press that would add a tie is told that there's no string, and it's no step of Undo" {
   set_time_limit(120s)
-  tab = open_on_phone()
+  tab = open_kitchen(device: narrow)
   choose_order(tab, "Tied in a hurry")
   pull(tab, -20.0, 20.0)
   pull(tab, 150.0, 10.0)
@@ -207,7 +207,7 @@ test "only a press that would add a tie is told that there's no string, and it's
 
 test "an order can be chosen by keyboard, and the focus comes back to the page" {
   set_time_limit(240s)
-  tab = open_on_phone()
+  tab = open_kitchen(device: narrow)
   choose_order(tab, "Tied in a hurry")
   _ = hear_verdict(tab)
   opener = each(".toolbar", ".panel")
@@ -221,11 +221,8 @@ test "an order can be chosen by keyboard, and the focus comes back to the page" 
 
 test "an order can be chosen by touch, and the list fits a phone either way up" {
   set_time_limit(120s)
-  tab = open_blank_tab()
-  tab.add_touch_screen()
   (width, height) = each((320, 640), (844, 390))
-  tab.resize(width, height)
-  tab.visit("/")
+  tab = load_page(Device { width, height, has_touch_screen: true })
   tab.tap("Orders")
   list = tab.bounding_box(css("dialog"))
   expect list.x >= 0.0 and list.x + list.width <= F64(width) and list.height <= F64(height)

@@ -1,5 +1,5 @@
 import test_tabs { BrowserTab, css, wait }
-import ./helpers { open_kitchen, point, pull, roll, tensions, to_pixels }
+import ./helpers { is_held, open_kitchen, point, pull, roll, tensions, to_pixels }
 
 with test_tabs
 
@@ -24,7 +24,7 @@ test "a pull of 45 mm is snug however quick it is, and is one step of Undo" {
   }
 
   wait(2s)
-  expect tensions(tab) == [37, 43, 36] and tab.count(css(".held")) == 0
+  expect tensions(tab) == [37, 43, 36] and not is_held(tab)
   tab.click("Undo")
   expect tensions(tab).size == 2 and tab.is_disabled("Undo")
 }
@@ -34,7 +34,7 @@ test "too long a pull snaps its tie after it's let go" {
   tab = open_kitchen()
   swipe(tab, 110.0)
   tab.pointer_up()
-  expect tab.count(css(".held")) == 1
+  expect is_held(tab)
   wait(1500ms)
   expect tab.is_visible("A tie snapped.") and tensions(tab).size == 2
 }
@@ -70,7 +70,7 @@ test "a quick pull by keyboard is finished after Enter, or after the marker move
   for _ in 0..7 { tab.press("down") }
   for key in each("enter", "left", "right enter right").words() { tab.press(key) }
   wait(2s)
-  expect tensions(tab)[1] == 39 and tab.count(css(".held")) == 0
+  expect tensions(tab)[1] == 39 and not is_held(tab)
 }
 
 test "a quick flick upward takes a tie off after it's let go, and isn't reported as a loss" {
@@ -123,7 +123,7 @@ fn interrupt(tab: BrowserTab, interruption: Interruption) {
 }
 
 fn expect_stopped_loose(tab: BrowserTab) {
-  expect tab.count(css(".held")) == 0
+  expect not is_held(tab)
   wait(500ms)
   expect tab.texts(css(".gauges .sr-only"))[1] == "newtons, loose, at 150 mm"
 }
@@ -133,7 +133,7 @@ test "an interruption stops a pull where it is, whether it's held or finishing" 
   tab = open_kitchen()
   swipe(tab, 45.0)
   if each(true, false) { tab.pointer_up() }
-  expect tab.count(css(".held")) == 1
+  expect is_held(tab)
   interrupt(tab, each(Interruption.all))
   expect_stopped_loose(tab)
 }

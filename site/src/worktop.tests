@@ -1,7 +1,7 @@
-import test_tabs { BrowserTab, css, open_blank_tab, wait }
+import test_tabs { BrowserTab, css, wait }
 import ./helpers {
-  choose_order, color, drawn_radius, hold, is_bean, is_leaf, is_rice, is_skin, is_straw,
-  marked_gaps, open_kitchen, point, pull, roll, tensions, to_pixels, work_at,
+  Device, choose_order, color, drawn_radius, hold, is_bean, is_held, is_leaf, is_rice, is_skin,
+  is_straw, load_page, marked_gaps, open_kitchen, point, pull, roll, tensions, to_pixels, work_at,
 }
 
 with test_tabs
@@ -14,9 +14,7 @@ test "a green roll about 80 mm thick lies across the table" {
 
 // That's the width that a canvas has before it's given one.
 test "the roll isn't stretched on a table that's 300 pixels wide" {
-  tab = open_blank_tab()
-  tab.resize(324, 800)
-  tab.visit("/")
+  tab = load_page(Device { width: 324 })
   wait(100ms)
   expect tab.bounding_box(roll).width == 300.0
   expect 38.0 < drawn_radius(tab, 150.0) < 43.0
@@ -28,10 +26,8 @@ fn canvas_size(tab: BrowserTab, side: Str) -> F64 {
 
 test "the canvas has the table's shape and the screen's pixels, whatever window it opens in" {
   set_time_limit(120s)
-  tab = open_blank_tab()
   pixel_ratio = each(1.0, 2.0)
-  tab.resize(each(174, 323, 324, 1280), 800, pixel_ratio: pixel_ratio)
-  tab.visit("/")
+  tab = load_page(Device { width: each(174, 323, 324, 1280), pixel_ratio })
   wait(50ms)
   (shown, across) = (tab.bounding_box(roll), canvas_size(tab, "width"))
   expect across.is_near(shown.width * pixel_ratio, pixel_ratio)
@@ -95,11 +91,11 @@ test "a pull ends when the window loses the focus" {
   (x, y) = to_pixels(tab, 150.0, 0.0)
   tab.finger_down(roll, x, y)
   wait(200ms)
-  expect tab.count(css(".held")) == 1 and not tab.is_focused(roll)
+  expect is_held(tab) and not tab.is_focused(roll)
   tab.hide()
   tab.show()
   wait(200ms)
-  expect tab.count(css(".held")) == 0 and tensions(tab).size == 3
+  expect not is_held(tab) and tensions(tab).size == 3
 }
 
 test "a squeeze thins the roll under the fingers and loads the ties, until it's let go" {
