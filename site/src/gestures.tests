@@ -6,7 +6,7 @@ import ./starting_rolls { first_roll }
 test "a press loops a loose tie, and a pull of 50 mm takes 7.5 mm off its radius" {
   var kitchen = bare_kitchen()
   radius = kitchen.parcel.outline().radius_at(150 * mm)
-  kitchen.pull(150.0, 0.0)
+  kitchen.hold(150.0, 0.0)
   expect kitchen.parcel.ties.all == [Tie { id: 1, at: 150 * mm, loop_radius: radius + mm }]
   kitchen.move_hand(Point { x: 170.0, y: 50.0 })
   kitchen.run(1)
@@ -18,20 +18,20 @@ test "a press loops a loose tie, and a pull of 50 mm takes 7.5 mm off its radius
 
 test "a press beside a tie takes hold of that one, and goes on from its tension" {
   var kitchen = bare_kitchen()
-  kitchen.pull(150.0, 30.0)
+  kitchen.hold(150.0, 30.0)
   [first] = kitchen.tensions() else panic("there should be one tie")
-  kitchen.pull(155.0, 0.0)
+  kitchen.hold(155.0, 0.0)
   expect kitchen.tensions() == [first]
-  kitchen.pull(146.0, 20.0)
+  kitchen.hold(146.0, 20.0)
   expect kitchen.tensions()[0] > first + 15 and kitchen.tensions().size == 1
 }
 
 test "a press between two close ties takes hold of the nearer" {
   var kitchen = bare_kitchen()
-  kitchen.pull(145.0, 0.0)
-  kitchen.pull(155.0, 0.0)
+  kitchen.hold(145.0, 0.0)
+  kitchen.hold(155.0, 0.0)
   (x, id) = each((149.0, 1), (151.0, 2))
-  kitchen.pull(x, 0.0)
+  kitchen.hold(x, 0.0)
   expect kitchen.tie_in_hand()?.id == id
 }
 
@@ -49,7 +49,7 @@ test "a tie that has gone slack doesn't come off at a tap" {
   var parcel = Parcel(Packing.even())
   _ = parcel.ties.add(150 * mm, 50 * mm)
   var kitchen = Kitchen(parcel)
-  kitchen.pull(150.0, 0.0)
+  kitchen.hold(150.0, 0.0)
   kitchen.let_go()
   expect kitchen.parcel.ties.all.size == 1
 }
@@ -63,12 +63,12 @@ test "a press off the roll does nothing" {
 
 test "a tie that's eased right off comes undone when it's let go, unless it's pulled again" {
   var kitchen = bare_kitchen()
-  kitchen.pull(150.0, -40.0)
+  kitchen.hold(150.0, -40.0)
   kitchen.move_hand(Point { x: 150.0, y: 20.0 })
   kitchen.run(1)
   kitchen.let_go()
   expect kitchen.parcel.ties.all.size == 1
-  kitchen.pull(150.0, -60.0)
+  kitchen.hold(150.0, -60.0)
   expect kitchen.parcel.ties.all.size == 1
   kitchen.let_go()
   expect kitchen.parcel.ties.all.is_empty()
@@ -76,7 +76,7 @@ test "a tie that's eased right off comes undone when it's let go, unless it's pu
 
 test "a quick flick upward is enough to take a tie off" {
   var kitchen = bare_kitchen()
-  kitchen.pull(150.0, 50.0)
+  kitchen.hold(150.0, 50.0)
   expect kitchen.press(Point { x: 150.0 }, :tie)
   kitchen.move_hand(Point { x: 150.0, y: -90.0 })
   for _ in 0..ticks_per_second / 5 { _ = kitchen.tick() }
@@ -86,7 +86,7 @@ test "a quick flick upward is enough to take a tie off" {
 
 test "a jerk to a snug length doesn't snap a tie, but too long a pull does" {
   var kitchen = bare_kitchen()
-  kitchen.pull(100.0, 70.0)
+  kitchen.hold(100.0, 70.0)
   expect kitchen.parcel.ties.all.size == 1
   expect kitchen.press(Point { x: 200.0 }, :tie)
   kitchen.move_hand(Point { x: 200.0, y: 104.0 })
@@ -99,9 +99,9 @@ test "a jerk to a snug length doesn't snap a tie, but too long a pull does" {
 
 fn Kitchen.loops(self) -> List<Int> { @parcel.ties.all.map(tie => tie.loop_radius) }
 
-fn Kitchen.loops_after_swipe(self, x: Int, distance: Int, ticks: Int) -> List<Int> {
+fn Kitchen.loops_after_pull(self, x: Int, distance: Int, ticks: Int) -> List<Int> {
   var kitchen = copy self
-  kitchen.swipe(x, distance, ticks)
+  kitchen.pull(x, distance, ticks)
   kitchen.run(1)
   expect kitchen.gesture is none
   kitchen.loops()
@@ -120,19 +120,19 @@ test "a drag leaves the same loops however quick it is, whether it pulls, eases 
 ) {
   set_time_limit(120s)
   var kitchen = Kitchen(first_roll())
-  kitchen.swipe(x, first, ticks_per_second)
-  expect kitchen.loops_after_swipe(x, total - first, ticks)
-    == kitchen.loops_after_swipe(x, total - first, 2 * ticks_per_second)
+  kitchen.pull(x, first, ticks_per_second)
+  expect kitchen.loops_after_pull(x, total - first, ticks)
+    == kitchen.loops_after_pull(x, total - first, 2 * ticks_per_second)
 }
 
 // For a moment, a quick ease leaves more than 4 mm of slack over the groove that the tie was in.
 test "a tight tie is taken off by the same length of drag, however quick it is" {
   var kitchen = bare_kitchen()
-  kitchen.pull(150.0, 70.0)
+  kitchen.hold(150.0, 70.0)
   [tight] = kitchen.loops() else panic("there should be one tie")
   for ticks in [0, 30, 2 * ticks_per_second] {
-    expect kitchen.loops_after_swipe(150, -89, ticks) == [tight + 13_350]
-    expect kitchen.loops_after_swipe(150, -91, ticks).is_empty()
+    expect kitchen.loops_after_pull(150, -89, ticks) == [tight + 13_350]
+    expect kitchen.loops_after_pull(150, -91, ticks).is_empty()
   }
 }
 
@@ -153,8 +153,8 @@ test "a pull that's let go tightens or snaps just as if it were held, wherever t
 
 test "a pull that's stopped while it's finishing keeps the loop that it had, in the pot too" {
   var kitchen = bare_kitchen()
-  kitchen.pull(150.0, 30.0)
-  kitchen.swipe(150, each(30, -90), 0)
+  kitchen.hold(150.0, 30.0)
+  kitchen.pull(150, each(30, -90), 0)
   for _ in 0..5 { _ = kitchen.tick() }
   loops = kitchen.loops()
   expect kitchen.tie_in_hand() is not none
@@ -165,7 +165,7 @@ test "a pull that's stopped while it's finishing keeps the loop that it had, in 
 
 test "a tie that's been eased right off comes off when its pull is stopped" {
   var kitchen = bare_kitchen()
-  kitchen.pull(150.0, -40.0)
+  kitchen.hold(150.0, -40.0)
   kitchen.stop()
   expect kitchen.loops().is_empty()
 }
@@ -174,7 +174,7 @@ test "a tap leaves a very slack tie with 5 mm of slack, however short it is" {
   var parcel = Parcel(Packing.even())
   _ = parcel.ties.add(150 * mm, 50 * mm)
   parcel.settle()
-  expect Kitchen(parcel).loops_after_swipe(150, 0, each(0, ticks_per_second))
+  expect Kitchen(parcel).loops_after_pull(150, 0, each(0, ticks_per_second))
     == [parcel.outline().radius_at(150 * mm) + 5 * mm]
 }
 
@@ -206,7 +206,7 @@ test "the roll goes half as far as the hand, up to a limit, and comes back when 
 fn kitchen_tied_at(places: [Int]) -> Kitchen {
   var kitchen = bare_kitchen()
   for at in places {
-    kitchen.swipe(at, 40, 0)
+    kitchen.pull(at, 40, 0)
     kitchen.run(1)
   }
 

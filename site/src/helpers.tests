@@ -53,14 +53,33 @@ pub fn color(tab: BrowserTab, x: F64, y: F64) -> TestColor {
   tab.color_at(roll, across, down)
 }
 
-// Presses on the roll's axis, drags down and keeps hold.
-pub fn hold(tab: BrowserTab, x: F64, distance: F64) {
+pub fn do_nothing() {}
+
+// Presses on the roll's axis, drags at an even pace, and keeps hold.
+pub fn drag(
+  tab: BrowserTab,
+  x: F64,
+  across: F64 = 0.0,
+  down: F64 = 0.0,
+  time: Duration = 100ms,
+  moves: Int = 5,
+  after_each_move: fn() = do_nothing,
+) {
   point(tab, x, 0.0)
   tab.pointer_down()
-  point(tab, x, distance)
-  wait(1200ms)
+  for move in 1..=moves {
+    point(tab, x + across * F64(move) / F64(moves), down * F64(move) / F64(moves))
+    wait(time / moves)
+    after_each_move()
+  }
 }
 
+// Drags down in one move, and keeps hold until the tie has caught up.
+pub fn hold(tab: BrowserTab, x: F64, distance: F64) {
+  drag(tab, x, down: distance, time: 1200ms, moves: 1)
+}
+
+// The same, and then lets go.
 pub fn pull(tab: BrowserTab, x: F64, distance: F64) {
   hold(tab, x, distance)
   tab.pointer_up()
@@ -195,3 +214,37 @@ pub fn choose_order(tab: BrowserTab, title: Str) {
 pub fn strings(tab: BrowserTab) -> Text { tab.texts(css(".strings")).join("") }
 
 pub fn marked_gaps(tab: BrowserTab) -> List<Text> { tab.texts(css(".gaps b")) }
+
+pub type Interruption =
+  | tool
+  | simmer
+  | order
+  | new_roll
+  | focus_moved
+  | window_left
+  | touch_canceled
+
+// Each of these ends with the same roll on the table. A plain click would move the focus, which
+// stops a gesture by itself. `tool_key` chooses the tool that's in use already.
+pub fn interrupt(tab: BrowserTab, interruption: Interruption, tool_key: Str) {
+  match interruption {
+    :tool => tab.press(tool_key)
+    :simmer => for label in ["Simmer it", "Take it out and retie"] {
+      tab.fire_event(label, "click")
+    }
+    :order => {
+      choose_order(tab, "A split leaf")
+      tab.click("Undo")
+    }
+    :new_roll => {
+      tab.fire_event("New roll", "click")
+      tab.press("ctrl+z")
+    }
+    :focus_moved => tab.press("tab")
+    :window_left => {
+      tab.hide()
+      tab.show()
+    }
+    :touch_canceled => tab.cancel_touch()
+  }
+}

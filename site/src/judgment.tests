@@ -88,21 +88,21 @@ test "a tie that snaps in the pot is counted, and Undo after the knife and Retie
   expect tensions(tab).size == 2 and tab.texts(css(".tally dd"))[0] == "0%"
 }
 
+// Each figure just earns its mark, unless it's given.
 fn remark_on(
-  ties_out: Int,
-  gap: Int,
-  unevenness: Int,
-  center: Int,
+  ties_lost: Int = 0,
+  gap: Int = 60,
+  unevenness: Int = 5,
+  center: Int = 55,
   was_smooth: Bool = false,
   order: Order? = none,
   has_snapped_in_pot: Bool = false,
 ) -> Text {
-  gaps = Gaps { all: [Gap { from: 0, to: gap }], limit: 60 }
   remark(Verdict {
     order,
-    gaps,
+    gaps: Gaps { all: [Gap { from: 0, to: gap }], limit: 60 },
     ties_in: 5,
-    ties_out,
+    ties_out: 5 - ties_lost,
     has_snapped_in_pot,
     center,
     unevenness,
@@ -111,27 +111,35 @@ fn remark_on(
 }
 
 test "grandmother brings up a lost tie first, then water, then lumps, then a pinch" {
-  expect remark_on(4, 61, 6, 54, has_snapped_in_pot: true).starts_with("You lost a tie")
-  expect remark_on(4, 61, 6, 54).starts_with("A tie slid off")
-  expect remark_on(5, 61, 6, 54).starts_with("See the gray rice?")
-  expect remark_on(5, 60, 6, 54).starts_with("It's lumpy.")
-  expect remark_on(5, 60, 5, 54) == "You've pinched the bean. Roll it smooth, and pull more gently."
-  expect remark_on(5, 60, 5, 55).starts_with("This one goes on the altar.")
+  expect remark_on(ties_lost: 1, gap: 61, unevenness: 6, center: 54, has_snapped_in_pot: true)
+    .starts_with("You lost a tie")
+  expect remark_on(ties_lost: 1, gap: 61, unevenness: 6, center: 54).starts_with("A tie slid off")
+  expect remark_on(gap: 61, unevenness: 6, center: 54).starts_with("See the gray rice?")
+  expect remark_on(unevenness: 6, center: 54).starts_with("It's lumpy.")
+  expect remark_on(center: 54) == "You've pinched the bean. Roll it smooth, and pull more gently."
+  expect remark_on().starts_with("This one goes on the altar.")
 }
 
 test "she keeps that order for a smooth roll" {
-  expect remark_on(4, 61, 6, 54, was_smooth: true, has_snapped_in_pot: true)
-    .starts_with("You lost a tie")
-  expect remark_on(5, 61, 6, 54, was_smooth: true).starts_with("See the gray rice?")
-  expect remark_on(5, 60, 6, 54, was_smooth: true).starts_with("The ties are uneven.")
-  expect remark_on(5, 60, 5, 54, was_smooth: true).starts_with("You've pinched the bean. Pull")
-  expect remark_on(5, 60, 5, 55, was_smooth: true).starts_with("This one goes on the altar.")
+  expect remark_on(
+    ties_lost: 1,
+    gap: 61,
+    unevenness: 6,
+    center: 54,
+    was_smooth: true,
+    has_snapped_in_pot: true,
+  ).starts_with("You lost a tie")
+  expect remark_on(gap: 61, unevenness: 6, center: 54, was_smooth: true)
+    .starts_with("See the gray rice?")
+  expect remark_on(unevenness: 6, center: 54, was_smooth: true).starts_with("The ties are uneven.")
+  expect remark_on(center: 54, was_smooth: true).starts_with("You've pinched the bean. Pull")
+  expect remark_on(was_smooth: true).starts_with("This one goes on the altar.")
 }
 
 test "on a brittle leaf, she says to squeeze where she'd have said to roll" {
-  expect remark_on(5, 60, 6, 54, order: :brittle_leaf)
+  expect remark_on(unevenness: 6, center: 54, order: :brittle_leaf)
     == "It's lumpy. Squeeze the fat places before it goes in the pot."
-  expect remark_on(5, 60, 5, 54, order: :brittle_leaf)
+  expect remark_on(center: 54, order: :brittle_leaf)
     == "You've pinched the bean. Squeeze the fat places, and pull more gently."
 }
 

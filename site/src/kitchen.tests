@@ -10,15 +10,15 @@ fn Kitchen.run(edit self, seconds: Int) {
   for _ in 0..seconds * ticks_per_second { _ = @tick() }
 }
 
-// Presses on the roll's axis, and drags down.
-fn Kitchen.pull(edit self, x: F64, distance: F64) {
+// Presses on the roll's axis, drags down, and keeps hold for three seconds.
+fn Kitchen.hold(edit self, x: F64, distance: F64) {
   expect @press(Point { x }, :tie)
   @move_hand(Point { x, y: distance })
   @run(3)
 }
 
 // Presses, drags down at an even pace for some ticks, and lets go.
-fn Kitchen.swipe(edit self, x: Int, distance: Int, ticks: Int) {
+fn Kitchen.pull(edit self, x: Int, distance: Int, ticks: Int) {
   expect @press_at(x * mm, :tie)
   for tick in 0..ticks {
     @move_hand(Point { x: F64(x), y: F64(distance * tick) / F64(ticks) })
@@ -31,7 +31,7 @@ fn Kitchen.swipe(edit self, x: Int, distance: Int, ticks: Int) {
 
 fn Kitchen.places(self) -> List<Int> { @parcel.ties.all.map(tie => tie.at) }
 
-// Takes hold with Move, and puts the hand that far to the right. Both are in millimeters.
+// Takes hold with Move, and keeps the hand that far to the right. Both are in millimeters.
 fn Kitchen.drag_tie(edit self, from: Int, distance: Int) {
   expect @press_at(from * mm, :move)
   @move_hand(Point { x: F64(from + distance) })
@@ -43,7 +43,7 @@ fn Kitchen.tensions(self) -> List<Int> { tensions(@parcel) }
 
 test "simmering stops the pull in hand, takes twelve seconds, and leaves the roll set" {
   var kitchen = bare_kitchen()
-  kitchen.pull(150.0, 40.0)
+  kitchen.hold(150.0, 40.0)
   kitchen.simmer()
   expect kitchen.gesture is none and not kitchen.press(Point { x: 80.0 }, :tie)
   kitchen.run(11)
@@ -63,17 +63,17 @@ test "only a cooked roll can be sliced, and a cut that's left halfway can be tak
   kitchen.run(14)
   expect kitchen.stage == :cooked(Knife()) and kitchen.verdict() is none
 
-  kitchen.pull(120.0, 0.0)
-  kitchen.pull(40.0, 0.0)
+  kitchen.hold(120.0, 0.0)
+  kitchen.hold(40.0, 0.0)
   expect kitchen.stage is :cooked(knife) and knife.at == 120.0
-  kitchen.pull(290.0, 0.0)
+  kitchen.hold(290.0, 0.0)
   expect kitchen.stage == :sliced(1.0) and kitchen.verdict()?.ties_in == 0
 }
 
 test "the verdict goes by the ties that went into the pot, and how tight they were then" {
   var kitchen = bare_kitchen()
   for (at, distance) in [(60.0, 15.0), (150.0, 80.0), (240.5, 45.0)] {
-    kitchen.pull(scene.leaned(at, 40.0), distance)
+    kitchen.hold(scene.leaned(at, 40.0), distance)
   }
 
   expect kitchen.tensions()[0] < 25
@@ -89,7 +89,7 @@ test "the verdict goes by the ties that went into the pot, and how tight they we
 
 test "a slack tie near an end holds at rest, and slides off if the roll is rolled or simmered" {
   var kitchen = bare_kitchen()
-  kitchen.pull(scene.leaned(21.0, 40.0), -15.0)
+  kitchen.hold(scene.leaned(21.0, 40.0), -15.0)
   kitchen.let_go()
   kitchen.run(2)
   expect kitchen.parcel.ties.all.map(tie => tie.at / mm) == [20]
@@ -107,7 +107,7 @@ test "a slack tie near an end holds at rest, and slides off if the roll is rolle
 
 test "a dozen gently pulled ties all come through the pot" {
   var kitchen = bare_kitchen()
-  for at in 40..=260 by 20 { kitchen.pull(F64(at), 15.0) }
+  for at in 40..=260 by 20 { kitchen.hold(F64(at), 15.0) }
   kitchen.simmer()
   for _ in 0..12 * ticks_per_second { kitchen.checked_tick() }
   expect kitchen.stage is :cooked(_) and kitchen.parcel.ties.all.size == 12
@@ -115,7 +115,7 @@ test "a dozen gently pulled ties all come through the pot" {
 
 test "a roll that's strangled by a band of ties fills out again when they come off" {
   var kitchen = bare_kitchen()
-  for at in 100..200 by 8 { kitchen.pull(F64(at), 30.0) }
+  for at in 100..200 by 8 { kitchen.hold(F64(at), 30.0) }
   for _ in 0..4 {
     for tie in copy kitchen.parcel.ties.all {
       expect kitchen.press(Point { x: to_mm(tie.at), y: -10.0 }, :tie)
@@ -190,15 +190,15 @@ fn Kitchen.strings(self) -> Strings? { @parcel.ties.strings() }
 
 test "a string that's taken off is spare again, and one that snaps or slides off is lost" {
   var kitchen = Kitchen(Parcel(Packing.even(), order: :old_string))
-  kitchen.pull(100.0, 30.0)
-  kitchen.pull(150.0, 30.0)
+  kitchen.hold(100.0, 30.0)
+  kitchen.hold(150.0, 30.0)
   expect kitchen.strings() == Strings { spare: 4, tied: 2, lost: 0 }
-  kitchen.pull(150.0, -90.0)
+  kitchen.hold(150.0, -90.0)
   kitchen.let_go()
   expect kitchen.strings() == Strings { spare: 5, tied: 1, lost: 0 }
-  kitchen.pull(200.0, 85.0)
+  kitchen.hold(200.0, 85.0)
   expect kitchen.strings() == Strings { spare: 4, tied: 1, lost: 1 }
-  kitchen.pull(3.0, 10.0)
+  kitchen.hold(3.0, 10.0)
   expect kitchen.strings() == Strings { spare: 3, tied: 1, lost: 2 }
 }
 
@@ -207,9 +207,9 @@ test "with no string spare a press adds no tie, but can still pull one or take i
   for at in 50..=250 by 50 { expect kitchen.press_at(at * mm, :tie) }
   expect not kitchen.press_at(75 * mm, :tie) and not kitchen.press(Point { x: 75.0 }, :tie)
   expect kitchen.strings() == Strings { spare: 0, tied: 5, lost: 0 }
-  kitchen.pull(150.0, 40.0)
+  kitchen.hold(150.0, 40.0)
   expect kitchen.tensions()[2] > 25
-  kitchen.pull(150.0, -90.0)
+  kitchen.hold(150.0, -90.0)
   expect kitchen.press_at(75 * mm, :tie)
   expect kitchen.parcel.ties.all.map(tie => tie.at / mm) == [50, 75, 100, 200, 250]
 }
@@ -217,12 +217,12 @@ test "with no string spare a press adds no tie, but can still pull one or take i
 // The bundle is counted here by what happens to each tie, and not by subtraction.
 test "whatever the hand does, each of an order's strings is accounted for" (
   order: Order,
-  swipes: [(Place, Down); 12],
+  pulls: [(Place, Down); 12],
 ) {
   set_time_limit(120s)
   var kitchen = Kitchen(Parcel(Packing.even(), order: order))
   var spare = order.strings, lost = 0
-  for (at, distance) in swipes {
+  for (at, distance) in pulls {
     is_new = kitchen.tie_near(at) is none
     expect kitchen.press_at(at, :tie) == (spare > 0 or not is_new)
     if is_new and spare > 0 { spare -= 1 }

@@ -1,8 +1,8 @@
 // Where the table is in the window.
 import test_tabs { BrowserTab, css, wait }
 import ./helpers {
-  Device, choose_order, expect_pins_at_rest, is_held, open_kitchen, point, roll, simmer, tensions,
-  to_pixels,
+  Device, choose_order, drag, expect_pins_at_rest, is_held, open_kitchen, point, roll, simmer,
+  tensions,
 }
 
 with test_tabs
@@ -13,15 +13,14 @@ fn pins_after_drag(width: Int, height: Int, pixels: F64, moves: Int) -> List<Int
   tab.resize(width, height)
   tab.set_frame_rate(30)
   table = tab.bounding_box(roll)
-  (x, y) = to_pixels(tab, 150.0, 0.0)
-  tab.point_at(roll, x, y)
-  tab.pointer_down()
-  for move in 1..=moves {
-    tab.point_at(roll, x, y + pixels * F64(move) / F64(moves))
-    wait(1s / 30)
-    expect tab.bounding_box(roll) == table
-  }
-
+  drag(
+    tab,
+    150.0,
+    down: pixels * 360.0 / table.width,
+    time: 1s * moves / 30,
+    moves: moves,
+    after_each_move: () => { expect tab.bounding_box(roll) == table },
+  )
   tab.pointer_up()
   tab.set_frame_rate(10)
   expect_pins_at_rest(tab, [37, 43, 36])

@@ -1,9 +1,9 @@
 // The Move tool, as the player meets it. The figures are the owner's.
 import test_tabs { BrowserTab, css, wait }
 import ./helpers {
-  Device, choose_order, color, expect_pins_at_rest, hear_verdict, is_held, is_skin, is_straw,
-  marked_gaps, move_marker, narrow, open_kitchen, point, roll, roll_smooth, simmer, slice, strings,
-  tensions, tie_by_keyboard, to_pixels, work_at,
+  Device, Interruption, choose_order, color, drag, expect_pins_at_rest, hear_verdict, interrupt,
+  is_held, is_skin, is_straw, marked_gaps, move_marker, narrow, open_kitchen, point, roll,
+  roll_smooth, simmer, slice, strings, tensions, tie_by_keyboard, to_pixels, work_at,
 }
 
 with test_tabs
@@ -164,16 +164,6 @@ test "a tie that's sent past another stops against it" {
 // The top of the roll is nearer the eye, so a tie is drawn a little farther from the middle there.
 fn on_top(at: Int) -> F64 { 150.0 + F64(at - 150) * 1.045 }
 
-// Presses on a tie, drags it along the roll at an even pace, and keeps hold.
-fn drag_tie(tab: BrowserTab, from: Int, to: Int, time: Duration = 100ms) {
-  point(tab, on_top(from), 0.0)
-  tab.pointer_down()
-  for step in 1..=5 {
-    point(tab, on_top(from) + F64((to - from) * step) / 5.0, 0.0)
-    wait(time / 5)
-  }
-}
-
 fn open_with_move() -> BrowserTab {
   tab = open_kitchen()
   tab.click("Move")
@@ -190,7 +180,7 @@ test "a dragged tie carries on to where the hand left it, however quick the drag
   set_time_limit(120s)
   tab = open_with_move()
   time = each(100ms, 3s)
-  drag_tie(tab, 75, 120, time: time)
+  drag(tab, on_top(75), across: 45.0, time: time)
   tab.pointer_up()
   point(tab, 20.0, 0.0)
   wait(500ms)
@@ -203,7 +193,7 @@ test "a dragged tie carries on to where the hand left it, however quick the drag
 test "choosing Squeeze stops a tie that's finishing" {
   set_time_limit(120s)
   tab = open_with_move()
-  drag_tie(tab, 75, 120)
+  drag(tab, on_top(75), across: 45.0)
   tab.pointer_up()
   wait(500ms)
   tab.click("Squeeze")
@@ -226,7 +216,7 @@ test "dragging down does nothing with Move, and dragging sideways does nothing w
   expect places(tab) == before
 
   tab.click("Tie")
-  drag_tie(tab, 75, 120)
+  drag(tab, on_top(75), across: 45.0)
   expect is_held(tab)
   tab.pointer_up()
   wait(2s)
@@ -236,7 +226,7 @@ test "dragging down does nothing with Move, and dragging sideways does nothing w
 test "a tie that's dragged past the end stays at the end, and slides off once it's let go" {
   set_time_limit(120s)
   tab = open_with_move()
-  drag_tie(tab, 225, 360)
+  drag(tab, on_top(225), across: 135.0)
   wait(3s)
   for _ in 0..2 {
     wait(1s)
@@ -252,7 +242,7 @@ test "a tie that's dragged past the end stays at the end, and slides off once it
 test "a thumb goes along with a moved tie, in place of a pulled end" {
   set_time_limit(120s)
   tab = open_with_move()
-  drag_tie(tab, 75, 150)
+  drag(tab, on_top(75), across: 75.0)
   point(tab, on_top(75) + 75.0, -60.0)
   wait(2s)
   expect is_skin(color(tab, 153.0, 35.0)) and not is_straw(color(tab, on_top(75) + 75.0, -60.0))
@@ -275,33 +265,6 @@ test "a finger moves a tie on a phone, and a second finger doesn't disturb it" {
   expect_places(tab, [120, 225])
 }
 
-type Interruption = tool | simmer | order | new_roll | focus_moved | window_left | canceled
-
-// Each of these ends with the same roll on the table. A plain click would move the focus, which
-// stops a move by itself.
-fn interrupt(tab: BrowserTab, interruption: Interruption) {
-  match interruption {
-    :tool => tab.press("m")
-    :simmer => for label in ["Simmer it", "Take it out and retie"] {
-      tab.fire_event(label, "click")
-    }
-    :order => {
-      choose_order(tab, "A split leaf")
-      tab.click("Undo")
-    }
-    :new_roll => {
-      tab.fire_event("New roll", "click")
-      tab.press("ctrl+z")
-    }
-    :focus_moved => tab.press("tab")
-    :window_left => {
-      tab.hide()
-      tab.show()
-    }
-    :canceled => tab.cancel_touch()
-  }
-}
-
 fn expect_stopped_short(tab: BrowserTab) {
   stopped = places(tab)
   expect not is_held(tab) and 80 < stopped[0] < 110
@@ -320,7 +283,7 @@ test "what stops a pull stops a move where it is, whether it's held or finishing
   if each(true, false) { tab.press("enter") }
   wait(300ms)
   expect is_held(tab)
-  interrupt(tab, each(Interruption.all))
+  interrupt(tab, each(Interruption.all), "m")
   expect_stopped_short(tab)
 }
 
@@ -328,7 +291,7 @@ test "a new press stops a tie that's finishing, and Undo then takes back the who
   set_time_limit(120s)
   tab = open_with_move()
   before = places(tab)
-  drag_tie(tab, 75, 180, time: 300ms)
+  drag(tab, on_top(75), across: 105.0, time: 300ms)
   tab.pointer_up()
   if each(true, false) {
     tab.pointer_down()

@@ -1,22 +1,14 @@
 import test_tabs { BrowserTab, css, wait }
-import ./helpers { is_held, open_kitchen, point, pull, roll, tensions, to_pixels }
+import ./helpers {
+  Interruption, drag, interrupt, is_held, open_kitchen, point, pull, roll, tensions, to_pixels,
+}
 
 with test_tabs
-
-// Presses at 150 mm, drags down at an even pace and keeps hold.
-fn swipe(tab: BrowserTab, distance: F64, time: Duration = 100ms, moves: Int = 5) {
-  point(tab, 150.0, 0.0)
-  tab.pointer_down()
-  for step in 1..=moves {
-    point(tab, 150.0, distance * F64(step) / F64(moves))
-    wait(time / moves)
-  }
-}
 
 test "a pull of 45 mm is snug however quick it is, and is one step of Undo" {
   set_time_limit(120s)
   tab = open_kitchen()
-  swipe(tab, 45.0, time: each(2s, 100ms))
+  drag(tab, 150.0, down: 45.0, time: each(2s, 100ms))
   tab.pointer_up()
   for y in [100.0, -100.0] {
     point(tab, 110.0, y)
@@ -32,7 +24,7 @@ test "a pull of 45 mm is snug however quick it is, and is one step of Undo" {
 test "too long a pull snaps its tie after it's let go" {
   set_time_limit(120s)
   tab = open_kitchen()
-  swipe(tab, 110.0)
+  drag(tab, 150.0, down: 110.0)
   tab.pointer_up()
   expect is_held(tab)
   wait(1500ms)
@@ -49,7 +41,7 @@ test "a jerk snaps a tie at a length of drag that a slow pull survives" {
   )
   tab = open_kitchen()
   tab.set_frame_rate(30)
-  swipe(tab, distance, time: time, moves: moves)
+  drag(tab, 150.0, down: distance, time: time, moves: moves)
   tab.pointer_up()
   tab.set_frame_rate(10)
   wait(2s)
@@ -77,7 +69,7 @@ test "a quick flick upward takes a tie off after it's let go, and isn't reported
   set_time_limit(120s)
   tab = open_kitchen()
   pull(tab, 150.0, 45.0)
-  swipe(tab, -90.0, time: 0ms)
+  drag(tab, 150.0, down: -90.0, time: 0ms)
   tab.pointer_up()
   expect tensions(tab).size == 3
   wait(300ms)
@@ -87,7 +79,7 @@ test "a quick flick upward takes a tie off after it's let go, and isn't reported
 test "a pull that Simmer it cuts short goes in loose, and is still loose after Retie" {
   set_time_limit(120s)
   tab = open_kitchen()
-  swipe(tab, 45.0)
+  drag(tab, 150.0, down: 45.0)
   tab.pointer_up()
   helpers.simmer(tab)
   helpers.slice(tab)
@@ -96,29 +88,6 @@ test "a pull that Simmer it cuts short goes in loose, and is still loose after R
   for _ in 0..2 {
     expect tab.texts(css(".gauges .sr-only"))[1] == "newtons, loose, at 150 mm"
     wait(1s)
-  }
-}
-
-type Interruption = tool | simmer | new_roll | focus_moved | window_left
-
-// Each of these ends with the same roll on the table.
-fn interrupt(tab: BrowserTab, interruption: Interruption) {
-  match interruption {
-    :tool => tab.press("t")
-    // A plain click would move the focus, which stops a pull by itself.
-    :simmer => {
-      tab.fire_event("Simmer it", "click")
-      tab.fire_event("Take it out and retie", "click")
-    }
-    :new_roll => {
-      tab.fire_event("New roll", "click")
-      tab.press("ctrl+z")
-    }
-    :focus_moved => tab.press("tab")
-    :window_left => {
-      tab.hide()
-      tab.show()
-    }
   }
 }
 
@@ -131,17 +100,19 @@ fn expect_stopped_loose(tab: BrowserTab) {
 test "an interruption stops a pull where it is, whether it's held or finishing" {
   set_time_limit(120s)
   tab = open_kitchen()
-  swipe(tab, 45.0)
+  drag(tab, 150.0, down: 45.0)
   if each(true, false) { tab.pointer_up() }
   expect is_held(tab)
-  interrupt(tab, each(Interruption.all))
+
+  // The other two need a finger, since a mouse that's held down can't choose an order.
+  interrupt(tab, each(Interruption.all.filter(kind => kind is not :order | :touch_canceled)), "t")
   expect_stopped_loose(tab)
 }
 
 test "a new press stops a pull that's finishing, even a press beside the roll" {
   set_time_limit(120s)
   tab = open_kitchen()
-  swipe(tab, 45.0)
+  drag(tab, 150.0, down: 45.0)
   tab.pointer_up()
   point(tab, 150.0, 90.0)
   tab.pointer_down()
@@ -166,7 +137,7 @@ test "Undo takes back the whole of a pull that's still finishing" {
   pull(tab, 150.0, 20.0)
   wait(1s)
   before = tensions(tab)
-  swipe(tab, 45.0)
+  drag(tab, 150.0, down: 45.0)
   tab.pointer_up()
   tab.press("ctrl+z")
   wait(500ms)
