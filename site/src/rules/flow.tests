@@ -1,29 +1,9 @@
 // How one tie loads the others, on rolls that are drawn from a seed.
 import random
+import ./helpers { pull_to, tie_at }
 import ./outline { mm }
-import ./parcel { Parcel, ticks_per_second }
+import ./parcel { Parcel }
 import ./ties { newton }
-
-// Draws a tie in toward a tension for a second, and then leaves the roll to come to rest.
-fn pull_to(edit parcel: Parcel, id: Int, newtons: Int) {
-  for _ in 0..ticks_per_second {
-    if parcel.ties.get(id) is some(tie) {
-      shortfall = newtons * newton - tie.tension(parcel.outline())
-      parcel.ties.set_loop(id, tie.loop_radius - (shortfall / 100).clamp(0, 70))
-    }
-
-    _ = parcel.tick(:resting)
-  }
-
-  parcel.settle()
-}
-
-// Finds the tie that's at a place, or else loops one there.
-fn tie_at(edit parcel: Parcel, at: Int) -> Tie {
-  if parcel.ties.all.first_where(tie => (tie.at - at).abs() < 5 * mm) is some(tie) { return tie }
-  id = parcel.ties.add(at, parcel.outline().radius_at(at)) else panic("there should be room")
-  parcel.ties.get(id) else panic("it was just added")
-}
 
 fn places(parcel: Parcel) -> List<Int> { parcel.ties.all.map(tie => tie.at) }
 
@@ -40,7 +20,7 @@ test "a pull of 10 newtons loads taut ties from 35 mm away, and eases them withi
   for _ in 0..8 {
     pulled = tie_at(edit parcel, 20 * mm + rng.below(260 * mm))
     before = copy parcel
-    pull_to(edit parcel, pulled.id, 10 + rng.below(70))
+    pull_to(edit parcel, [pulled], 10 + rng.below(70))
     if places(parcel) != places(before) { continue }
 
     gained = gains(before, parcel)
@@ -59,10 +39,10 @@ test "a pull of 10 newtons loads taut ties from 35 mm away, and eases them withi
 fn gain_at(distance: Int) -> Int {
   var parcel = Parcel(Packing.even())
   first = tie_at(edit parcel, 60 * mm)
-  pull_to(edit parcel, first.id, 45)
+  pull_to(edit parcel, [first], 45)
   second = tie_at(edit parcel, first.at + distance * mm)
   before = copy parcel
-  pull_to(edit parcel, second.id, 45)
+  pull_to(edit parcel, [second], 45)
   expect places(parcel) == places(before)
   gains(before, parcel)[0] / newton
 }

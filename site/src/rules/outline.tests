@@ -1,6 +1,4 @@
-fn outline_by(radius: fn(Int) -> Int) -> Outline {
-  Outline { radii: List.filled_by(section_count, section => radius(middle_of(section))) }
-}
+import ./helpers { outline_by }
 
 test "the radius grows with the square root of what a section holds" {
   expect radius_around(12_800, 1000) == 40 * mm

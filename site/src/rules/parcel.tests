@@ -1,22 +1,10 @@
 import ./filling { Flow, seam_count }
-import ./helpers { tensions }
+import ./helpers { tensions, tie_to }
 import ./outline { mm }
 import ./ties { newton }
 
 fn Parcel.run(edit self, handling: Handling, seconds: Int) {
   for _ in 0..seconds * ticks_per_second { _ = @tick(handling) }
-}
-
-// Ties a loop that's smaller than the roll by `bite`, slowly enough that the rice can give way.
-fn Parcel.tie(edit self, at: Int, bite: Int) {
-  radius = @outline().radius_at(at * mm)
-  id = @ties.add(at * mm, radius) else panic("there's no room for a tie")
-  for step in 1..=100 {
-    @ties.set_loop(id, radius - bite * mm * step / 100)
-    _ = @tick(:resting)
-  }
-
-  @settle()
 }
 
 fn Parcel.radius(self, at: Int) -> Int { @outline().radius_at(at * mm) }
@@ -30,7 +18,7 @@ fn Parcel.lumpiness(self) -> Int {
 test "rice leaves a tight place for both sides, and the bean leaves faster" {
   before = Parcel(Packing.even())
   var parcel = copy before
-  parcel.tie(150, 8)
+  tie_to(edit parcel, [150], 61)
   expect parcel.radius(150) < before.radius(150) - 5 * mm
   expect parcel.radius(75) > before.radius(75) and parcel.radius(225) > before.radius(225)
 
@@ -48,7 +36,7 @@ test "every tightened loop loads all the others, even from the far end" {
   var parcel = Parcel(Packing.by_hand(1))
   for at in [38, 262, 150, 75, 225, 112, 188] {
     before = copy parcel
-    parcel.tie(at, 6)
+    tie_to(edit parcel, [at], 45)
     expect parcel.ties.all.size == before.ties.all.size + 1
     for tie in before.ties.all {
       loaded = parcel.ties.get(tie.id) else panic("a tie was lost")
@@ -59,7 +47,7 @@ test "every tightened loop loads all the others, even from the far end" {
 
 test "a squeeze loads the ties while it lasts, and leaves a dent" {
   var parcel = Parcel(Packing.even())
-  parcel.tie(60, 6)
+  tie_to(edit parcel, [60], 45)
   before = copy parcel
   parcel.run(:squeezed(200 * mm), 1)
   expect tensions(parcel)[0] >= tensions(before)[0] + 5
@@ -96,14 +84,14 @@ test "lumps stay until they're rolled out" {
 
 test "a loose tie slides into the groove of a tight one, and stops against it" {
   var parcel = Parcel(Packing.even())
-  parcel.tie(150, 0)
-  parcel.tie(140, 10)
+  tie_to(edit parcel, [150], 0)
+  tie_to(edit parcel, [140], 72)
   expect parcel.ties.all.map(tie => (tie.id, tie.at)) == [(2, 140 * mm), (1, 145 * mm)]
 }
 
 test "a tie on a rounded end slides off it" {
   var parcel = Parcel(Packing.even())
-  parcel.tie(each(12, 288), 0)
+  tie_to(edit parcel, [each(12, 288)], 0)
   expect parcel.ties.all.is_empty()
 }
 
@@ -128,8 +116,8 @@ test does_slack_tie_slip {
 
 test "simmering swells the roll against its ties, and snaps one that was too tight" {
   var parcel = Parcel(Packing.even())
-  parcel.tie(100, 6)
-  parcel.tie(200, 12)
+  tie_to(edit parcel, [100], 43)
+  tie_to(edit parcel, [200], 87)
   expect tensions(parcel)[0] < 50 and 70 < tensions(parcel)[1] < 100
   before = copy parcel
   parcel.run(:simmered, 12)
@@ -141,7 +129,7 @@ test "simmering swells the roll against its ties, and snaps one that was too tig
 
 test "a roll that's crowded with tight ties comes to a complete rest" {
   var parcel = Parcel(Packing.by_hand(2))
-  for at in 40..270 by 12 { parcel.tie(at, 4) }
+  for at in 40..270 by 12 { tie_to(edit parcel, [at], 30) }
   parcel.run(:resting, 5)
   before = copy parcel
   _ = parcel.tick(:resting)

@@ -1,9 +1,4 @@
-import ./filling { section_count }
-import ./outline { middle_of }
-
-fn outline_by(radius: fn(Int) -> Int) -> Outline {
-  Outline { radii: List.filled_by(section_count, section => radius(middle_of(section))) }
-}
+import ./helpers { outline_by }
 
 // It's 100 mm in radius at its middle.
 fn cone(slope: Int) -> Outline { outline_by(at => 100 * mm + (at - 150 * mm) * slope / 1000) }

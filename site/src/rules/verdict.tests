@@ -1,24 +1,14 @@
 import ./filling { Filling, Flow, seam_count }
 import ./gaps { Gap }
+import ./helpers { tie_to }
 import ./outline { mm, roll_length }
 import ./packing { Packing }
 import ./parcel { simmer_ticks }
-import ./ties { Tie, Ties, newton }
+import ./ties { Tie, Ties }
 
-// Eases each tie toward the same tension, as a careful player would.
 fn tied(packing: Packing, places: [Int], newtons: Int) -> Parcel {
   var parcel = Parcel(packing)
-  for at in places { _ = parcel.ties.add(at * mm, 45 * mm) }
-  for _ in 0..1000 {
-    outline = parcel.outline()
-    for tie in copy parcel.ties.all {
-      shortfall = newtons * newton - tie.tension(outline)
-      parcel.ties.set_loop(tie.id, tie.loop_radius - shortfall / 1000)
-    }
-
-    _ = parcel.tick(:resting)
-  }
-
+  tie_to(edit parcel, places, newtons)
   parcel
 }
 
