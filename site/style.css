@@ -19,7 +19,6 @@ main {
   min-height: 100dvh;
   padding: 1rem 1.5rem;
   background: none;
-  overflow-y: clip; /* A card that outgrows its room would bring a scroll bar, and narrow the table. */
 }
 
 main > header { display: flex; grid-column: 1 / -1; gap: 0.5rem; align-items: end }

@@ -7,7 +7,7 @@ import ./gauges { Gauges }
 import ./kept_bests
 import ./keyboard
 import ./kitchen { Kitchen }
-import ./layout { Room }
+import ./layout
 import ./order_list { OrderList }
 import ./panel { Panel }
 import ./pull { Pull }
@@ -41,7 +41,7 @@ claim never uses kept_bests.record except [session.advance]
 claim never uses Storage.set except [kept_bests.record]
 
 view Page() {
-  <main class="dark" on.keydown={keyboard.press_on_page(event)}>
+  <layout.Frame class="dark" on.keydown={keyboard.press_on_page(event)}>
     <header>
       <hgroup>
         <h1>"Tying a Soft Rice Cake"</h1>
@@ -58,18 +58,18 @@ view Page() {
       <KeysHelp/>
     </header>
     <section class="bench" aria-label="The table">
-      <div id="table">
-        <Room part={:pins}>
+      <layout.Table>
+        <layout.Room part={:pins}>
           if session.current.stage is not :sliced(_) { <Gauges/> }
-        </Room>
+        </layout.Room>
         <Worktop/>
-      </div>
+      </layout.Table>
       <Toolbar/>
     </section>
-    <Room part={:card}><Panel/></Room>
+    <layout.Room part={:card}><Panel/></layout.Room>
     <OrderList/>
     <toasts.ToastList/>
-  </main>
+  </layout.Frame>
 }
 
 view KeysHelp() {

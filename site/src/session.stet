@@ -3,7 +3,6 @@ import extra/undo { History }
 import widgets/toasts
 import ./kept_bests
 import ./kitchen { Kitchen, Loss, Tool }
-import ./layout
 import ./rules/orders { Order, can_roll }
 import ./rules/parcel { Parcel, ticks_per_second }
 import ./rules/ties { breaking_tension }
@@ -33,11 +32,7 @@ pub var has_begun = false
 
 // The pointer that began the gesture, unless the keys did. No other can move the hand or let go.
 var pointer_id: Int? = none
-
-// A table that moved under the pointer would count as part of its drag. And the pot's card is
-// shorter than the one before it, so it could scroll a table that's already in view.
-pub live needs_still_table =
-  @current.gesture is not none or @pointer_id is not none or @current.stage == :simmering
+pub live is_pointer_down = @pointer_id is not none
 
 data Snapshot { parcel: Parcel, is_first_roll: Bool }
 
@@ -89,7 +84,6 @@ pub fn cancel_pointer(id: Int) {
 pub fn press_at(at: Int) { begin_gesture(none, at, () => @current.press_at(at, @tool)) }
 
 fn begin_gesture(pointer: Int?, place: Int?, take_hold: fn() -> Bool) {
-  layout.measure()
   stop()
   @pointer_id = pointer
   before = snapshot()
@@ -121,7 +115,6 @@ pub fn undo() {
 }
 
 pub fn simmer() {
-  layout.measure()
   @current.simmer()
   @has_begun = true
 }
