@@ -166,10 +166,21 @@ fn Kitchen.tick_on_the_table(edit self) -> List<Loss> {
   // This comes first, since a tie that's to come off mustn't slip or be lost instead.
   @end_finished_pull()
   in_hand = @tie_in_hand()
-  handling = @follow_hand()
-  lost = @parcel.tick(handling, move: @current_move())
+  lost = @handle_the_roll()
+
+  // Nothing below touches the roll, and saying this here keeps the proof quick.
+  prove is_fair_tick(old self, ties_left_on(old self), self, lost)
   if in_hand is some(was) and @is_done_with(was) { @gesture = none }
   lost.map(Loss.of)
+}
+
+fn Kitchen.handle_the_roll(edit self) -> List<Tie> {
+  proved require @stage == :tying
+  claim is_fair_tick(old self, old @parcel.ties.all, self, result)
+  claim @parcel.ties.lost_count == old @parcel.ties.lost_count + result.size
+
+  handling = @follow_hand()
+  @parcel.tick(handling, move: @current_move())
 }
 
 fn Kitchen.tick_in_the_pot(edit self) -> List<Loss> {
